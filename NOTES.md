@@ -1,0 +1,21 @@
+# Notes
+
+## Open questions about the spec
+1. **How much of a hollow is filled when its cut would be too deep?** Only as much as it has to be.
+   Behind a 5 m dam, with a limit of 2 m, the dam is cut by 2 m and the lowest 3 m are filled. The
+   other reading leaves that dam whole and fills all 5 m.
+2. **Is a gap in the data an edge?** Yes: water may leave beside any cell that has no data, even in
+   the middle of the grid. So patch voids first, or a stream may end at one.
+3. **Is a long, shallow channel still "cheap"?** Yes: depth is the only limit that the spec gives.
+   So a small pit in a wide plain gets a long channel, though filling it would alter less.
+4. **Which are the methods in "the total height each method altered"?** The report covers both
+   readings: the old filling against the new method, and within that, carving against filling.
+
+## Rules that must always hold
+1. Water from every cell reaches the edge or a sink that I declared, and never loops or goes uphill.
+2. The outlets' catchments add up exactly to the number of cells that have data.
+3. A cell that I protected is never lowered.
+4. No cell is lowered by more than my depth limit.
+5. A cell is filled only if no allowed cut could drain it, and never higher than the old module would.
+6. Ground that already drains is left as it is.
+7. My input files are never overwritten, and a folder never holds results from two different runs.
