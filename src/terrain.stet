@@ -1,0 +1,63 @@
+// An elevation grid, and the cells where water may leave it. Cells are numbered row by row, from
+// the north-west corner.
+
+// In millimeters, so that comparisons and totals are exact. The old module keeps them in 32 bits.
+pub type Height = i32 where -1_000_000_000 <= it <= 1_000_000_000
+
+// A number of rows or columns, which the old module keeps in an int.
+pub type Side = Int where 1 <= it < 1 << 31
+
+pub data Shape { rows: Side, columns: Side }
+
+// `code` is the direction's number in the old module and in ESRI's flow grids.
+pub table Direction | row_step: Int | column_step: Int | code: u8 {
+  east              | 0             | 1                | 1
+  south             | 1             | 0                | 4
+  west              | 0             | -1               | 16
+  north             | -1            | 0                | 64
+  south_east        | 1             | 1                | 2
+  south_west        | 1             | -1               | 8
+  north_west        | -1            | -1               | 32
+  north_east        | -1            | 1                | 128
+}
+
+pub fn Shape.size(self) -> Int { @rows * @columns }
+
+// Returns none if the step leaves the grid.
+pub fn Shape.neighbor(self, cell: Size, direction: Direction) -> Size? {
+  row = cell / @columns + direction.row_step
+  column = cell % @columns + direction.column_step
+  if 0 <= row < @rows and 0 <= column < @columns { Size(row * @columns + column) } else { none }
+}
+
+// A cell's height is none where the survey has no data.
+pub data Terrain {
+  shape: Shape,
+  heights: List<Height?>,
+  is_protected: List<Bool>,
+  is_sink: List<Bool>,
+}
+  where heights.size == shape.size(),
+    is_protected.size == heights.size,
+    is_sink.size == heights.size
+
+// Returns a terrain that has no protected cells and no sinks.
+pub fn Terrain.new(shape: Shape, take heights: List<Height?>) -> Terrain {
+  require heights.size == shape.size()
+
+  unmarked = List.filled(heights.size, false)
+  Terrain { shape, heights, is_protected: unmarked, is_sink: unmarked }
+}
+
+// A cell is on the edge if it's on the grid's border, or next to a cell that has no data.
+pub fn Terrain.is_edge(self, cell: Size) -> Bool {
+  Direction.all.any(direction => {
+    neighbor = @shape.neighbor(cell, direction) else return true
+    @heights[neighbor] is none
+  })
+}
+
+// Whether water may leave the terrain at this cell.
+pub fn Terrain.is_exit(self, cell: Size) -> Bool {
+  @heights[cell] is not none and (@is_sink[cell] or @is_edge(cell))
+}

@@ -1,0 +1,24 @@
+import ./samples { drawn }
+
+fn neighbors(shape: Shape, cell: Size) -> List<Size> {
+  Direction.all.filter_map(direction => shape.neighbor(cell, direction)).sorted()
+}
+
+test "neighbors don't wrap around the grid's sides" {
+  shape = Shape { rows: 3, columns: 4 }
+  expect neighbors(shape, 5) == [0, 1, 2, 4, 6, 8, 9, 10]
+  expect neighbors(shape, 3) == [2, 6, 7]
+  expect neighbors(shape, 8) == [4, 5, 9]
+  expect neighbors(Shape { rows: 1, columns: 1 }, 0) == []
+}
+
+test "water may leave at the border, beside a gap and at a sink" {
+  terrain = drawn([
+    "1 1 1 1  1 .",
+    "1 1 1 1  1 1",
+    "1 1 1 1s 1 1",
+    "1 1 1 1  1 1",
+  ])
+  expect List.filled_by(24, cell => cell).filter(cell => not terrain.is_exit(cell))
+    == [5, 7, 8, 9, 13, 14, 16]
+}
