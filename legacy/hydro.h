@@ -1,0 +1,22 @@
+/* hydro: the researchers' module for filling hollows and tracing flow on an elevation grid. */
+#ifndef HYDRO_H
+#define HYDRO_H
+
+#include <stdint.h>
+
+#define HYDRO_NO_DATA INT32_MIN
+
+/* Every array has rows * columns items, row by row from the north-west corner. Water may leave the
+ * grid at a sink, on the border, or beside a cell whose height is HYDRO_NO_DATA. */
+typedef struct {
+  int rows, columns;
+  const int32_t *heights;
+  const uint8_t *is_sink;
+} hydro_grid;
+
+typedef enum { HYDRO_OK, HYDRO_NO_MEMORY } hydro_status;
+
+/* Writes the grid's heights to `filled`, with every hollow raised to the level where it spills. */
+hydro_status hydro_fill(const hydro_grid *grid, int32_t *filled);
+
+#endif
