@@ -7,6 +7,8 @@
 /* The four straight directions come first: E, S, W, N, SE, SW, NW, NE. */
 static const int row_step[8] = {0, 1, 0, -1, 1, 1, -1, -1};
 static const int column_step[8] = {1, 0, -1, 0, 1, -1, -1, 1};
+static const uint8_t direction_code[8] = {1, 4, 16, 64, 2, 8, 32, 128};
+static const int opposite[8] = {2, 3, 0, 1, 6, 7, 4, 5};
 
 static ptrdiff_t cell_count(const hydro_grid *grid) {
   return (ptrdiff_t)grid->rows * grid->columns;
@@ -95,5 +97,52 @@ hydro_status hydro_fill(const hydro_grid *grid, int32_t *filled) {
 
   free(shore.items);
   free(is_reached);
+  return HYDRO_OK;
+}
+
+/* Returns the direction that a cell's own neighbors decide, which leaves out flats. */
+static uint8_t local_direction(const hydro_grid *grid, ptrdiff_t cell) {
+  if (grid->heights[cell] == HYDRO_NO_DATA) return HYDRO_NO_DIRECTION;
+  if (grid->is_sink[cell]) return HYDRO_OUTLET;
+
+  ptrdiff_t neighbors[8];
+  uint8_t best = find_neighbors(grid, cell, neighbors) ? HYDRO_OUTLET : HYDRO_NO_DIRECTION;
+  double steepest = 0;
+  for (int d = 0; d < 8; d++) {
+    if (neighbors[d] < 0) continue;
+    double drop = (double)grid->heights[cell] - grid->heights[neighbors[d]];
+    double slope = d < 4 ? drop : drop * 0.70710678118654752;
+    if (slope > steepest) {
+      steepest = slope;
+      best = direction_code[d];
+    }
+  }
+  return best;
+}
+
+hydro_status hydro_trace(const hydro_grid *grid, uint8_t *directions) {
+  ptrdiff_t count = cell_count(grid), neighbors[8], queued = 0;
+  ptrdiff_t *queue = calloc(count, sizeof *queue);
+  if (!queue) return HYDRO_NO_MEMORY;
+
+  for (ptrdiff_t cell = 0; cell < count; cell++) {
+    directions[cell] = local_direction(grid, cell);
+    if (directions[cell] != HYDRO_NO_DIRECTION) queue[queued++] = cell;
+  }
+
+  /* Spread across each flat, breadth first, from the cells that already have a direction. */
+  for (ptrdiff_t at = 0; at < queued; at++) {
+    ptrdiff_t cell = queue[at];
+    find_neighbors(grid, cell, neighbors);
+    for (int d = 0; d < 8; d++) {
+      ptrdiff_t next = neighbors[d];
+      if (next < 0 || directions[next] != HYDRO_NO_DIRECTION) continue;
+      if (grid->heights[next] != grid->heights[cell]) continue;
+      directions[next] = direction_code[opposite[d]];
+      queue[queued++] = next;
+    }
+  }
+
+  free(queue);
   return HYDRO_OK;
 }

@@ -14,3 +14,10 @@ static StetOutcome legacy_fill(Grid grid, StetOutcome ok(I32List result)) {
   if (hydro_fill(&borrowed, filled) == HYDRO_NO_MEMORY) return stet_fail("out of memory");
   return ok((I32List){filled, grid.heights.size});
 }
+
+static StetOutcome legacy_trace(Grid grid, StetOutcome ok(Bytes result)) {
+  hydro_grid borrowed = borrow_grid(grid);
+  uint8_t *directions = stet_allocate(grid.heights.size);
+  if (hydro_trace(&borrowed, directions) == HYDRO_NO_MEMORY) return stet_fail("out of memory");
+  return ok((Bytes){directions, grid.heights.size});
+}

@@ -10,6 +10,7 @@ pub data Grid { rows: i32, columns: i32, heights: List<i32>, is_sink: List<u8> }
 // Each operation fails only if the module runs out of memory.
 pub port Hydro {
   fill(grid: Grid) readonly -> List<i32> fails glue.LibraryError
+  trace(grid: Grid) readonly -> List<u8> fails glue.LibraryError
 }
 
 const no_data = i32.min_value()
@@ -31,3 +32,6 @@ fn grid_of(terrain: Terrain) -> Grid {
 pub fn filled_heights(terrain: Terrain) -> List<Height?> {
   Hydro.fill(grid_of(terrain)).map(height => if height == no_data { none } else { Height(height) })
 }
+
+// Returns a code for each cell: its Direction's, 0 for an outlet, or 255 if it has no way to flow.
+pub fn flow_codes(terrain: Terrain) -> List<u8> { Hydro.trace(grid_of(terrain)) }
