@@ -43,3 +43,24 @@ pub fn spill_levels(terrain: Terrain, ground: [Int?]) -> List<Int?> {
     if levels == before { return levels }
   }
 }
+
+// Returns the cells that a drop passes, by ESRI's codes, from this one to its outlet. Returns none
+// if it loops, goes uphill, leaves the data or stops where it may not.
+pub fn course(terrain: Terrain, codes: [u8], start: Int) -> List<Int>? {
+  columns = terrain.shape.columns
+  heights = millimeters(terrain)
+  var cells: List<Int> = [start], cell = start
+  while codes[cell] != 0 {
+    code = codes[cell]
+    if code is not 1 | 2 | 4 | 8 | 16 | 32 | 64 | 128 { return none }
+    row = cell / columns + Int(code is 2 | 4 | 8) - Int(code is 32 | 64 | 128)
+    column = cell % columns + Int(code is 128 | 1 | 2) - Int(code is 8 | 16 | 32)
+    next = row * columns + column
+    if not 0 <= column < columns or not around(terrain, cell).has(next) { return none }
+    if cells.has(next) or (try heights[next]) > (try heights[cell]) { return none }
+    cells.push(next)
+    cell = next
+  }
+
+  if is_way_out(terrain, cell) { cells } else { none }
+}

@@ -1,0 +1,72 @@
+import ./legacy
+import ./model
+import ./samples { drawn, rough }
+
+test "a ridge parts two catchments" {
+  drainage = Drainage(drawn(["1 5 9 4 2 ."]), [0, 16, 16, 1, 0, 255])
+  expect drainage.outlets == [0, 4]
+  expect drainage.catchments == [0, 0, 0, 1, 1, none]
+  expect drainage.catchment_sizes == [3, 2]
+  expect drainage.upstream_counts == [3, 2, 1, 1, 2, 0]
+}
+
+test "directions that break a rule are refused" {
+  expect Drainage(drawn(["1 1"]), [1, 16]) fails BadFlow { fault: :loops, .. }
+  expect Drainage(drawn(["1 2"]), [1, 0]) fails BadFlow { cell: 0, fault: :not_downhill }
+  expect Drainage(drawn(["1 ."]), [1, 0]) fails BadFlow { cell: 0, fault: :not_downhill }
+  expect Drainage(drawn(["1", "1"]), [1, 0]) fails BadFlow { cell: 0, fault: :not_downhill }
+  expect Drainage(drawn(["1 1"]), [0, each(3, 255)]) fails BadFlow { cell: 1, fault: :no_direction }
+  expect Drainage(drawn(["9 9 9", "9 1 9", "9 9 9"]), [
+    2, 4, 8, 1, 0, 16, 128, 64, 32,
+  ]) fails BadFlow { cell: 4, fault: :false_outlet }
+}
+
+fn filled(seed: u64) -> Terrain {
+  terrain = rough(seed)
+  Terrain { ..terrain, heights: legacy.filled_heights(terrain) }
+}
+
+// Returns the course of a drop from each cell that has data, if they all drain.
+fn courses(terrain: Terrain, codes: [u8]) -> List<List<Int>>? {
+  var all = List<List<Int>>()
+  for cell, height in terrain.heights {
+    if height is not none { all.push(try model.course(terrain, codes, cell)) }
+  }
+
+  all
+}
+
+test "the old module's flow drains its own filling, as following each drop shows" (seed: u64) {
+  terrain = filled(seed)
+  codes = legacy.flow_codes(terrain)
+  drops = courses(terrain, codes) else panic("a drop didn't drain")
+  drainage = Drainage(terrain, codes)
+
+  for drop in drops {
+    position = drainage.catchments[drop[0]] else panic("a cell has no catchment")
+    expect drainage.outlets[position] == drop[drop.size - 1]
+  }
+
+  for position, outlet in drainage.outlets {
+    expect drainage.catchment_sizes[position] == drops.count(drop => drop.has(outlet))
+  }
+
+  for cell, count in drainage.upstream_counts {
+    expect count == drops.count(drop => drop.has(cell))
+  }
+}
+
+test "a damaged direction is accepted only if every drop still drains" (
+  seed: u64,
+  at: u8,
+  bit: u8,
+) {
+  terrain = filled(seed)
+  var codes = legacy.flow_codes(terrain)
+  codes[Int(at) % codes.size] = u8.wrap(1 << (Int(bit) % 9))
+  if courses(terrain, codes) is none {
+    expect Drainage(terrain, codes) fails BadFlow { .. }
+  } else {
+    expect Drainage(terrain, codes) succeeds
+  }
+}
