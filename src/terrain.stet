@@ -23,6 +23,11 @@ pub table Direction | row_step: Int | column_step: Int | code: u8 {
 
 pub fn Shape.size(self) -> Int { @rows * @columns }
 
+// Rows and columns count from 1 wherever a person sees them.
+pub fn Shape.describe(self, cell: Size) -> Text {
+  "row {cell / @columns + 1}, column {cell % @columns + 1}"
+}
+
 // Returns none if the step leaves the grid.
 pub fn Shape.neighbor(self, cell: Size, direction: Direction) -> Size? {
   row = cell / @columns + direction.row_step

@@ -1,0 +1,62 @@
+const header = "ncols 2\nnrows 2\nxllcorner 100.50\nyllcorner -20\ncellsize 0.5\n"
+
+fn read(text: Str) -> Grid<F64> {
+  parse(text, number => if number.abs() < 1000.0 { number } else { none })
+}
+
+fn refusal(text: Str) -> Text {
+  _ = read(text) catch e { return e.message }
+  "accepted"
+}
+
+fn written(grid: Grid<F64>) -> Text {
+  var bytes = List<u8>()
+  write(grid.layout, -9999, cell => grid.cells[cell].map(n => "{n}"), piece => bytes.extend(piece))
+  bytes.utf8_lossy()
+}
+
+test "a grid is written back as it was read" {
+  text = "{header}NODATA_value -9999\n1.5 -9999\n-3 0\n"
+  expect read(text).cells == [1.5, none, -3.0, 0.0]
+  expect written(read(text)) == text
+}
+
+test "case, order, spacing, line ends and a byte-order mark don't matter" {
+  grid = read(
+    "\u{feff}NROWS\t1\r\n NCOLS  3\r\nCellSize 2\r\n\r\nXLLCENTER 11\r\nyllcenter 21\r\n 1e1\r\n+2 3"
+  )
+  expect grid.cells == [10.0, 2.0, 3.0]
+  expect grid.layout.west == 10.0 and grid.layout.south == 20.0
+  expect written(grid).starts_with("ncols 3\nnrows 1\nxllcenter 11\nyllcenter 21\ncellsize 2\n")
+}
+
+test "any number may stand for no data, and -9999 does by default" {
+  marker = each("0", "-3.4028234663852886e+38", "nan", "-NaN")
+  expect read("{header}nodata_value {marker}\n{marker} 1 2 3").cells == [none, 1.0, 2.0, 3.0]
+  expect read("{header}-9999.0 1 2 3").cells == [none, 1.0, 2.0, 3.0]
+}
+
+test refusal {
+  ""                                      => "the header has no ncols"
+  "{header}1 2 3"                         => "it ends after 3 of 4 cells"
+  "{header}1 2 3 4 5"                     => "there are more than 4 cells"
+  "{header}1 2 3,5 4"                     => "the value in row 2, column 1 isn't a number"
+  "{header}1 1e9 3 4"                     => "the value in row 1, column 2 is out of range"
+  "{header}1 nan 3 4"                     => "the value in row 1, column 2 is out of range"
+  "{header}dx 1\n"                        => "the header has an unknown keyword: dx"
+  "{header}NCOLS 2\n"                     => "the header has ncols twice"
+  "{header}xllcenter 2\n"                 => "the header has both xllcorner and xllcenter"
+  "{header}nodata_value none\n"           => "nodata_value isn't a number"
+  header.replace("nrows 2", "nrows 0")    => "nrows isn't a whole number from 1 to 2147483647"
+  header.replace("-20", "inf")            => "yllcorner isn't a number"
+  header.replace("size 0.5", "size 0")    => "cellsize isn't above 0"
+  header.replace(" 2\n", " 2147483647\n") => "it ends after 0 of 4611686014132420609 cells"
+}
+
+test "a damaged file is read or refused, and never panics" (position: u8, new_byte: u8?) {
+  var bytes = copy "{header}nodata_value -1\n1.5 -1\n3 4\n".bytes
+  index = Int(position) % bytes.size
+  if new_byte is some(byte) { bytes[index] = byte } else { bytes.truncate(index) }
+  grid = parse(bytes, number => some(number)) catch _ { return }
+  expect grid.cells.size == 4
+}
