@@ -27,6 +27,15 @@ type Keyword =
 
 type Header { values: Map<Keyword, Text> }
 
+// Returns the x and y of a cell's center.
+pub fn Layout.center(self, cell: Size) -> (F64, F64) {
+  columns_from_west = F64(cell % @shape.columns) + 0.5
+  rows_from_south = F64(@shape.rows - cell / @shape.columns) - 0.5
+  (@west + columns_from_west * @cell_size, @south + rows_from_south * @cell_size)
+}
+
+pub fn Layout.area(self, cell_count: Size) -> F64 { F64(cell_count) * @cell_size * @cell_size }
+
 // `convert` returns none for a number that's out of range.
 pub fn parse<T: Plain>(contents: [u8], convert: fn(F64) -> T?) -> Grid<T> {
   (header, body) = split_header(contents.strip_prefix("\u{feff}") else contents)

@@ -4,6 +4,11 @@
 // In millimeters, so that comparisons and totals are exact. The old module keeps them in 32 bits.
 pub type Height = i32 where -1_000_000_000 <= it <= 1_000_000_000
 
+pub type Meters = Decimal(3)
+
+// Rounds to the nearest millimeter. Returns none if that's out of range.
+pub fn height_of(meters: F64) -> Height? { Height.of(try (meters * 1000.0).round().to_int()) }
+
 // A number of rows or columns, which the old module keeps in an int.
 pub type Side = Int where 1 <= it < 1 << 31
 

@@ -22,3 +22,13 @@ test "water may leave at the border, beside a gap and at a sink" {
   expect List.filled_by(24, cell => cell).filter(cell => not terrain.is_exit(cell))
     == [5, 7, 8, 9, 13, 14, 16]
 }
+
+test height_of {
+  312.45001220703125 => 312_450
+  1.005              => 1005
+  -0.0016            => -2
+  1e6                => 1_000_000_000
+  1000000.001        => none
+  -3.4e38            => none
+  F64.nan()          => none
+}

@@ -1,0 +1,64 @@
+// The files that a run writes.
+import ./ascii_grid { Layout }
+import ./drainage { Drainage }
+import ./terrain { Height, Meters }
+
+pub table Output | file_name: Str {
+  corrected      | "corrected.asc"
+  flow           | "flow.asc"
+  upstream       | "upstream.asc"
+  catchments     | "catchments.asc"
+  outlets        | "outlets.csv"
+}
+
+pub data Results { layout: Layout, drainage: Drainage }
+
+const usual_no_data = -9999
+
+// Passes one file's contents to `add`, a piece at a time.
+pub fn Results.write<E>(self, output: Output, add: fn([u8]) fails E) {
+  match output {
+    :corrected => @write_heights(add)
+    :flow => @write_numbers(cell => Int(@drainage.directions[cell]?.code else 0), add)
+    :upstream => @write_numbers(cell => @drainage.upstream_counts[cell], add)
+    :catchments => @write_numbers(cell => @outlet_number(cell), add)
+    :outlets => @write_outlets(add)
+  }
+}
+
+fn Results.outlet_number(self, cell: Size) -> Int {
+  1 + (@drainage.catchments[cell] else panic("every cell that has data is in a catchment"))
+}
+
+// The input's marker won't do, since rounding or filling may give a cell that very height.
+fn no_data_marker(heights: [Height?]) -> Int {
+  if heights.has(Height(usual_no_data * 1000)) { -9_999_999 } else { usual_no_data }
+}
+
+fn Results.write_heights<E>(self, add: fn([u8]) fails E) {
+  heights = @drainage.terrain.heights
+  ascii_grid.write(
+    @layout,
+    no_data_marker(heights),
+    cell => heights[cell].map(height => Meters.units(height).text()),
+    add,
+  )
+}
+
+// `number_at` is only asked about the cells that have data.
+fn Results.write_numbers<E>(self, number_at: fn(Size) -> Int, add: fn([u8]) fails E) {
+  heights = @drainage.terrain.heights
+  ascii_grid.write(@layout, usual_no_data, cell => heights[cell].map(_ => "{number_at(cell)}"), add)
+}
+
+fn Results.write_outlets<E>(self, add: fn([u8]) fails E) {
+  add("outlet,kind,row,column,x,y,cells,area\n")
+  columns = @layout.shape.columns
+  for position, cell in @drainage.outlets {
+    kind = if @drainage.terrain.is_sink[cell] { "sink" } else { "edge" }
+    (x, y) = @layout.center(cell)
+    size = @drainage.catchment_sizes[position]
+    add("{position + 1},{kind},{cell / columns + 1},{cell % columns + 1},")
+    add("{x.to_fixed(3)},{y.to_fixed(3)},{size},{@layout.area(size).to_fixed(3)}\n")
+  }
+}
