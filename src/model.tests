@@ -64,3 +64,12 @@ pub fn course(terrain: Terrain, codes: [u8], start: Int) -> List<Int>? {
 
   if is_way_out(terrain, cell) { cells } else { none }
 }
+
+// Returns the lowest height that the rules allow for each cell.
+pub fn floors(terrain: Terrain, max_depth: Int) -> List<Int?> {
+  List.filled_by(terrain.heights.size, cell => {
+    terrain.heights[cell].map(
+      height => Int(height) - if terrain.is_protected[cell] { 0 } else { max_depth }
+    )
+  })
+}

@@ -6,6 +6,9 @@ pub type Height = i32 where -1_000_000_000 <= it <= 1_000_000_000
 
 pub type Meters = Decimal(3)
 
+// A limit on cuts, in millimeters. No two heights are further apart than the largest.
+pub type Depth = Int where 0 <= it <= 2_000_000_000
+
 // Rounds to the nearest millimeter. Returns none if that's out of range.
 pub fn height_of(meters: F64) -> Height? { Height.of(try (meters * 1000.0).round().to_int()) }
 
@@ -70,4 +73,10 @@ pub fn Terrain.is_edge(self, cell: Size) -> Bool {
 // Whether water may leave the terrain at this cell.
 pub fn Terrain.is_exit(self, cell: Size) -> Bool {
   @heights[cell] is not none and (@is_sink[cell] or @is_edge(cell))
+}
+
+// Returns the lowest height that carving may give a cell, or none if it has no data.
+pub fn Terrain.floor(self, cell: Size, max_depth: Depth) -> Int? {
+  height = Int(try @heights[cell])
+  if @is_protected[cell] { height } else { height - max_depth }
 }
