@@ -73,3 +73,28 @@ pub fn floors(terrain: Terrain, max_depth: Int) -> List<Int?> {
     )
   })
 }
+
+// Returns the least total height that has to go for a level channel to lead from the pit to lower
+// ground or a way out, or none if the limits allow no channel.
+pub fn least_cut(terrain: Terrain, max_depth: Int, pit: Int, level: Int) -> Int? {
+  heights = millimeters(terrain)
+  allowed = floors(terrain, max_depth)
+  var costs = List<Int?>.filled(heights.size, none)
+  loop {
+    before = copy costs
+    for cell, height in heights {
+      if height is some(ground) and allowed[cell] is some(floor) and floor <= level {
+        is_end = ground < level and cell != pit or is_way_out(terrain, cell)
+        onward = if is_end {
+          some(0)
+        } else {
+          around(terrain, cell).filter_map(next => costs[next]).min()
+        }
+
+        costs[cell] = onward.map(cost => cost + max(ground - level, 0))
+      }
+    }
+
+    if costs == before { return costs[pit] }
+  }
+}

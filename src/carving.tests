@@ -1,0 +1,93 @@
+import ./drainage { Drainage }
+import ./legacy
+import ./model
+import ./samples { drawn, rough }
+
+const wall = "99 99 99 99 99 99 99"
+
+// Corrects a valley that's one cell wide and seven long, and returns its heights.
+fn valley(row: Str, max_depth: Depth) -> Text {
+  heights = correct(drawn([wall, row, wall]), max_depth).heights[7..14]
+  heights.map(height => if height is some(known) { "{known}" } else { "." }).join(" ")
+}
+
+test valley {
+  // A road is cut through, at exactly the limit.
+  "20 8 3 7 6 2 1", 4  => "20 8 3 3 3 2 1"
+
+  // Where that would be too deep, the hollow is filled until the cut isn't.
+  "20 8 3 7 6 2 1", 3  => "20 8 4 4 4 2 1"
+  "20 8 3 7 6 2 1", 0  => "20 8 7 7 6 2 1"
+
+  // A protected road is never cut, though the bank beyond it is.
+  "20 8 3 5p 6 2 1", 4 => "20 8 5 5 5 2 1"
+
+  // The least height in all wins, and not the shallowest or the shortest cut.
+  "0 8 3 5 5 5 0", 9   => "0 3 3 5 5 5 0"
+  "0 10 3 5 5 5 0", 9  => "0 10 3 3 3 3 0"
+
+  // A pit may drain into a lower one, and a channel may cut the edge.
+  "20 5 6 2 4 4 4", 9  => "20 5 5 2 2 2 2"
+
+  // A real sink is kept, and takes the water of a pit beside it.
+  "20 5 6 2s 4 4 4", 9 => "20 5 5 2 4 4 4"
+}
+
+test "a channel goes round a protected cell" {
+  expect correct(
+    drawn(["99 99 99 99 99", "99 3 4p 2 1", "99 99 6 99 99", "99 99 99 99 99"]),
+    5,
+  ).heights == drawn(["99 99 99 99 99", "99 3 4 2 1", "99 99 3 99 99", "99 99 99 99 99"]).heights
+}
+
+test "the furthest heights and the largest limit don't overflow" {
+  top = "1000000000 1000000000 1000000000"
+  survey = drawn([top, "1000000000 -1000000000 1000000000", top])
+  expect correct(survey, 2_000_000_000).heights.count(height => height == -1_000_000_000) == 2
+}
+
+type SmallDepth = Depth where it <= 12
+
+test "every drop drains the corrected terrain, within the limits" (
+  seed: u64,
+  max_depth: SmallDepth,
+) {
+  survey = rough(seed)
+  corrected = correct(survey, max_depth)
+  codes = legacy.flow_codes(corrected)
+  expect Drainage(corrected, codes) succeeds
+
+  floors = model.floors(survey, max_depth)
+  lowest_drained = model.spill_levels(survey, floors)
+  old_filling = legacy.filled_heights(survey)
+  for cell, before in survey.heights {
+    expect (corrected.heights[cell] is none) == (before is none)
+    (some(was), some(now)) = (before, corrected.heights[cell]) else continue
+    expect model.course(corrected, codes, cell) is not none
+    expect floors[cell] is some(floor) and now >= floor
+    expect now <= was or lowest_drained[cell] == Int(now)
+    expect old_filling[cell] is some(filled) and now <= filled
+  }
+}
+
+test "ground that already drains is left as it is" (seed: u64, max_depth: SmallDepth) {
+  for drained in [correct(rough(seed), 0), correct(rough(seed), max_depth)] {
+    expect correct(drained, max_depth) == drained
+  }
+}
+
+test "a lone pit gets the cheapest channel that there is" (seed: u64, max_depth: SmallDepth) {
+  drained = Terrain { ..rough(seed), heights: legacy.filled_heights(rough(seed)) }
+  for pit in 0..drained.heights.size by 7 {
+    var survey = copy drained
+    survey.heights[pit] = Height((survey.heights[pit] else continue) - 6)
+    after = model.millimeters(correct(survey, max_depth))
+
+    var cut = 0
+    for cell, before in model.millimeters(survey) {
+      cut += max((before else 0) - (after[cell] else 0), 0)
+    }
+
+    expect model.least_cut(survey, max_depth, pit, after[pit] else panic("it has data")) == cut
+  }
+}
