@@ -1,23 +1,30 @@
-// drain TERRAIN --out FOLDER
+// drain TERRAIN --out FOLDER [--max-depth METERS]
 //
 // Removes the false hollows from an elevation grid, and saves it with its flow and catchments.
 import cli
 import glue
 import io
 import system
-import ./ascii_grid { Grid }
+import ./ascii_grid { Grid, Layout }
+import ./carving
 import ./drainage { BadFlow, Drainage }
 import ./legacy
 import ./results { Output, Results }
-import ./terrain { Terrain, height_of }
+import ./summary
+import ./terrain { Depth, Meters, Terrain, height_of }
+
+type DepthInMeters = Meters where 0 <= it <= 2_000_000
 
 // Removes the false hollows from an ESRI ASCII elevation grid, and finds its catchments.
 data Options {
   terrain: cli.File,
-  out: cli.File,  // the folder for the results
+  out: cli.File,                 // the folder for the results
+  max_depth: DepthInMeters = 2,  // how far carving may lower a cell
 }
 
-Options is cli.Cli { terrain as "TERRAIN", out as "--out FOLDER" }
+Options is cli.Cli {
+  terrain as "TERRAIN", out as "--out FOLDER", max_depth as "--max-depth METERS"
+}
 
 // The ways that a run can fail. Each one holds the message for the user.
 type Failure = old_module(Text) | bad_input(Text) | write_failed(Text)
@@ -41,10 +48,12 @@ fn refuse_to_overwrite(input: cli.File, folder: Path) {
   }
 }
 
-fn drain(survey: Terrain) -> Drainage {
-  corrected = Terrain { ..survey, heights: legacy.filled_heights(survey) }
+fn drain(layout: Layout, survey: Terrain, max_depth: Depth) -> Results {
+  corrected = carving.correct(survey, max_depth)
   codes = legacy.flow_codes(corrected)
-  Drainage(corrected, codes)
+  drainage = Drainage(corrected, codes)
+  report = summary.report(survey.heights, legacy.filled_heights(survey), drainage)
+  Results { layout, drainage, report }
 }
 
 // An earlier run's files go first, so a run that stops partway can't leave a mix of the two.
@@ -60,15 +69,20 @@ fn save(results: Results, folder: Path) {
 fn run(options: Options) {
   refuse_to_overwrite(options.terrain, options.out.path())
   Grid { layout, cells } = read_grid(options.terrain, height_of)
-  drainage = drain(Terrain(layout.shape, cells)) catch e {
+  survey = Terrain(layout.shape, cells)
+  results = drain(layout, survey, options.max_depth.units) catch e {
     fail Failure.old_module(match e {
       glue.LibraryError(error) => "the old module failed: {error.message}"
       BadFlow(bad) => "the flow traced from {layout.shape.describe(bad.cell)} {bad.fault.message}"
     })
   }
 
-  save(Results { layout, drainage }, options.out.path()) catch e {
+  save(results, options.out.path()) catch e {
     fail Failure.write_failed("the results are incomplete: {e.unquoted()}")
+  }
+
+  io.with_stdout(add => add(results.report)) catch e {
+    fail Failure.write_failed("the results are saved, but the summary wasn't printed: {e}")
   }
 }
 

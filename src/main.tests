@@ -21,12 +21,43 @@ fn refused(message: Str) -> CommandResult {
 
 test "a dammed stream is drained to the edge" with scenarios {
   with_tool(() => {
-    expect run_command("road.asc --out new/out") == CommandResult {}
-    expect stream_row("new/out/corrected.asc") == "6.000 4.500 4.500 4.500 2.000 1.000"
+    report = """
+      cells with data: 18
+      outlets: 1
+
+      height altered by       cells        total (m)  largest (m)
+      old filling                 2            2.000        1.500
+      new method                  1            1.500        1.500
+        carving                   1            1.500        1.500
+        fallback filling          0            0.000        0.000
+
+      """
+    expect run_command("road.asc --out new/out") == CommandResult { stdout: report }
+    expect read_file("new/out/summary.txt") == report
+    expect stream_row("new/out/corrected.asc") == "6.000 4.000 3.000 3.000 2.000 1.000"
     expect stream_row("new/out/flow.asc") == "1 1 1 1 1 0"
     expect stream_row("new/out/catchments.asc") == "1 1 1 1 1 1"
     expect read_file("new/out/outlets.csv")
       == "outlet,kind,row,column,x,y,cells,area\n1,edge,2,6,11.000,3.000,18,72.000\n"
+  })
+}
+
+test "the depth limit is in meters, and 0 gives the old filling" with scenarios {
+  with_tool(() => {
+    expect run_command("road.asc --out out --max-depth 1.25").exit_code == 0
+    expect stream_row("out/corrected.asc") == "6.000 4.000 3.250 3.250 2.000 1.000"
+    expect run_command("road.asc --out out --max-depth 0").exit_code == 0
+    expect stream_row("out/corrected.asc") == "6.000 4.500 4.500 4.500 2.000 1.000"
+    for depth in ["-1", "0.0005", "2000001", "deep"] {
+      expect run_command("road.asc --out out --max-depth={depth}").exit_code == 2
+    }
+  })
+}
+
+test "a grid with no data at all has no outlets" with scenarios {
+  with_tool(() => {
+    write_file("sea.asc", header + "-9999 ".repeat(18))
+    expect run_command("sea.asc --out out").stdout.starts_with("cells with data: 0\noutlets: 0\n")
   })
 }
 

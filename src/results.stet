@@ -3,15 +3,17 @@ import ./ascii_grid { Layout }
 import ./drainage { Drainage }
 import ./terrain { Height, Meters }
 
+// They're saved in this order, so a folder that has the summary has them all.
 pub table Output | file_name: Str {
   corrected      | "corrected.asc"
   flow           | "flow.asc"
   upstream       | "upstream.asc"
   catchments     | "catchments.asc"
   outlets        | "outlets.csv"
+  summary        | "summary.txt"
 }
 
-pub data Results { layout: Layout, drainage: Drainage }
+pub data Results { layout: Layout, drainage: Drainage, report: Text }
 
 const usual_no_data = -9999
 
@@ -23,6 +25,7 @@ pub fn Results.write<E>(self, output: Output, add: fn([u8]) fails E) {
     :upstream => @write_numbers(cell => @drainage.upstream_counts[cell], add)
     :catchments => @write_numbers(cell => @outlet_number(cell), add)
     :outlets => @write_outlets(add)
+    :summary => add(@report)
   }
 }
 

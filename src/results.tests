@@ -4,7 +4,7 @@ const position = "ncols 3\nnrows 2\nxllcorner 100\nyllcorner 200\ncellsize 2\n"
 
 fn file(output: Output, rows: [Str]) -> Text {
   layout = ascii_grid.parse("{position}0 0 0 0 0 0", number => some(number)).layout
-  results = Results { layout, drainage: Drainage(drawn(rows), [0, 16, 255, 64, 1, 0]) }
+  results = Results { layout, drainage: Drainage(drawn(rows), [0, 16, 255, 64, 1, 0]), report: "" }
   var bytes = List<u8>()
   results.write(output, piece => bytes.extend(piece))
   bytes.utf8_lossy()

@@ -12,7 +12,8 @@ cellsize 2
 6 4 3 4.5 2 1
 9 9 9 9 9 9
 END
-"$PROGRAM" road.asc --out out
+"$PROGRAM" road.asc --out out > printed
+cmp printed out/summary.txt
 grep -qx '1,edge,2,6,11.000,3.000,18,72.000' out/outlets.csv
 
 # An input is known by its file, and not by how its name is spelled.
