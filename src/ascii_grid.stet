@@ -36,6 +36,16 @@ pub fn Layout.center(self, cell: Size) -> (F64, F64) {
 
 pub fn Layout.area(self, cell_count: Size) -> F64 { F64(cell_count) * @cell_size * @cell_size }
 
+// Whether two grids' cells lie on each other, to a hundredth of a cell, since tools round headers.
+pub fn Layout.lines_up_with(self, other: Layout) -> Bool {
+  @shape == other.shape and [0, @shape.size() - 1].all(corner => {
+    (x, y) = @center(corner)
+    (other_x, other_y) = other.center(corner)
+    offsets = [x - other_x, y - other_y, @cell_size - other.cell_size]
+    offsets.all(offset => offset.abs() <= @cell_size / 100.0)
+  })
+}
+
 // `convert` returns none for a number that's out of range.
 pub fn parse<T: Plain>(contents: [u8], convert: fn(F64) -> T?) -> Grid<T> {
   (header, body) = split_header(contents.strip_prefix("\u{feff}") else contents)

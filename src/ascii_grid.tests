@@ -36,6 +36,19 @@ test "any number may stand for no data, and -9999 does by default" {
   expect read("{header}-9999.0 1 2 3").cells == [none, 1.0, 2.0, 3.0]
 }
 
+fn lines_up_after(from: Str, to: Str) -> Bool {
+  read("{header}0 0 0 0").layout.lines_up_with(read("{header.replace(from, to)}0 0 0 0").layout)
+}
+
+test lines_up_after {
+  "xllcorner 100.50", "xllcenter 100.75" => true
+  "100.50", "100.500001"                 => true
+  "100.50", "100.6"                      => false
+  "-20", "-19.9"                         => false
+  "size 0.5", "size 0.504"               => false
+  "ncols 2\nnrows 2", "ncols 4\nnrows 1" => false
+}
+
 test refusal {
   ""                                      => "the header has no ncols"
   "{header}1 2 3"                         => "it ends after 3 of 4 cells"

@@ -1,4 +1,4 @@
-// drain TERRAIN --out FOLDER [--max-depth METERS]
+// drain TERRAIN --out FOLDER [--max-depth METERS] [--protected GRID] [--sinks GRID]
 //
 // Removes the false hollows from an elevation grid, and saves it with its flow and catchments.
 import cli
@@ -20,10 +20,16 @@ data Options {
   terrain: cli.File,
   out: cli.File,                 // the folder for the results
   max_depth: DepthInMeters = 2,  // how far carving may lower a cell
+  protected: cli.File?,          // a grid that's nonzero where carving may not cut
+  sinks: cli.File?,              // a grid that's nonzero where water really goes underground
 }
 
 Options is cli.Cli {
-  terrain as "TERRAIN", out as "--out FOLDER", max_depth as "--max-depth METERS"
+  terrain as "TERRAIN",
+  out as "--out FOLDER",
+  max_depth as "--max-depth METERS",
+  protected as "--protected GRID",
+  sinks as "--sinks GRID"
 }
 
 // The ways that a run can fail. Each one holds the message for the user.
@@ -34,6 +40,29 @@ fn read_grid<T: Plain>(file: cli.File, convert: fn(F64) -> T?) -> Grid<T> {
   ascii_grid.parse(contents, convert) catch e {
     fail Failure.bad_input("{file.text()}: {e.message}")
   }
+}
+
+// Returns whether each of the terrain's cells is marked. With no file, none is.
+fn read_mask(file: cli.File?, layout: Layout) -> List<Bool> {
+  named = file else return List.filled(layout.shape.size(), false)
+  mask = read_grid(named, number => if number.is_nan() { none } else { some(number != 0.0) })
+  if not layout.lines_up_with(mask.layout) {
+    fail Failure.bad_input("{named.text()}: its cells don't line up with the terrain's")
+  }
+
+  mask.cells.map(is_marked => is_marked == true)
+}
+
+fn read_survey(options: Options) -> (Layout, Terrain) {
+  Grid { layout, cells } = read_grid(options.terrain, height_of)
+  survey = Terrain {
+    shape: layout.shape,
+    heights: cells,
+    is_protected: read_mask(options.protected, layout),
+    is_sink: read_mask(options.sinks, layout),
+  }
+
+  (layout, survey)
 }
 
 fn refuse_to_overwrite(input: cli.File, folder: Path) {
@@ -67,9 +96,11 @@ fn save(results: Results, folder: Path) {
 }
 
 fn run(options: Options) {
-  refuse_to_overwrite(options.terrain, options.out.path())
-  Grid { layout, cells } = read_grid(options.terrain, height_of)
-  survey = Terrain(layout.shape, cells)
+  for input in [some(options.terrain), options.protected, options.sinks] {
+    if input is some(file) { refuse_to_overwrite(file, options.out.path()) }
+  }
+
+  (layout, survey) = read_survey(options)
   results = drain(layout, survey, options.max_depth.units) catch e {
     fail Failure.old_module(match e {
       glue.LibraryError(error) => "the old module failed: {error.message}"

@@ -54,6 +54,45 @@ test "the depth limit is in meters, and 0 gives the old filling" with scenarios 
   })
 }
 
+// Returns a mask that has this row for the stream.
+fn mask(row: Str) -> Text { "{header}0 0 0 0 0 0\n{row}\n0 0 0 0 0 0\n" }
+
+test "a protected road isn't cut, and a mask's missing cells aren't marked" with scenarios {
+  with_tool(() => {
+    write_file("keep.asc", mask("0 0 0 {each("1", "-0.0001", "5e9")} 0 0"))
+    expect run_command("road.asc --out out --protected keep.asc").exit_code == 0
+
+    // The west edge can be cut by 2 m, so the hollow drains that way.
+    expect stream_row("out/corrected.asc") == "4.000 4.000 4.000 4.500 2.000 1.000"
+
+    write_file("keep.asc", mask("0 0 0 -9999 0 0"))
+    expect run_command("road.asc --out out --protected keep.asc").exit_code == 0
+    expect stream_row("out/corrected.asc") == "6.000 4.000 3.000 3.000 2.000 1.000"
+  })
+}
+
+test "a real sink keeps its hollow, and has a catchment of its own" with scenarios {
+  with_tool(() => {
+    write_file("sinks.asc", mask("0 0 1 0 0 0"))
+    expect run_command("road.asc --out out --sinks sinks.asc").exit_code == 0
+    expect stream_row("out/corrected.asc") == "6.000 4.000 3.000 4.500 2.000 1.000"
+    expect read_file("out/outlets.csv") == """
+      outlet,kind,row,column,x,y,cells,area
+      1,sink,2,3,5.000,3.000,9,36.000
+      2,edge,2,6,11.000,3.000,9,36.000
+
+      """
+  })
+}
+
+test "a mask of some other place is refused" with scenarios {
+  with_tool(() => {
+    write_file("far.asc", mask("0 0 1 0 0 0").replace("xllcorner 0", "xllcorner 2"))
+    expect run_command("road.asc --out out {each("--sinks", "--protected")} far.asc")
+      == refused("far.asc: its cells don't line up with the terrain's")
+  })
+}
+
 test "a grid with no data at all has no outlets" with scenarios {
   with_tool(() => {
     write_file("sea.asc", header + "-9999 ".repeat(18))
@@ -74,7 +113,7 @@ test "input that can't be used is refused" with scenarios {
 test "an input is never overwritten" with scenarios {
   with_tool(() => {
     write_file("flow.asc", road)
-    expect run_command("flow.asc --out .")
+    expect run_command("{each("", "road.asc --sinks", "road.asc --protected")} flow.asc --out .")
       == refused("flow.asc: the results would overwrite this input")
     expect read_file("flow.asc") == road
   })

@@ -54,14 +54,6 @@ pub data Terrain {
     is_protected.size == heights.size,
     is_sink.size == heights.size
 
-// Returns a terrain that has no protected cells and no sinks.
-pub fn Terrain.new(shape: Shape, take heights: List<Height?>) -> Terrain {
-  require heights.size == shape.size()
-
-  unmarked = List.filled(heights.size, false)
-  Terrain { shape, heights, is_protected: unmarked, is_sink: unmarked }
-}
-
 // A cell is on the edge if it's on the grid's border, or next to a cell that has no data.
 pub fn Terrain.is_edge(self, cell: Size) -> Bool {
   Direction.all.any(direction => {
