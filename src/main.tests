@@ -134,3 +134,23 @@ test "nothing is saved if the old module traces a wrong flow" with scenarios {
 test "two runs into one folder act as if one ran after the other" with scenarios {
   with_tool(() => check_concurrent("road.asc --out out", "slope.asc --out out"))
 }
+
+fn saved(folder: Str) -> List<Text?> {
+  Output.all.map(output => read_file("{folder}/{output.file_name}"))
+}
+
+test "whatever fails, a folder has whole files from one run, and a summary only with them all"
+    with scenarios {
+  with_tool(() => {
+    expect run_command("road.asc --out expected").exit_code == 0
+    expect run_command("slope.asc --out out").exit_code == 0
+    runs = [saved("out"), saved("expected")]
+
+    exit_code = simulate(() => run_command("road.asc --out out").exit_code)
+
+    files = saved("out")
+    count = files.count(file => file is not none)
+    expect runs.any(run => files[..count] == run[..count])
+    if exit_code == 0 { expect files == runs[1] }
+  })
+}
