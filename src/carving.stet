@@ -6,14 +6,40 @@
 import ./fallback
 import ./terrain { Depth, Direction, Height, Terrain }
 
+// Whether the rules let a cell of the survey end up at this height.
+pub spec fn is_allowed(survey: Terrain, max_depth: Int, cell: Int, height: Int) -> Bool {
+  0 <= cell < survey.heights.size
+    and survey.heights[cell] is some(surveyed)
+    and surveyed - height <= max_depth
+    and not (survey.is_protected[cell] and height < surveyed)
+}
+
+// The same cells have data as in the survey, and each has a height that's allowed.
+pub spec fn keeps_limits(survey: Terrain, max_depth: Int, heights: [Height?]) -> Bool {
+  heights.size == survey.heights.size and every cell in 0..heights.size {
+    if heights[cell] is some(height) {
+      is_allowed(survey, max_depth, cell, height)
+    } else {
+      survey.heights[cell] is none
+    }
+  }
+}
+
 // Returns the terrain with a way out from every cell that never goes uphill.
 pub fn correct(survey: Terrain, max_depth: Depth) -> Terrain {
+  claim keeps_limits(survey, max_depth, result.heights)
+  claim result.shape == survey.shape and result.is_sink == survey.is_sink
+
   var heights = fallback.fill_too_deep(survey, max_depth)
   var is_drained = List.filled(heights.size, false), search = Search(heights.size)
   for pit in find_pits(survey, heights) {
+    invariant keeps_limits(survey, max_depth, heights)
+
     if is_drained[pit.cell] { continue }
 
     for cell in search.cheapest_channel(survey, max_depth, heights, is_drained, pit) {
+      invariant keeps_limits(survey, max_depth, heights)
+
       if heights[cell] is some(height) and height > pit.level { heights[cell] = pit.level }
     }
 
@@ -98,9 +124,15 @@ fn Search.cheapest_channel(
   is_drained: [Bool],
   pit: Pit,
 ) -> List<Size> {
+  claim every cell in result { is_allowed(survey, max_depth, cell, pit.level) }
+
   @clear()
   @reach(Step { cell: pit.cell, previous: none }, 0)
   while @frontier.pop(is_cheaper) is some(best) {
+    invariant every step in @steps {
+      step.previous is none or is_allowed(survey, max_depth, step.cell, pit.level)
+    }
+
     cell = @steps[best.step].cell
     is_below_pit = heights[cell] is some(height) and height < pit.level
     if is_below_pit or is_drained[cell] or survey.is_exit(cell) {
@@ -108,6 +140,10 @@ fn Search.cheapest_channel(
     }
 
     for direction in Direction.all {
+      invariant every step in @steps {
+        step.previous is none or is_allowed(survey, max_depth, step.cell, pit.level)
+      }
+
       next = survey.shape.neighbor(cell, direction) else continue
       height = heights[next] else continue
       can_cut = survey.floor(next, max_depth) is some(floor) and floor <= pit.level
@@ -124,6 +160,10 @@ fn Search.cheapest_channel(
 }
 
 fn channel(steps: [Step], last: Size) -> List<Size> {
+  claim every cell in result {
+    any step in steps { step.previous is not none and step.cell == cell }
+  }
+
   var cells = List<Size>(), at = last
   while steps[at].previous is some(previous) {
     cells.push(steps[at].cell)

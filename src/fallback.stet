@@ -7,6 +7,17 @@ data Shore { level: Int, cell: Size }
 
 fn is_lower(a: Shore, b: Shore) -> Bool { a.level < b.level }
 
+// The same cells have data, and none is lower.
+pub spec fn only_raises(before: [Height?], after: [Height?]) -> Bool {
+  after.size == before.size and every cell in 0..before.size {
+    if before[cell] is some(was) {
+      after[cell] is some(now) and now >= was
+    } else {
+      after[cell] is none
+    }
+  }
+}
+
 // Raises each cell just enough that a channel within the limits can drain it.
 //
 // Imagine every cell cut down to its floor, and flood that ground from the exits. No channel can
@@ -14,6 +25,8 @@ fn is_lower(a: Shore, b: Shore) -> Bool { a.level < b.level }
 // the search for a channel never has to fail, which would mean visiting a whole hollow for each
 // pit.
 pub fn fill_too_deep(survey: Terrain, max_depth: Depth) -> List<Height?> {
+  claim only_raises(survey.heights, result)
+
   var heights = copy survey.heights
   var is_reached = List.filled(heights.size, false), shore = Heap<Shore>()
   for cell in 0..heights.size {
@@ -24,7 +37,11 @@ pub fn fill_too_deep(survey: Terrain, max_depth: Depth) -> List<Height?> {
   }
 
   while shore.pop(is_lower) is some(lowest) {
+    invariant only_raises(survey.heights, heights)
+
     for direction in Direction.all {
+      invariant only_raises(survey.heights, heights)
+
       cell = survey.shape.neighbor(lowest.cell, direction) else continue
       if is_reached[cell] { continue }
       floor = survey.floor(cell, max_depth) else continue
