@@ -2,6 +2,8 @@
 // proved about the C code, so a Drainage only exists for directions that passed every check here.
 import ./terrain { Direction, Terrain }
 
+part drainage_rules
+
 pub type Drainage {
   pub readonly terrain: Terrain,
   pub readonly directions: List<Direction?>,  // none at an outlet, and where there's no data
@@ -10,6 +12,18 @@ pub type Drainage {
   pub readonly catchment_sizes: List<Size>,  // for each outlet, in cells
   pub readonly upstream_counts: List<Size>,  // the cells that drain through each, with itself
 }
+  claim @directions.size == @terrain.heights.size and @catchments.size == @directions.size
+  // Every cell that has data drains to its catchment's outlet, and no other cell is in a catchment.
+  claim every cell in 0..@catchments.size {
+    (@catchments[cell] is none) == (@terrain.heights[cell] is none)
+  }
+  claim all_drain(@terrain, @directions, @outlets, @catchments)
+  // Each catchment's size is right, and they add up to the number of cells that have data.
+  claim @catchment_sizes.size == @outlets.size
+  claim every position, size in @catchment_sizes {
+    size == @catchments.count(catchment => catchment == position)
+  }
+  claim @catchment_sizes.sum() == @terrain.heights.count(height => height is not none)
 
 pub table Fault | message: Str {
   no_direction  | "has no direction"
@@ -25,6 +39,7 @@ const outlet_code: u8 = 0
 // `codes` has a Direction's code for each cell, or 0 for an outlet.
 pub fn Drainage.new(take terrain: Terrain, codes: [u8]) -> Drainage {
   require codes.size == terrain.heights.size
+  claim if succeeds { result.terrain == old terrain }
 
   (directions, outlets) = read_codes(terrain, codes)
   (catchments, order) = find_catchments(terrain, directions, outlets)
@@ -35,6 +50,11 @@ pub fn Drainage.new(take terrain: Terrain, codes: [u8]) -> Drainage {
 
 // Returns each cell's direction, and the outlets.
 fn read_codes(terrain: Terrain, codes: [u8]) -> (List<Direction?>, List<Size>) {
+  claim if succeeds {
+    result.0.size == codes.size
+      and every outlet in result.1 { is_outlet(terrain, result.0, outlet) }
+  }
+
   var directions = List<Direction?>(), outlets = List<Size>()
   for cell, code in codes {
     if terrain.heights[cell] is none {
@@ -67,22 +87,65 @@ fn find_catchments(
   directions: [Direction?],
   outlets: [Size],
 ) -> (List<Size?>, List<Size>) {
+  proved require directions.size == terrain.heights.size
+  proved require every outlet in outlets { is_outlet(terrain, directions, outlet) }
+  claim if succeeds {
+    result.0.size == directions.size
+      and all_drain(terrain, directions, outlets, result.0)
+      and every cell in 0..directions.size {
+        (result.0[cell] is none) == (terrain.heights[cell] is none)
+      }
+  }
+
   var catchments = List<Size?>.filled(directions.size, none), order = copy outlets
-  for position, outlet in outlets { catchments[outlet] = position }
+  for position, outlet in outlets {
+    invariant all_drain(terrain, directions, outlets, catchments)
+    invariant every at in 0..catchments.size {
+      if terrain.heights[at] is none { catchments[at] is none }
+    }
+
+    proof outlet_drains(terrain, directions, outlet)
+    catchments[outlet] = position
+  }
 
   var path = List<Size>()
   for start, height in terrain.heights {
+    invariant all_drain(terrain, directions, outlets, catchments)
+    invariant every at in 0..catchments.size {
+      if terrain.heights[at] is none { catchments[at] is none }
+    }
+
+    invariant every at in 0..start { terrain.heights[at] is none or catchments[at] is not none }
+    invariant path.is_empty()
+
     if height is none { continue }
 
     // Follow the water to a cell whose catchment is known, and then hand that back up the path.
     var cell: Size = start
     while catchments[cell] is none {
+      invariant leads_to(terrain, directions, path, cell)
+      invariant if path.is_empty() { cell == start } else { path[0] == start }
+
       if path.size == directions.size { fail BadFlow { cell, fault: :loops } }
       path.push(cell)
       cell = downstream(terrain, directions, cell) else fail BadFlow { cell, fault: :not_downhill }
     }
 
     while path.pop() is some(above) {
+      invariant all_drain(terrain, directions, outlets, catchments)
+      invariant every at in 0..catchments.size {
+        if terrain.heights[at] is none { catchments[at] is none }
+      }
+
+      invariant every at in 0..start { terrain.heights[at] is none or catchments[at] is not none }
+      invariant leads_to(terrain, directions, path, cell)
+      invariant if path.is_empty() { cell == start } else { path[0] == start }
+      invariant catchments[cell] is not none
+
+      proof if catchments[cell] is some(position) {
+        drains_through(terrain, directions, above, cell, outlets[position])
+      }
+
       catchments[above] = catchments[cell]
       order.push(above)
       cell = above
@@ -93,6 +156,13 @@ fn find_catchments(
 }
 
 fn count_catchments(catchments: [Size?], outlet_count: Size) -> List<Size> {
+  claim result.size == outlet_count
+  claim every position, size in result {
+    size == catchments.count(catchment => catchment == position)
+  }
+
+  claim result.sum() == catchments.count(catchment => catchment is not none)
+
   var sizes = List.filled(outlet_count, Size(0))
   for catchment in catchments {
     if catchment is some(position) { sizes[position] += 1 }

@@ -78,6 +78,12 @@ fn refuse_to_overwrite(input: cli.File, folder: Path) {
 }
 
 fn drain(layout: Layout, survey: Terrain, max_depth: Depth) -> Results {
+  claim if succeeds {
+    carving.keeps_limits(survey, max_depth, result.drainage.terrain.heights)
+  }
+
+  claim if succeeds { result.drainage.terrain.is_sink == survey.is_sink }
+
   corrected = carving.correct(survey, max_depth)
   codes = legacy.flow_codes(corrected)
   drainage = Drainage(corrected, codes)

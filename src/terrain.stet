@@ -36,8 +36,27 @@ pub fn Shape.describe(self, cell: Size) -> Text {
   "row {cell / @columns + 1}, column {cell % @columns + 1}"
 }
 
+pub spec fn Shape.is_on_border(self, cell: Int) -> Bool {
+  cell / @columns == 0
+    or cell / @columns == @rows - 1
+    or cell % @columns == 0
+    or cell % @columns == @columns - 1
+}
+
+pub spec fn Shape.are_touching(self, a: Int, b: Int) -> Bool {
+  -1 <= a / @columns - b / @columns <= 1 and -1 <= a % @columns - b % @columns <= 1
+}
+
 // Returns none if the step leaves the grid.
 pub fn Shape.neighbor(self, cell: Size, direction: Direction) -> Size? {
+  require @size() <= 1 << 56  // A header can describe a larger grid, but no list can hold one.
+  claim never panics
+  claim if result is some(next) { next < @size() and @are_touching(cell, next) }
+  claim if result is some(next) {
+    next / @columns == cell / @columns + direction.row_step
+      and next % @columns == cell % @columns + direction.column_step
+  }
+
   row = cell / @columns + direction.row_step
   column = cell % @columns + direction.column_step
   if 0 <= row < @rows and 0 <= column < @columns { Size(row * @columns + column) } else { none }
@@ -56,6 +75,12 @@ pub data Terrain {
 
 // A cell is on the edge if it's on the grid's border, or next to a cell that has no data.
 pub fn Terrain.is_edge(self, cell: Size) -> Bool {
+  claim never panics
+  claim if result and cell < @heights.size {
+    @shape.is_on_border(cell)
+      or any gap in 0..@heights.size { @heights[gap] is none and @shape.are_touching(cell, gap) }
+  }
+
   Direction.all.any(direction => {
     neighbor = @shape.neighbor(cell, direction) else return true
     @heights[neighbor] is none

@@ -1,0 +1,96 @@
+// What it means for a cell to drain, in the terms that the claims on Drainage use.
+part of drainage
+
+// The water at `cell` flows into `next`, which has data and isn't higher.
+spec fn flows_into(terrain: Terrain, directions: [Direction?], cell: Int, next: Int) -> Bool {
+  0 <= cell < directions.size
+    and cell < terrain.heights.size
+    and 0 <= next < terrain.heights.size
+    and directions[cell] is some(direction)
+    and terrain.shape.neighbor(cell, direction) == next
+    and terrain.heights[cell] is some(height)
+    and terrain.heights[next] is some(next_height)
+    and next_height <= height
+}
+
+// The water stops at this cell, and it's on the edge or a declared sink.
+spec fn is_outlet(terrain: Terrain, directions: [Direction?], cell: Int) -> Bool {
+  0 <= cell < directions.size
+    and cell < terrain.heights.size
+    and directions[cell] is none
+    and terrain.heights[cell] is not none
+    and (terrain.is_sink[cell] or terrain.is_edge(cell))
+}
+
+spec data Steps { count: Int }
+
+// The water stops at the outlet after this many steps.
+spec fn arrives(
+  terrain: Terrain,
+  directions: [Direction?],
+  cell: Int,
+  outlet: Int,
+  steps: Int,
+) -> Bool {
+  decreases steps
+
+  if steps <= 0 {
+    return cell == outlet and is_outlet(terrain, directions, outlet)
+  }
+
+  any next in 0..directions.size {
+    flows_into(terrain, directions, cell, next)
+      and arrives(terrain, directions, next, outlet, steps - 1)
+  }
+}
+
+// The water stops at the outlet after some number of steps, so it doesn't loop.
+spec fn drains_to(terrain: Terrain, directions: [Direction?], cell: Int, outlet: Int) -> Bool {
+  any steps: Steps { arrives(terrain, directions, cell, outlet, steps.count) }
+}
+
+// Each cell that's in a catchment drains to that catchment's outlet.
+spec fn all_drain(
+  terrain: Terrain,
+  directions: [Direction?],
+  outlets: [Size],
+  catchments: [Size?],
+) -> Bool {
+  every cell in 0..catchments.size {
+    if catchments[cell] is some(position) {
+      position < outlets.size and drains_to(terrain, directions, cell, outlets[position])
+    }
+  }
+}
+
+// Each cell of the path flows into the next, and the last into `end`.
+spec fn leads_to(terrain: Terrain, directions: [Direction?], path: [Size], end: Int) -> Bool {
+  every at in 0..path.size {
+    flows_into(terrain, directions, path[at], if at + 1 < path.size { path[at + 1] } else { end })
+  }
+}
+
+proof fn outlet_drains(terrain: Terrain, directions: [Direction?], outlet: Int) {
+  require is_outlet(terrain, directions, outlet)
+  claim drains_to(terrain, directions, outlet, outlet)
+
+  prove arrives(terrain, directions, outlet, outlet, Steps { count: 0 }.count)
+}
+
+proof fn drains_through(
+  terrain: Terrain,
+  directions: [Direction?],
+  cell: Int,
+  next: Int,
+  outlet: Int,
+) {
+  require directions.size == terrain.heights.size
+  require flows_into(terrain, directions, cell, next), drains_to(terrain, directions, next, outlet)
+  claim drains_to(terrain, directions, cell, outlet)
+
+  prove every steps: Steps {
+    if arrives(terrain, directions, next, outlet, steps.count) {
+      arrives(terrain, directions, cell, outlet, Steps { count: max(steps.count, 0) + 1 }.count)
+    }
+  }
+}
