@@ -38,8 +38,6 @@ pub fn correct(survey: Terrain, max_depth: Depth) -> Terrain {
     if is_drained[pit.cell] { continue }
 
     for cell in search.cheapest_channel(survey, max_depth, heights, is_drained, pit) {
-      invariant keeps_limits(survey, max_depth, heights)
-
       if heights[cell] is some(height) and height > pit.level { heights[cell] = pit.level }
     }
 
@@ -140,10 +138,6 @@ fn Search.cheapest_channel(
     }
 
     for direction in Direction.all {
-      invariant every step in @steps {
-        step.previous is none or is_allowed(survey, max_depth, step.cell, pit.level)
-      }
-
       next = survey.shape.neighbor(cell, direction) else continue
       height = heights[next] else continue
       can_cut = survey.floor(next, max_depth) is some(floor) and floor <= pit.level

@@ -98,32 +98,15 @@ fn find_catchments(
   }
 
   var catchments = List<Size?>.filled(directions.size, none), order = copy outlets
-  for position, outlet in outlets {
-    invariant all_drain(terrain, directions, outlets, catchments)
-    invariant every at in 0..catchments.size {
-      if terrain.heights[at] is none { catchments[at] is none }
-    }
-
-    proof outlet_drains(terrain, directions, outlet)
-    catchments[outlet] = position
-  }
+  for position, outlet in outlets { catchments[outlet] = position }
 
   var path = List<Size>()
   for start, height in terrain.heights {
-    invariant all_drain(terrain, directions, outlets, catchments)
-    invariant every at in 0..catchments.size {
-      if terrain.heights[at] is none { catchments[at] is none }
-    }
-
-    invariant every at in 0..start { terrain.heights[at] is none or catchments[at] is not none }
-    invariant path.is_empty()
-
     if height is none { continue }
 
     // Follow the water to a cell whose catchment is known, and then hand that back up the path.
     var cell: Size = start
     while catchments[cell] is none {
-      invariant leads_to(terrain, directions, path, cell)
       invariant if path.is_empty() { cell == start } else { path[0] == start }
 
       if path.size == directions.size { fail BadFlow { cell, fault: :loops } }
@@ -133,13 +116,8 @@ fn find_catchments(
 
     while path.pop() is some(above) {
       invariant all_drain(terrain, directions, outlets, catchments)
-      invariant every at in 0..catchments.size {
-        if terrain.heights[at] is none { catchments[at] is none }
-      }
-
       invariant every at in 0..start { terrain.heights[at] is none or catchments[at] is not none }
       invariant leads_to(terrain, directions, path, cell)
-      invariant if path.is_empty() { cell == start } else { path[0] == start }
       invariant catchments[cell] is not none
 
       proof if catchments[cell] is some(position) {

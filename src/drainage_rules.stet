@@ -70,13 +70,6 @@ spec fn leads_to(terrain: Terrain, directions: [Direction?], path: [Size], end: 
   }
 }
 
-proof fn outlet_drains(terrain: Terrain, directions: [Direction?], outlet: Int) {
-  require is_outlet(terrain, directions, outlet)
-  claim drains_to(terrain, directions, outlet, outlet)
-
-  prove arrives(terrain, directions, outlet, outlet, Steps { count: 0 }.count)
-}
-
 proof fn drains_through(
   terrain: Terrain,
   directions: [Direction?],

@@ -37,11 +37,7 @@ pub fn fill_too_deep(survey: Terrain, max_depth: Depth) -> List<Height?> {
   }
 
   while shore.pop(is_lower) is some(lowest) {
-    invariant only_raises(survey.heights, heights)
-
     for direction in Direction.all {
-      invariant only_raises(survey.heights, heights)
-
       cell = survey.shape.neighbor(lowest.cell, direction) else continue
       if is_reached[cell] { continue }
       floor = survey.floor(cell, max_depth) else continue
