@@ -105,6 +105,9 @@ test "input that can't be used is refused" with scenarios {
     write_file("short.asc", "{header}1 2")
     expect run_command("short.asc --out out") == refused("short.asc: it ends after 2 of 18 cells")
     expect run_command("x --out out") == refused("x: no such file or folder")
+    write_file("nan.asc", mask("0 0 nan 0 0 0"))
+    expect run_command("road.asc --out out --protected nan.asc")
+      == refused("nan.asc: the value in row 2, column 3 is out of range")
     expect run_command("road.asc").exit_code == 2
     expect read_file("out/corrected.asc") is none
   })
@@ -128,6 +131,23 @@ test "nothing is saved if the old module traces a wrong flow" with scenarios {
     }
 
     expect read_file("out/corrected.asc") is none
+  })
+}
+
+test "nothing is saved if the old module runs out of memory" with scenarios {
+  Hydro.fill.answer_next(glue.LibraryError { message: "out of memory" })
+  with_tool(() => {
+    expect run_command("road.asc --out out")
+      == CommandResult { exit_code: 1, stderr: "drain: the old module failed: out of memory\n" }
+    expect read_file("out/corrected.asc") is none
+  })
+}
+
+test "results that can't be saved end with 3" with scenarios {
+  with_tool(() => {
+    result = run_command("road.asc --out slope.asc")
+    expect result.exit_code == 3 and result.stdout == ""
+    expect read_file("slope.asc") == slope
   })
 }
 
