@@ -19,3 +19,20 @@
 5. A cell is filled only if no allowed cut could drain it, and never higher than the old module would.
 6. Ground that already drains is left as it is.
 7. My input files are never overwritten, and a folder never holds results from two different runs.
+
+## Other rules
+- Water moves to any of a cell's eight neighbors, by the steepest way down. Level is not uphill: on a
+  flat or in a channel, it takes the fewest steps to a way out.
+- A cell on the edge is an outlet only if it has no lower neighbor. A sink always is, and each cell
+  of a larger sink is an outlet of its own.
+- Protection only forbids lowering, so a protected cell in a hollow may be filled.
+- A channel may cut a sink or a cell on the edge, unless it's protected. So near the edge, a hollow
+  may drain against its valley's slope, if that's cheaper.
+- Each channel is the cheapest given those of lower pits. Together they needn't be the least possible.
+- A mark in a mask is ignored where the terrain has no data.
+- A mask has to line up with the terrain to a hundredth of a cell, and cells have to be square.
+- A height beyond 1,000 km either way is refused, since the old module keeps millimeters in 32 bits.
+- The results mark missing data with -9999, whatever the input used. If that's a real height,
+  corrected.asc uses -9999999.
+- Rows, columns and outlets count from 1, from the north-west corner.
+- An earlier run's results are removed only when the new ones are ready to be saved.
