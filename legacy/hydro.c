@@ -107,11 +107,13 @@ static uint8_t local_direction(const hydro_grid *grid, ptrdiff_t cell) {
 
   ptrdiff_t neighbors[8];
   uint8_t best = find_neighbors(grid, cell, neighbors) ? HYDRO_OUTLET : HYDRO_NO_DIRECTION;
-  double steepest = 0;
+  uint64_t steepest = 0;
   for (int d = 0; d < 8; d++) {
     if (neighbors[d] < 0) continue;
-    double drop = (double)grid->heights[cell] - grid->heights[neighbors[d]];
-    double slope = d < 4 ? drop : drop * 0.70710678118654752;
+    int64_t drop = (int64_t)grid->heights[cell] - grid->heights[neighbors[d]];
+    if (drop <= 0) continue;
+    /* A diagonal step is longer by the root of 2, so twice a slope's square is a whole number. */
+    uint64_t slope = (uint64_t)drop * drop * (d < 4 ? 2 : 1);
     if (slope > steepest) {
       steepest = slope;
       best = direction_code[d];

@@ -7,7 +7,8 @@
 #define HYDRO_NO_DATA INT32_MIN
 
 /* Every array has rows * columns items, row by row from the north-west corner. Water may leave the
- * grid at a sink, on the border, or beside a cell whose height is HYDRO_NO_DATA. */
+ * grid at a sink, on the border, or beside a cell whose height is HYDRO_NO_DATA. No two other
+ * heights may be more than 3,000,000,000 apart. */
 typedef struct {
   int rows, columns;
   const int32_t *heights;

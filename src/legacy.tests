@@ -1,6 +1,6 @@
 // These tests call the real C code, in its sandbox.
 import ./model
-import ./samples { drawn, rough }
+import ./samples { drawn, jagged, plains, rough }
 
 test "a hollow is filled to the level where it spills" {
   expect filled_heights(drawn(["9 9 9 9 9", "9 1 2 5 3", "9 9 9 9 9"]))
@@ -36,4 +36,42 @@ test "water crosses a flat to its nearest way out" {
 test "the bottom of a hollow has no direction, and nor has a gap" {
   codes = flow_codes(drawn(["9 9 9 .", "9 1 9 9", "9 9 9 9"]))
   expect codes[5] == 255 and codes[3] == 255
+}
+
+test "every cell takes its steepest way down, or else the fewest steps across its flat" (
+  seed: u64,
+) {
+  for terrain in [rough(seed), jagged(seed), plains(seed)] {
+    steps = model.steps_across_flats(terrain)
+    for cell, code in flow_codes(terrain) {
+      ways_down = model.steepest_ways(terrain, cell)
+      next = model.pointed_to(terrain, cell, code)
+      if steps[cell] is none {
+        expect code == 255
+      } else if terrain.is_sink[cell] or (steps[cell] == 0 and ways_down.is_empty()) {
+        expect code == 0
+      } else if steps[cell] == 0 {
+        expect next is some(below) and ways_down.has(below)
+      } else {
+        expect next is some(beside)
+          and terrain.heights[beside] == terrain.heights[cell]
+          and steps[beside].map(count => count + 1) == steps[cell]
+      }
+    }
+  }
+}
+
+// Two drops in each of these ratios are the nearest to a tie that drops of their size can be.
+test "the steeper of a straight and a diagonal drop wins, however close they are" {
+  (side, corner) = (each(1, 3, 5, 7), each(0, 2, 6, 8))
+  var straight = 1, diagonal = 1
+  while diagonal <= 2_000_000_000 {
+    var terrain = drawn(["0 0 0", "0 0 0", "0 0 0"])
+    terrain.heights = List<Height?>.filled(9, 1_000_000_000)
+    terrain.heights[side] = Height(1_000_000_000 - straight)
+    terrain.heights[corner] = Height(1_000_000_000 - diagonal)
+    expect model.pointed_to(terrain, 4, flow_codes(terrain)[4])
+      == if diagonal * diagonal > 2 * straight * straight { corner } else { side }
+    (straight, diagonal) = (straight + diagonal, 2 * straight + diagonal)
+  }
 }

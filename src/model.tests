@@ -44,19 +44,23 @@ pub fn spill_levels(terrain: Terrain, ground: [Int?]) -> List<Int?> {
   }
 }
 
+// Returns the neighbor that one of ESRI's codes points to, unless that's off the data.
+pub fn pointed_to(terrain: Terrain, cell: Int, code: u8) -> Int? {
+  if code is not 1 | 2 | 4 | 8 | 16 | 32 | 64 | 128 { return none }
+  columns = terrain.shape.columns
+  row = cell / columns + Int(code is 2 | 4 | 8) - Int(code is 32 | 64 | 128)
+  column = cell % columns + Int(code is 128 | 1 | 2) - Int(code is 8 | 16 | 32)
+  next = row * columns + column
+  if 0 <= column < columns and around(terrain, cell).has(next) { next } else { none }
+}
+
 // Returns the cells that a drop passes, by ESRI's codes, from this one to its outlet. Returns none
 // if it loops, goes uphill, leaves the data or stops where it may not.
 pub fn course(terrain: Terrain, codes: [u8], start: Int) -> List<Int>? {
-  columns = terrain.shape.columns
   heights = millimeters(terrain)
   var cells: List<Int> = [start], cell = start
   while codes[cell] != 0 {
-    code = codes[cell]
-    if code is not 1 | 2 | 4 | 8 | 16 | 32 | 64 | 128 { return none }
-    row = cell / columns + Int(code is 2 | 4 | 8) - Int(code is 32 | 64 | 128)
-    column = cell % columns + Int(code is 128 | 1 | 2) - Int(code is 8 | 16 | 32)
-    next = row * columns + column
-    if not 0 <= column < columns or not around(terrain, cell).has(next) { return none }
+    next = try pointed_to(terrain, cell, codes[cell])
     if cells.has(next) or (try heights[next]) > (try heights[cell]) { return none }
     cells.push(next)
     cell = next
@@ -97,4 +101,44 @@ pub fn least_cut(terrain: Terrain, max_depth: Int, pit: Int, level: Int) -> Int?
 
     if costs == before { return costs[pit] }
   }
+}
+
+// Returns the neighbors that are the steepest way down from this cell, which are several in a tie.
+pub fn steepest_ways(terrain: Terrain, cell: Int) -> List<Int> {
+  slopes = around(terrain, cell).filter_map(next => {
+    drop = Int(try terrain.heights[cell]) - (try terrain.heights[next])
+    columns = terrain.shape.columns
+    is_diagonal = next / columns != cell / columns and next % columns != cell % columns
+
+    // This is twice the slope's square, which is a whole number.
+    if drop > 0 {
+      (drop * drop * if is_diagonal { 1 } else { 2 }, next)
+    } else {
+      none
+    }
+  })
+
+  steepest = slopes.map(((slope, _)) => slope).max()
+  slopes.filter(((slope, _)) => slope == steepest).map(((_, next)) => next)
+}
+
+// Returns the fewest level steps from each cell to a way out or a way down, if there's one.
+pub fn steps_across_flats(terrain: Terrain) -> List<Int?> {
+  heights = terrain.heights
+  var steps = List.filled_by(heights.size, cell => {
+    is_end = is_way_out(terrain, cell) or not steepest_ways(terrain, cell).is_empty()
+    if heights[cell] is not none and is_end { some(0) } else { none }
+  })
+
+  for count in 1..heights.size {
+    latest = List.filled_by(heights.size, cell => cell).filter(cell => steps[cell] == count - 1)
+    if latest.is_empty() { break }
+    for cell in latest {
+      for next in around(terrain, cell) {
+        if steps[next] is none and heights[next] == heights[cell] { steps[next] = count }
+      }
+    }
+  }
+
+  steps
 }

@@ -38,3 +38,33 @@ pub fn rough(seed: u64) -> Terrain {
 
   Terrain { shape, heights, is_protected, is_sink }
 }
+
+// Returns a rough terrain in which two cells are seldom level.
+pub fn jagged(seed: u64) -> Terrain {
+  var rng = random.new(seed)
+  terrain = rough(seed)
+  Terrain {
+    ..terrain,
+    heights: terrain.heights.map(height => height.map(_ => Height(rng.below(2000) - 500))),
+  }
+}
+
+// Returns a terrain of wide flats, which a few overlapping rectangles raise and lower.
+pub fn plains(seed: u64) -> Terrain {
+  var rng = random.new(seed)
+  shape = Shape { rows: 15 + rng.below(16), columns: 15 + rng.below(16) }
+  var heights = List<Height?>.filled(shape.size(), 2)
+  for _ in 0..rng.below(8) {
+    (top, left) = (rng.below(shape.rows), rng.below(shape.columns))
+    (bottom, right) = (top + 1 + rng.below(12), left + 1 + rng.below(12))
+    height = Height(rng.below(5))
+    for row in top..min(bottom, shape.rows) {
+      for column in left..min(right, shape.columns) {
+        heights[row * shape.columns + column] = height
+      }
+    }
+  }
+
+  is_sink = List.filled_by(heights.size, _ => rng.below(500) == 0)
+  Terrain { shape, heights, is_protected: List.filled(heights.size, false), is_sink }
+}
