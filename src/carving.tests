@@ -1,7 +1,7 @@
 import ./drainage { Drainage }
 import ./legacy
 import ./model
-import ./samples { drawn, rough }
+import ./samples { drawn, jagged, rough }
 
 const wall = "99 99 99 99 99 99 99"
 
@@ -38,6 +38,21 @@ test "a channel goes round a protected cell" {
     drawn(["99 99 99 99 99", "99 3 4p 2 1", "99 99 6 99 99", "99 99 99 99 99"]),
     5,
   ).heights == drawn(["99 99 99 99 99", "99 3 4 2 1", "99 99 3 99 99", "99 99 99 99 99"]).heights
+}
+
+// The northern pit's channel runs east. Joining it takes 4 off the 6, and leaving by the 7 takes 5.
+test "an earlier channel is free to use, even for a pit at the same level" {
+  low = each(1, 2)
+  survey = drawn([
+    "99 99    99 99 99 99 99",
+    "99 {low} 3  5  3  3  0",
+    "99 99    99 6  99 99 99",
+    "99 99    99 2  99 99 99",
+    "99 99    99 7  99 99 99",
+  ])
+  heights = correct(survey, 9).heights
+  expect heights[8..13].all(height => height == low)
+  expect heights[17] == 2 and heights[31] == 7
 }
 
 test "the furthest heights and the largest limit don't overflow" {
@@ -88,6 +103,34 @@ test "a lone pit gets the cheapest channel that there is" (seed: u64, max_depth:
       cut += max((before else 0) - (after[cell] else 0), 0)
     }
 
-    expect model.least_cut(survey, max_depth, pit, after[pit] else panic("it has data")) == cut
+    level = after[pit] else panic("it has data")
+    expect model.least_cut(survey, max_depth, model.millimeters(survey), pit, level) == cut
+  }
+}
+
+// A channel is level with its pit, so the result shows what was cut at each level, and what the
+// ground was like before that. Flats at one level may share a channel, so theirs is only bounded.
+test "each channel is the cheapest, given those of lower pits" (seed: u64, max_depth: SmallDepth) {
+  for (survey, limit) in [(rough(seed), max_depth), (jagged(seed), max_depth * 150)] {
+    filled = model.least_filling(survey, limit)
+    after = model.millimeters(correct(survey, limit))
+    cells = List.filled_by(after.size, cell => cell)
+    for level in Set.of(after.filter_map(height => height)) {
+      ground = cells.map(cell => if (try after[cell]) < level { after[cell] } else { filled[cell] })
+      cut = cells.sum(cell => if after[cell] == level {
+        (filled[cell] else level) - level
+      } else {
+        0
+      })
+
+      var costs = List<Int>()
+      for cell in cells {
+        if ground[cell] == level and model.flat(survey, ground, cell).min() == cell {
+          costs.push(model.least_cut(survey, limit, ground, cell, level) else panic("no channel"))
+        }
+      }
+
+      expect (costs.max() else 0) <= cut <= costs.sum()
+    }
   }
 }

@@ -79,9 +79,9 @@ pub fn floors(terrain: Terrain, max_depth: Int) -> List<Int?> {
 }
 
 // Returns the least total height that has to go for a level channel to lead from the pit to lower
-// ground or a way out, or none if the limits allow no channel.
-pub fn least_cut(terrain: Terrain, max_depth: Int, pit: Int, level: Int) -> Int? {
-  heights = millimeters(terrain)
+// ground or a way out, or none if the limits allow no channel. `heights` is the ground as it is
+// now.
+pub fn least_cut(terrain: Terrain, max_depth: Int, heights: [Int?], pit: Int, level: Int) -> Int? {
   allowed = floors(terrain, max_depth)
   var costs = List<Int?>.filled(heights.size, none)
   loop {
@@ -101,6 +101,26 @@ pub fn least_cut(terrain: Terrain, max_depth: Int, pit: Int, level: Int) -> Int?
 
     if costs == before { return costs[pit] }
   }
+}
+
+// Returns this cell, and all that are joined to it by cells at its height.
+pub fn flat(terrain: Terrain, heights: [Int?], cell: Int) -> List<Int> {
+  var cells: List<Int> = [cell], at = 0
+  while at < cells.size {
+    for next in around(terrain, cells[at]) {
+      if heights[next] == heights[cell] { cells.push_unique(next) }
+    }
+
+    at += 1
+  }
+
+  cells
+}
+
+// Returns the terrain with each cell raised to the lowest level that any allowed cut could drain.
+pub fn least_filling(terrain: Terrain, max_depth: Int) -> List<Int?> {
+  lowest = spill_levels(terrain, floors(terrain, max_depth))
+  List.filled_by(lowest.size, cell => max(Int(try terrain.heights[cell]), try lowest[cell]))
 }
 
 // Returns the neighbors that are the steepest way down from this cell, which are several in a tie.
