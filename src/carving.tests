@@ -85,7 +85,32 @@ test "every drop drains the corrected terrain, within the limits" (
   }
 }
 
-test "ground that already drains is left as it is" (seed: u64, max_depth: SmallDepth) {
+test "a cell is raised only as far as it must be, and lowered only into a hollow's channel" (
+  seed: u64,
+  max_depth: SmallDepth,
+) {
+  for (survey, limit) in [(rough(seed), max_depth), (jagged(seed), max_depth * 150)] {
+    before = model.millimeters(survey)
+    after = model.millimeters(correct(survey, limit))
+    filled = model.least_filling(survey, limit)
+    spills = model.spill_levels(survey, before)
+    for cell in 0..before.size {
+      (some(was), some(now)) = (before[cell], after[cell]) else continue
+      if now >= was {
+        expect filled[cell] == now
+      } else {
+        expect model.flat(survey, after, cell).any(pit => {
+          before[pit] is some(bed) and spills[pit] is some(spill) and bed <= now < spill
+        })
+      }
+    }
+  }
+}
+
+test "a terrain that already drains everywhere is left as it is" (
+  seed: u64,
+  max_depth: SmallDepth,
+) {
   for drained in [correct(rough(seed), 0), correct(rough(seed), max_depth)] {
     expect correct(drained, max_depth) == drained
   }
