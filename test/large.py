@@ -4,6 +4,7 @@
 The optional argument is the number of cells along a side.
 """
 import csv
+import heapq
 import math
 import os
 import random
@@ -15,6 +16,7 @@ SIDE = int(sys.argv[1]) if len(sys.argv) > 1 else 700
 MAX_DEPTH = 2000  # in millimeters, as all heights are here
 STEPS = {1: (0, 1), 2: (1, 1), 4: (1, 0), 8: (1, -1),
          16: (0, -1), 32: (-1, -1), 64: (-1, 0), 128: (-1, 1)}
+NO_DATA = -9999
 rng = random.Random(1)
 
 
@@ -34,57 +36,132 @@ def pitted_lake(row, column):
     return 5000 - (rng.randrange(1, 3000) if rng.random() < 0.01 else 0)
 
 
+def clipped_forest(row, column):
+    """A round survey that lacks a pond, some scan lines and scattered cells."""
+    is_missing = (math.hypot(row - SIDE / 2, column - SIDE / 2) > SIDE * 0.55
+                  or math.hypot(row - SIDE / 3, column - SIDE / 3) < SIDE / 20
+                  or (row % 200 == 100 and column > SIDE / 2)
+                  or rng.random() < 0.001)
+    return None if is_missing else forest(row, column)
+
+
 def write_grid(name, values):
     with open(name, "w") as file:
         file.write(f"ncols {SIDE}\nnrows {SIDE}\nxllcorner 0\nyllcorner 0\ncellsize 1\n")
         for start in range(0, SIDE * SIDE, SIDE):
-            file.write(" ".join(map(str, values[start:start + SIDE])) + "\n")
+            row = values[start:start + SIDE]
+            file.write(" ".join(str(NO_DATA if value is None else value) for value in row) + "\n")
 
 
 def read_grid(name, scale=1):
     with open(name) as file:
-        return [round(float(word) * scale) for line in list(file)[6:] for word in line.split()]
+        lines = list(file)
+    assert lines[5] == f"NODATA_value {NO_DATA}\n"
+    numbers = [float(word) for line in lines[6:] for word in line.split()]
+    return [None if number == NO_DATA else round(number * scale) for number in numbers]
 
 
-def check_flow(heights, sinks):
+def neighbor(heights, cell, code):
+    """Returns None if that step leaves the data."""
+    row, column = cell // SIDE + STEPS[code][0], cell % SIDE + STEPS[code][1]
+    has_data = 0 <= row < SIDE and 0 <= column < SIDE and heights[row * SIDE + column] is not None
+    return row * SIDE + column if has_data else None
+
+
+def find_exits(heights, sinks):
+    return {cell for cell, height in enumerate(heights) if height is not None
+            and (sinks[cell] or any(neighbor(heights, cell, code) is None for code in STEPS))}
+
+
+def spill_levels(ground, exits):
+    """Returns the lowest level at which water can leave each cell."""
+    levels = {cell: ground[cell] for cell in exits}
+    unreached = {cell for cell, height in enumerate(ground) if height is not None} - exits
+    offsets = [rows * SIDE + columns for rows, columns in STEPS.values()]
+    shore = sorted((level, cell) for cell, level in levels.items())
+    while shore:
+        level, cell = heapq.heappop(shore)
+        for offset in offsets:
+            beside = cell + offset
+            if beside in unreached:  # A step that wraps around ends on the border, so it isn't.
+                unreached.remove(beside)
+                levels[beside] = max(level, ground[beside])
+                heapq.heappush(shore, (levels[beside], beside))
+    return [levels.get(cell) for cell in range(len(ground))]
+
+
+def check_flow(heights, sinks, exits, outlets):
     flow, upstream, catchments = (
         read_grid(f"out/{name}.asc") for name in ("flow", "upstream", "catchments"))
-    with open("out/outlets.csv") as file:
-        outlets = list(csv.DictReader(file))
-    assert sum(int(outlet["cells"]) for outlet in outlets) == SIDE * SIDE
+    for grid in (flow, upstream, catchments):
+        assert [value is None for value in grid] == [height is None for height in heights]
+    assert sum(int(outlet["cells"]) for outlet in outlets) == len(heights) - heights.count(None)
+    assert flow.count(0) == len(outlets)
 
+    counts = [None if height is None else 1 for height in heights]
     for cell, code in enumerate(flow):
-        row, column = divmod(cell, SIDE)
         if code == 0:
-            assert sinks[cell] or row in (0, SIDE - 1) or column in (0, SIDE - 1)
+            assert cell in exits
             outlet = outlets[catchments[cell] - 1]
-            assert (int(outlet["row"]), int(outlet["column"])) == (row + 1, column + 1)
+            assert (int(outlet["row"]) - 1, int(outlet["column"]) - 1) == divmod(cell, SIDE)
             assert int(outlet["cells"]) == upstream[cell]
-        else:
-            row, column = row + STEPS[code][0], column + STEPS[code][1]
-            assert not sinks[cell] and 0 <= row < SIDE and 0 <= column < SIDE
-            below = row * SIDE + column
+        elif code is not None:
+            below = neighbor(heights, cell, code)
+            assert not sinks[cell] and below is not None
             assert heights[below] <= heights[cell] and catchments[below] == catchments[cell]
             assert upstream[below] > upstream[cell]  # So there's no loop.
+            counts[below] += upstream[cell]
+    assert counts == upstream
 
 
-for landscape in (forest, noise, pitted_lake):
+def check_heights(survey, corrected, protected, exits):
+    assert [height is None for height in corrected] == [height is None for height in survey]
+    floors = [height if height is None or is_protected else height - MAX_DEPTH
+              for height, is_protected in zip(survey, protected)]
+    for before, after, floor, lowest in zip(survey, corrected, floors, spill_levels(floors, exits)):
+        if before is not None:
+            assert floor <= after <= max(before, lowest)
+
+
+def rises(lower, upper):
+    return [high - low for low, high in zip(lower, upper) if low is not None and high > low]
+
+
+def check_summary(printed, survey, corrected, exits, outlets):
+    with open("out/summary.txt") as file:
+        assert file.read() == printed
+    lines = printed.splitlines()
+    assert lines[:2] == [
+        f"cells with data: {len(survey) - survey.count(None)}", f"outlets: {len(outlets)}"]
+
+    cuts, fills = rises(corrected, survey), rises(survey, corrected)
+    methods = {"old filling": rises(survey, spill_levels(survey, exits)),
+               "new method": cuts + fills, "carving": cuts, "fallback filling": fills}
+    assert [line.strip().rsplit(maxsplit=3) for line in lines[4:]] == [
+        [method, str(len(changes)), f"{sum(changes) / 1000:.3f}",
+         f"{max(changes, default=0) / 1000:.3f}"]
+        for method, changes in methods.items()]
+
+
+for landscape in (forest, noise, pitted_lake, clipped_forest):
     survey = [landscape(row, column) for row in range(SIDE) for column in range(SIDE)]
     protected = [int(rng.random() < 0.05) for _ in survey]
     sinks = [int(rng.random() < 0.00001) for _ in survey]
-    write_grid("terrain.asc", [height / 1000 for height in survey])
+    write_grid("terrain.asc", [None if height is None else height / 1000 for height in survey])
     write_grid("protected.asc", protected)
     write_grid("sinks.asc", sinks)
 
     start = time.monotonic()
-    subprocess.run(
+    printed = subprocess.run(
         [os.environ["PROGRAM"], "terrain.asc", "--out", "out", "--max-depth", str(MAX_DEPTH / 1000),
          "--protected", "protected.asc", "--sinks", "sinks.asc"],
-        check=True, timeout=300)
-    print(f"{landscape.__name__} took {time.monotonic() - start:.1f} s\n", flush=True)
+        check=True, timeout=300, stdout=subprocess.PIPE, text=True).stdout
+    print(f"{printed}{landscape.__name__} took {time.monotonic() - start:.1f} s\n", flush=True)
 
     corrected = read_grid("out/corrected.asc", scale=1000)
-    assert len(corrected) == len(survey)
-    for before, after, is_protected in zip(survey, corrected, protected):
-        assert before - after <= (0 if is_protected else MAX_DEPTH)
-    check_flow(corrected, sinks)
+    with open("out/outlets.csv") as file:
+        outlets = list(csv.DictReader(file))
+    exits = find_exits(survey, sinks)
+    check_heights(survey, corrected, protected, exits)
+    check_flow(corrected, sinks, exits, outlets)
+    check_summary(printed, survey, corrected, exits, outlets)
