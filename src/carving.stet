@@ -4,26 +4,8 @@
 // drains. A channel is level with its pit, so cutting it blocks nothing that drained before, and no
 // cell is cut twice.
 import ./fallback
+import ./rules { is_allowed, keeps_limits }
 import ./terrain { Depth, Direction, Height, Terrain }
-
-// Whether the rules let a cell of the survey end up at this height.
-pub spec fn is_allowed(survey: Terrain, max_depth: Int, cell: Int, height: Int) -> Bool {
-  0 <= cell < survey.heights.size
-    and survey.heights[cell] is some(surveyed)
-    and surveyed - height <= max_depth
-    and not (survey.is_protected[cell] and height < surveyed)
-}
-
-// The same cells have data as in the survey, and each has a height that's allowed.
-pub spec fn keeps_limits(survey: Terrain, max_depth: Int, heights: [Height?]) -> Bool {
-  heights.size == survey.heights.size and every cell in 0..heights.size {
-    if heights[cell] is some(height) {
-      is_allowed(survey, max_depth, cell, height)
-    } else {
-      survey.heights[cell] is none
-    }
-  }
-}
 
 // Returns the terrain with a way out from every cell that never goes uphill.
 pub fn correct(survey: Terrain, max_depth: Depth) -> Terrain {

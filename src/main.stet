@@ -10,6 +10,7 @@ import ./carving
 import ./drainage { BadFlow, Drainage }
 import ./legacy
 import ./results { Output, Results }
+import ./rules
 import ./summary
 import ./terrain { Depth, Meters, Terrain, height_of }
 
@@ -79,9 +80,11 @@ fn refuse_to_overwrite(input: cli.File, folder: Path) {
 
 fn drain(layout: Layout, survey: Terrain, max_depth: Depth) -> Results {
   claim if succeeds {
-    carving.keeps_limits(survey, max_depth, result.drainage.terrain.heights)
+    rules.keeps_limits(survey, max_depth, result.drainage.terrain.heights)
   }
 
+  // These decide which cells are neighbors, and where water may leave.
+  claim if succeeds { result.drainage.terrain.shape == survey.shape }
   claim if succeeds { result.drainage.terrain.is_sink == survey.is_sink }
 
   corrected = carving.correct(survey, max_depth)

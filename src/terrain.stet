@@ -47,11 +47,20 @@ pub spec fn Shape.are_touching(self, a: Int, b: Int) -> Bool {
   -1 <= a / @columns - b / @columns <= 1 and -1 <= a % @columns - b % @columns <= 1
 }
 
+pub spec fn Shape.are_neighbors(self, a: Int, b: Int) -> Bool {
+  opaque
+  0 <= a < @rows * @columns and 0 <= b < @rows * @columns and a != b and @are_touching(a, b)
+}
+
 // Returns none if the step leaves the grid.
 pub fn Shape.neighbor(self, cell: Size, direction: Direction) -> Size? {
   require @size() <= 1 << 56  // A header can describe a larger grid, but no list can hold one.
   claim never panics
   claim if result is some(next) { next < @size() and @are_touching(cell, next) }
+  claim if result is some(next) and cell < @size() { @are_neighbors(cell, next) }
+  claim (result is not none)
+    == (0 <= cell / @columns + direction.row_step < @rows
+      and 0 <= cell % @columns + direction.column_step < @columns)
   claim if result is some(next) {
     next / @columns == cell / @columns + direction.row_step
       and next % @columns == cell % @columns + direction.column_step
@@ -60,6 +69,12 @@ pub fn Shape.neighbor(self, cell: Size, direction: Direction) -> Size? {
   row = cell / @columns + direction.row_step
   column = cell % @columns + direction.column_step
   if 0 <= row < @rows and 0 <= column < @columns { Size(row * @columns + column) } else { none }
+}
+
+// Some direction leads to each of a cell's neighbors.
+pub proof fn some_direction_leads(shape: Shape, cell: Size, next: Int) {
+  require shape.rows * shape.columns <= 1 << 56, shape.are_neighbors(cell, next)
+  claim any direction in Direction.all { shape.neighbor(cell, direction) == next }
 }
 
 // A cell's height is none where the survey has no data.
@@ -74,12 +89,20 @@ pub data Terrain {
     is_sink.size == heights.size
 
 // A cell is on the edge if it's on the grid's border, or next to a cell that has no data.
+pub spec fn Terrain.is_on_edge(self, cell: Int) -> Bool {
+  opaque
+  @shape.is_on_border(cell)
+    or any gap in 0..@heights.size { @heights[gap] is none and @shape.are_neighbors(cell, gap) }
+}
+
+// Water may leave the terrain at a declared sink or on the edge.
+pub spec fn Terrain.is_way_out(self, cell: Int) -> Bool {
+  0 <= cell < @heights.size and @heights[cell] is not none and (@is_sink[cell] or @is_on_edge(cell))
+}
+
 pub fn Terrain.is_edge(self, cell: Size) -> Bool {
   claim never panics
-  claim if result and cell < @heights.size {
-    @shape.is_on_border(cell)
-      or any gap in 0..@heights.size { @heights[gap] is none and @shape.are_touching(cell, gap) }
-  }
+  claim if cell < @heights.size { result == @is_on_edge(cell) }
 
   Direction.all.any(direction => {
     neighbor = @shape.neighbor(cell, direction) else return true
@@ -87,8 +110,9 @@ pub fn Terrain.is_edge(self, cell: Size) -> Bool {
   })
 }
 
-// Whether water may leave the terrain at this cell.
 pub fn Terrain.is_exit(self, cell: Size) -> Bool {
+  claim result == @is_way_out(cell)
+
   @heights[cell] is not none and (@is_sink[cell] or @is_edge(cell))
 }
 
