@@ -1,5 +1,8 @@
 // Fills the parts of hollows that carving can't drain.
+import ./rules { all_can_drain, can_drain, fills_least }
 import ./terrain { Depth, Direction, Height, Terrain }
+
+part fallback_proof
 
 // A cell that the flood has reached, and the lowest level at which water can get from it to an
 // exit.
@@ -26,18 +29,39 @@ pub spec fn only_raises(before: [Height?], after: [Height?]) -> Bool {
 // pit.
 pub fn fill_too_deep(survey: Terrain, max_depth: Depth) -> List<Height?> {
   claim only_raises(survey.heights, result)
+  claim fills_least(survey, max_depth, result)
+  claim all_can_drain(survey, max_depth, result)
+  claim never panics
+  claim terminates
 
   var heights = copy survey.heights
   var is_reached = List.filled(heights.size, false), shore = Heap<Shore>()
+  spec var flood = Flood { survey, max_depth, levels: heights.map(_ => none), tide: lowest_floor }
   for cell in 0..heights.size {
+    invariant flood.matches(survey, max_depth, heights, is_reached, shore.items())
+    invariant flood.has_started(cell) and flood.is_spreading(shore.items(), none)
+    invariant flood.tide == lowest_floor
+
     if survey.floor(cell, max_depth) is some(level) and survey.is_exit(cell) {
+      proof rules.can_drain_at_way_out(survey, max_depth, cell, level)
+      spec flood = flood.reach(cell, level)
       is_reached[cell] = true
       shore.push(Shore { level, cell }, is_lower)
     }
   }
 
   while shore.pop(is_lower) is some(lowest) {
-    for direction in Direction.all {
+    invariant flood.matches(survey, max_depth, heights, is_reached, shore.items())
+    invariant flood.has_started(heights.size) and flood.is_spreading(shore.items(), none)
+    decreases work_left(is_reached, shore.size)
+
+    spec flood = Flood { ..flood, tide: lowest.level }
+    spec work = work_left(is_reached, shore.size)
+    for turn, direction in Direction.all {
+      invariant flood.matches(survey, max_depth, heights, is_reached, shore.items())
+      invariant flood.has_started(heights.size) and flood.is_spreading(shore.items(), lowest.cell)
+      invariant flood.has_turned(lowest, turn) and work_left(is_reached, shore.size) == work
+
       cell = survey.shape.neighbor(lowest.cell, direction) else continue
       if is_reached[cell] { continue }
       floor = survey.floor(cell, max_depth) else continue
@@ -46,8 +70,15 @@ pub fn fill_too_deep(survey: Terrain, max_depth: Depth) -> List<Height?> {
       level = max(floor, lowest.level)
       if heights[cell] is some(height) and height < level { heights[cell] = Height(level) }
       shore.push(Shore { level, cell }, is_lower)
+
+      proof rules.can_drain_higher(survey, max_depth, max_depth, lowest.cell, lowest.level, level)
+      proof rules.can_drain_through(survey, max_depth, cell, lowest.cell, level)
+      spec flood = flood.reach(cell, level)
     }
+
+    proof full_turn_spreads(flood, lowest)
   }
 
+  proof settled_flood_is_right(flood, heights)
   heights
 }

@@ -2,6 +2,8 @@
 // program's code. `survey` gives the grid and the masks, and `heights` is the ground in question.
 import ./terrain { Height, Terrain }
 
+part rules_lemmas
+
 // Whether the rules let a cell of the survey end up at this height.
 pub spec fn is_allowed(survey: Terrain, max_depth: Int, cell: Int, height: Int) -> Bool {
   0 <= cell < survey.heights.size
@@ -17,6 +19,50 @@ pub spec fn keeps_limits(survey: Terrain, max_depth: Int, heights: [Height?]) ->
       is_allowed(survey, max_depth, cell, height)
     } else {
       survey.heights[cell] is none
+    }
+  }
+}
+
+pub spec data Steps { count: Int }
+
+// A way leads from the cell to a way out, and every cell on it is allowed to be as low as `level`.
+// With a `max_depth` of 0, this says that water at that level can leave the survey as it is.
+pub spec fn can_drain(survey: Terrain, max_depth: Int, cell: Int, level: Int) -> Bool {
+  opaque
+  any steps: Steps {
+    can_drain_within(survey, max_depth, cell, level, steps.count)
+  }
+}
+
+pub spec fn can_drain_within(
+  survey: Terrain,
+  max_depth: Int,
+  cell: Int,
+  level: Int,
+  steps: Int,
+) -> Bool {
+  decreases steps
+
+  if steps < 0 or not is_allowed(survey, max_depth, cell, level) { return false }
+  survey.is_way_out(cell)
+    or (steps > 0 and any next in 0..survey.heights.size {
+      survey.shape.are_neighbors(cell, next)
+        and can_drain_within(survey, max_depth, next, level, steps - 1)
+    })
+}
+
+// Allowed cuts could drain any cell at the height that it has.
+pub spec fn all_can_drain(survey: Terrain, max_depth: Int, heights: [Height?]) -> Bool {
+  every cell, height in heights {
+    if height is some(level) { can_drain(survey, max_depth, cell, level) }
+  }
+}
+
+// A cell is above its surveyed height only if no allowed cuts could drain it at any lower level.
+pub spec fn fills_least(survey: Terrain, max_depth: Int, heights: [Height?]) -> Bool {
+  heights.size == survey.heights.size and every cell in 0..heights.size {
+    if heights[cell] is some(now) and survey.heights[cell] is some(was) and now > was {
+      not can_drain(survey, max_depth, cell, now - 1)
     }
   }
 }

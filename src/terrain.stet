@@ -71,6 +71,16 @@ pub fn Shape.neighbor(self, cell: Size, direction: Direction) -> Size? {
   if 0 <= row < @rows and 0 <= column < @columns { Size(row * @columns + column) } else { none }
 }
 
+pub proof fn neighbors_are_mutual(shape: Shape, a: Int, b: Int) {
+  about shape.are_neighbors(a, b)
+  claim if shape.are_neighbors(a, b) {
+    shape.are_neighbors(b, a)
+      and 0 <= a < shape.rows * shape.columns
+      and 0 <= b < shape.rows * shape.columns
+      and a != b
+  }
+}
+
 // Some direction leads to each of a cell's neighbors.
 pub proof fn some_direction_leads(shape: Shape, cell: Size, next: Int) {
   require shape.rows * shape.columns <= 1 << 56, shape.are_neighbors(cell, next)

@@ -1,0 +1,173 @@
+// Why the flood reaches every cell, and at the lowest level that any way could.
+part of fallback
+
+const lowest_floor = -3_000_000_000
+
+spec data Flood {
+  survey: Terrain,
+  max_depth: Int,
+  levels: List<Int?>,  // the level at which it reached each cell
+  tide: Int,           // the level that it last spread from
+} where levels.size == survey.heights.size, max_depth >= 0
+
+spec fn Flood.reach(self, cell: Int, level: Int) -> Flood {
+  require 0 <= cell < @levels.size
+
+  Flood { ..self, levels: @levels.with_item_at(cell, level) }
+}
+
+spec fn Flood.floor(self, cell: Int) -> Int {
+  require 0 <= cell < @levels.size
+
+  Int(@survey.heights[cell] else 0) - if @survey.is_protected[cell] { 0 } else { @max_depth }
+}
+
+// Ties the flood to the code's variables.
+spec fn Flood.matches(
+  self,
+  survey: Terrain,
+  max_depth: Int,
+  heights: [Height?],
+  is_reached: [Bool],
+  shore: [Shore],
+) -> Bool {
+  identical(@survey, survey)
+    and @max_depth == max_depth
+    and @has_filled(heights)
+    and is_reached.size == @levels.size
+    and (every cell in 0..@levels.size { is_reached[cell] == (@levels[cell] is not none) })
+    and is_heap(shore, is_lower)
+    and every item in shore {
+      item.cell < @levels.size and @levels[item.cell] == item.level and item.level >= @tide
+    }
+}
+
+// Each cell that the flood has reached can drain at that level, and is raised to it.
+spec fn Flood.has_filled(self, heights: [Height?]) -> Bool {
+  heights.size == @levels.size and every cell in 0..heights.size {
+    if @levels[cell] is some(level) {
+      @survey.heights[cell] is some(was)
+        and heights[cell] is some(now)
+        and now == max(Int(was), level)
+        and can_drain(@survey, @max_depth, cell, level)
+        and level <= max(@floor(cell), @tide)
+    } else {
+      heights[cell] == @survey.heights[cell]
+    }
+  }
+}
+
+// The flood has reached each way out before the cell `end`, at its floor.
+spec fn Flood.has_started(self, end: Int) -> Bool {
+  every cell in 0..@levels.size {
+    if cell < end and @survey.is_way_out(cell) { @levels[cell] == @floor(cell) }
+  }
+}
+
+// Each neighbor has been reached, and no higher than it would be from this cell at this level.
+spec fn Flood.has_spread(self, cell: Int, level: Int) -> Bool {
+  every next in 0..@levels.size {
+    if @survey.shape.are_neighbors(cell, next) and @survey.heights[next] is not none {
+      @levels[next] is some(reached) and reached <= max(@floor(next), level)
+    }
+  }
+}
+
+// The flood has spread from each cell that it reached, unless that's on the shore or in hand.
+spec fn Flood.is_spreading(self, shore: [Shore], in_hand: Int?) -> Bool {
+  every cell in 0..@levels.size {
+    if @levels[cell] is some(level) and in_hand != cell {
+      @has_spread(cell, level) or any item in shore { item.cell == cell }
+    }
+  }
+}
+
+// The flood is at this cell's level, and has spread from it in the first few directions.
+spec fn Flood.has_turned(self, from: Shore, turns: Int) -> Bool {
+  from.cell < @levels.size
+    and @levels[from.cell] == from.level
+    and @tide == from.level
+    and every turn, direction in Direction.all {
+      if turn < turns
+          and @survey.shape.neighbor(from.cell, direction) is some(next)
+          and @survey.heights[next] is not none {
+        @levels[next] is some(reached) and reached <= max(@floor(next), from.level)
+      }
+    }
+}
+
+spec fn work_left(is_reached: [Bool], shore_size: Int) -> Int {
+  is_reached.count(is_done => not is_done) + shore_size
+}
+
+spec fn Flood.is_settled(self) -> Bool { @has_started(@levels.size) and @is_spreading([], none) }
+
+proof fn full_turn_spreads(flood: Flood, from: Shore) {
+  require flood.has_turned(from, Direction.all.size)
+  claim flood.has_spread(from.cell, from.level)
+
+  prove every next in 0..flood.levels.size {
+    if flood.survey.shape.are_neighbors(from.cell, next) {
+      any direction in Direction.all { flood.survey.shape.neighbor(from.cell, direction) == next }
+    }
+  } by {
+    terrain.some_direction_leads(flood.survey.shape, from.cell, next)
+  }
+}
+
+// Going west from any cell leads to the edge.
+proof fn reaches_every_cell(flood: Flood, cell: Int) {
+  require flood.is_settled(), 0 <= cell < flood.levels.size
+  decreases cell
+  claim flood.survey.heights[cell] is none or flood.levels[cell] is not none
+
+  if cell % flood.survey.shape.columns > 0 {
+    prove flood.survey.shape.neighbor(cell, :west) == cell - 1
+    reaches_every_cell(flood, cell - 1)
+  }
+}
+
+proof fn no_way_is_lower(flood: Flood, cell: Int, level: Int, steps: Int) {
+  require flood.is_settled(), 0 <= cell < flood.levels.size
+  decreases steps
+  claim if rules.can_drain_within(flood.survey, flood.max_depth, cell, level, steps) {
+    flood.levels[cell] is some(reached) and reached <= level
+  }
+
+  if steps > 0 {
+    prove every next in 0..flood.levels.size {
+      if rules.can_drain_within(flood.survey, flood.max_depth, next, level, steps - 1) {
+        flood.levels[next] is some(reached) and reached <= level
+      }
+    } by {
+      no_way_is_lower(flood, next, level, steps - 1)
+    }
+  }
+}
+
+proof fn settled_flood_is_right(flood: Flood, heights: [Height?]) {
+  require flood.is_settled(), flood.has_filled(heights)
+  claim fills_least(flood.survey, flood.max_depth, heights)
+  claim all_can_drain(flood.survey, flood.max_depth, heights)
+
+  Flood { survey, max_depth, levels, .. } = flood
+  prove every cell in 0..heights.size {
+    if heights[cell] is some(height) { can_drain(survey, max_depth, cell, height) }
+  } by {
+    reaches_every_cell(flood, cell)
+    if levels[cell] is some(level) and heights[cell] is some(height) {
+      rules.can_drain_higher(survey, max_depth, max_depth, cell, level, height)
+    }
+  }
+
+  prove every cell in 0..heights.size {
+    if levels[cell] is some(level) { not can_drain(survey, max_depth, cell, level - 1) }
+  } by {
+    level = levels[cell] else 0
+    prove every steps: rules.Steps {
+      not rules.can_drain_within(survey, max_depth, cell, level - 1, steps.count)
+    } by {
+      no_way_is_lower(flood, cell, level - 1, steps.count)
+    }
+  }
+}
