@@ -4,18 +4,25 @@
 // drains. A channel is level with its pit, so cutting it blocks nothing that drained before, and no
 // cell is cut twice.
 import ./fallback
-import ./rules { is_allowed, keeps_limits }
+import ./rules { can_drain, cut_at, has_channel, is_allowed, is_below, keeps_limits }
 import ./terrain { Depth, Direction, Height, Terrain }
+
+part search_proof
 
 // Returns the terrain with a way out from every cell that never goes uphill.
 pub fn correct(survey: Terrain, max_depth: Depth) -> Terrain {
   claim keeps_limits(survey, max_depth, result.heights)
   claim result.shape == survey.shape and result.is_sink == survey.is_sink
+  claim never panics except [cost_overflows]
+  claim terminates
 
   var heights = fallback.fill_too_deep(survey, max_depth)
+  spec filled = heights
   var is_drained = List.filled(heights.size, false), search = Search(heights.size)
   for pit in find_pits(survey, heights) {
     invariant keeps_limits(survey, max_depth, heights)
+    invariant is_drained.size == heights.size and search.is_reached.size == heights.size
+    invariant every cell in 0..heights.size { cut_at(heights, cell, filled[cell] else 0) == 0 }
 
     if is_drained[pit.cell] { continue }
 
@@ -34,6 +41,9 @@ data Pit { cell: Size, level: Height }
 
 // Returns the pits, lowest first.
 fn find_pits(survey: Terrain, heights: [Height?]) -> List<Pit> {
+  proved require heights.size == survey.heights.size
+  claim every pit in result { pit.cell < heights.size and heights[pit.cell] == pit.level }
+
   var pits = List<Pit>()
   for cell, height in heights {
     level = height else continue
@@ -52,9 +62,14 @@ fn find_pits(survey: Terrain, heights: [Height?]) -> List<Pit> {
 
 // Marks all that's now level with a drained pit and joined to it, so that a flat takes one search.
 fn mark_flat(survey: Terrain, heights: [Height?], pit: Pit, edit is_drained: [Bool]) {
+  proved require pit.cell < heights.size, heights.size == is_drained.size == survey.heights.size
+  claim never panics
+
   is_drained[pit.cell] = true
   var pending: List<Size> = [pit.cell]
   while pending.pop() is some(cell) {
+    decreases is_drained.count(is_done => not is_done) + pending.size
+
     for direction in Direction.all {
       next = survey.shape.neighbor(cell, direction) else continue
       if not is_drained[next] and heights[next] == pit.level {
@@ -76,18 +91,30 @@ fn is_cheaper(a: Candidate, b: Candidate) -> Bool { (a.cost, a.step) < (b.cost, 
 
 // Scratch space that all the searches share, so that each pays only for the cells that it visits.
 type Search { is_reached: List<Bool>, steps: List<Step>, frontier: Heap<Candidate> }
+  claim every step in @steps { step.cell < @is_reached.size }
+  claim every cell in 0..@is_reached.size {
+    if @is_reached[cell] {
+      any step in @steps { step.cell == cell }
+    }
+  }
 
 fn Search.new(cell_count: Size) -> Search {
   Search { is_reached: List.filled(cell_count, false), steps: [], frontier: Heap() }
 }
 
 fn Search.clear(edit self) {
+  claim @is_reached.size == old @is_reached.size and every is_set in @is_reached { not is_set }
+  claim @is_reached.count(is_set => is_set) == 0
+
   for step in @steps { @is_reached[step.cell] = false }
   @steps.clear()
   @frontier.clear()
 }
 
 fn Search.reach(edit self, step: Step, cost: Int) {
+  proved require step.cell < @is_reached.size
+  claim never panics
+
   @is_reached[step.cell] = true
   @frontier.push(Candidate { cost, step: @steps.size }, is_cheaper)
   @steps.push(step)
@@ -104,44 +131,74 @@ fn Search.cheapest_channel(
   is_drained: [Bool],
   pit: Pit,
 ) -> List<Size> {
-  claim every cell in result { is_allowed(survey, max_depth, cell, pit.level) }
+  proved require keeps_limits(survey, max_depth, heights)
+  proved require is_drained.size == heights.size and @is_reached.size == heights.size
+  proved require can_drain(survey, max_depth, pit.cell, pit.level)
+  proved require cut_at(heights, pit.cell, pit.level) == 0
+  spec site = Site { survey, max_depth, heights, is_drained, pit }
+  claim site.is_channel(result + [pit.cell])
+  claim every budget: Int {
+    if has_channel(survey, max_depth, heights, pit.cell, pit.level, budget) {
+      result.sum(cell => cut_at(heights, cell, pit.level)) <= budget
+    }
+  }
+
+  claim @is_reached.size == old @is_reached.size
+  claim never panics except [cost_overflows]
+  claim before cost_overflows() { heights.size > 1 << 32 }
+  claim terminates
 
   @clear()
   @reach(Step { cell: pit.cell, previous: none }, 0)
+  spec var costs = Costs { of: heights.map(_ => none), tide: 0 }.reach(pit.cell, 0)
   while @frontier.pop(is_cheaper) is some(best) {
-    invariant every step in @steps {
-      step.previous is none or is_allowed(survey, max_depth, step.cell, pit.level)
-    }
+    invariant site.matches(costs, self) and site.is_spreading(costs, self, none)
+    decreases heights.size - @steps.size + @frontier.size
 
+    spec costs = Costs { ..costs, tide: best.cost }
     cell = @steps[best.step].cell
     is_below_pit = heights[cell] is some(height) and height < pit.level
     if is_below_pit or is_drained[cell] or survey.is_exit(cell) {
+      proof trail_is_linked(site, costs, @steps, best.step)
+      proof none_is_cheaper(site, costs)
       return channel(@steps, best.step)
     }
 
-    for direction in Direction.all {
+    spec spread = @steps.size - @frontier.size
+    for turn, direction in Direction.all {
+      invariant site.matches(costs, self) and site.is_spreading(costs, self, cell)
+      invariant site.has_turned(costs, cell, turn) and costs.tide == best.cost
+      invariant best.step < @steps.size and @steps[best.step].cell == cell
+      invariant @steps.size - @frontier.size == spread
+
       next = survey.shape.neighbor(cell, direction) else continue
       height = heights[next] else continue
       can_cut = survey.floor(next, max_depth) is some(floor) and floor <= pit.level
       if can_cut and not @is_reached[next] {
-        @reach(
-          Step { cell: next, previous: best.step },
-          best.cost + max(Int(height) - pit.level, 0),
-        )
+        cost = best.cost.checked_add(max(Int(height) - pit.level, 0)) else cost_overflows()
+        @reach(Step { cell: next, previous: best.step }, cost)
+        spec costs = costs.reach(next, cost)
       }
     }
+
+    proof full_turn_spreads(site, costs, cell)
   }
 
+  proof is_shut_in(site, costs)
   panic("the fallback filling leaves every pit a channel")
 }
 
+fn cost_overflows() -> never { panic("a channel's cost doesn't fit in 64 bits") }
+
 fn channel(steps: [Step], last: Size) -> List<Size> {
-  claim every cell in result {
-    any step in steps { step.previous is not none and step.cell == cell }
-  }
+  proved require last < steps.size and leads_back(steps)
+  claim result == trail(steps, last)
 
   var cells = List<Size>(), at = last
   while steps[at].previous is some(previous) {
+    invariant at < steps.size and cells + trail(steps, at) == trail(steps, last)
+    decreases at
+
     cells.push(steps[at].cell)
     at = previous
   }

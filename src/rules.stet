@@ -66,3 +66,53 @@ pub spec fn fills_least(survey: Terrain, max_depth: Int, heights: [Height?]) -> 
     }
   }
 }
+
+pub spec fn is_below(heights: [Height?], cell: Int, level: Int) -> Bool {
+  0 <= cell < heights.size and heights[cell] is some(height) and height < level
+}
+
+// How much a channel at this level takes off the cell.
+pub spec fn cut_at(heights: [Height?], cell: Int, level: Int) -> Int {
+  if 0 <= cell < heights.size and heights[cell] is some(height) {
+    max(height - level, 0)
+  } else {
+    0
+  }
+}
+
+// An allowed channel at this level leads from the cell to lower ground or a way out, and removes no
+// more than the budget.
+pub spec fn has_channel(
+  survey: Terrain,
+  max_depth: Int,
+  heights: [Height?],
+  cell: Int,
+  level: Int,
+  budget: Int,
+) -> Bool {
+  opaque
+  any steps: Steps {
+    has_channel_within(survey, max_depth, heights, cell, level, budget, steps.count)
+  }
+}
+
+pub spec fn has_channel_within(
+  survey: Terrain,
+  max_depth: Int,
+  heights: [Height?],
+  cell: Int,
+  level: Int,
+  budget: Int,
+  steps: Int,
+) -> Bool {
+  decreases steps
+
+  left = budget - cut_at(heights, cell, level)
+  if steps < 0 or left < 0 or not is_allowed(survey, max_depth, cell, level) { return false }
+  is_below(heights, cell, level)
+    or survey.is_way_out(cell)
+    or (steps > 0 and any next in 0..heights.size {
+      survey.shape.are_neighbors(cell, next)
+        and has_channel_within(survey, max_depth, heights, next, level, left, steps - 1)
+    })
+}

@@ -121,13 +121,18 @@ pub fn Terrain.is_edge(self, cell: Size) -> Bool {
 }
 
 pub fn Terrain.is_exit(self, cell: Size) -> Bool {
+  require cell < @heights.size
   claim result == @is_way_out(cell)
+  claim never panics
 
   @heights[cell] is not none and (@is_sink[cell] or @is_edge(cell))
 }
 
 // Returns the lowest height that carving may give a cell, or none if it has no data.
 pub fn Terrain.floor(self, cell: Size, max_depth: Depth) -> Int? {
+  require cell < @heights.size
+  claim never panics
+
   height = Int(try @heights[cell])
   if @is_protected[cell] { height } else { height - max_depth }
 }
