@@ -4,36 +4,52 @@
 // drains. A channel is level with its pit, so cutting it blocks nothing that drained before, and no
 // cell is cut twice.
 import ./fallback
-import ./rules { can_drain, cut_at, has_channel, is_allowed, is_below, keeps_limits }
+import ./rules {
+  can_drain, cut_at, drains, has_channel, is_allowed, is_at_most, is_below, keeps_limits,
+}
 import ./terrain { Depth, Direction, Height, Terrain }
 
-part search_proof
+part carving_proof, search_proof
 
 // Returns the terrain with a way out from every cell that never goes uphill.
 pub fn correct(survey: Terrain, max_depth: Depth) -> Terrain {
   claim keeps_limits(survey, max_depth, result.heights)
+  claim rules.drains_everywhere(survey, result.heights)
   claim result.shape == survey.shape and result.is_sink == survey.is_sink
   claim never panics except [cost_overflows]
   claim terminates
 
   var heights = fallback.fill_too_deep(survey, max_depth)
-  spec filled = heights
   var is_drained = List.filled(heights.size, false), search = Search(heights.size)
-  for pit in find_pits(survey, heights) {
-    invariant keeps_limits(survey, max_depth, heights)
-    invariant is_drained.size == heights.size and search.is_reached.size == heights.size
-    invariant every cell in 0..heights.size { cut_at(heights, cell, filled[cell] else 0) == 0 }
+  pits = find_pits(survey, heights)
+  spec plan = Plan { survey, max_depth, filled: heights, pits }
+  for done, pit in pits {
+    invariant plan.has_drained(done, heights) and search.is_reached.size == heights.size
+    invariant are_marks_true(survey, heights, is_drained, plan.level(done))
 
     if is_drained[pit.cell] { continue }
 
-    for cell in search.cheapest_channel(survey, max_depth, heights, is_drained, pit) {
-      if heights[cell] is some(height) and height > pit.level { heights[cell] = pit.level }
-    }
-
+    spec site = Site { survey, max_depth, heights, is_drained, pit }
+    cells = search.cheapest_channel(survey, max_depth, heights, is_drained, pit)
+    cut(edit heights, cells, pit.level)
+    proof cut_drains_pit(plan, done, site, cells, heights)
     mark_flat(survey, heights, pit, edit is_drained)
   }
 
+  proof lower_cells_drain(plan, pits.size, heights)
   Terrain { ..survey, heights }
+}
+
+fn cut(edit heights: [Height?], cells: [Size], level: Height) {
+  proved require every cell in cells { cell < heights.size }
+  claim is_cut(old heights, heights, cells, level)
+  claim never panics
+
+  for done, cell in cells {
+    invariant is_cut(old heights, heights, cells[..done], level)
+
+    if heights[cell] is some(height) and height > level { heights[cell] = level }
+  }
 }
 
 // A cell that isn't an exit and has no lower neighbor. On a flat, it may drain all the same.
@@ -42,10 +58,15 @@ data Pit { cell: Size, level: Height }
 // Returns the pits, lowest first.
 fn find_pits(survey: Terrain, heights: [Height?]) -> List<Pit> {
   proved require heights.size == survey.heights.size
-  claim every pit in result { pit.cell < heights.size and heights[pit.cell] == pit.level }
+  claim are_the_pits(survey, heights, result)
 
   var pits = List<Pit>()
   for cell, height in heights {
+    invariant every pit in pits { pit.cell < heights.size and heights[pit.cell] == pit.level }
+    invariant every seen in 0..cell {
+      not is_pit(survey, heights, seen) or any pit in pits { pit.cell == seen }
+    }
+
     level = height else continue
     has_way_down = Direction.all.any(direction => {
       survey.shape.neighbor(cell, direction) is some(next)
@@ -63,16 +84,25 @@ fn find_pits(survey: Terrain, heights: [Height?]) -> List<Pit> {
 // Marks all that's now level with a drained pit and joined to it, so that a flat takes one search.
 fn mark_flat(survey: Terrain, heights: [Height?], pit: Pit, edit is_drained: [Bool]) {
   proved require pit.cell < heights.size, heights.size == is_drained.size == survey.heights.size
+  proved require is_at_most(heights, pit.cell, pit.level) and drains(survey, heights, pit.cell)
+  proved require are_marks_true(survey, heights, is_drained, pit.level)
+  claim are_marks_true(survey, heights, is_drained, pit.level)
   claim never panics
 
   is_drained[pit.cell] = true
   var pending: List<Size> = [pit.cell]
   while pending.pop() is some(cell) {
+    invariant are_marks_true(survey, heights, is_drained, pit.level)
+    invariant every marked in pending { marked < heights.size and is_drained[marked] }
     decreases is_drained.count(is_done => not is_done) + pending.size
 
     for direction in Direction.all {
+      invariant are_marks_true(survey, heights, is_drained, pit.level) and is_drained[cell]
+      invariant every marked in pending { marked < heights.size and is_drained[marked] }
+
       next = survey.shape.neighbor(cell, direction) else continue
       if not is_drained[next] and heights[next] == pit.level {
+        proof rules.drains_through(survey, heights, next, cell)
         is_drained[next] = true
         pending.push(next)
       }

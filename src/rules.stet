@@ -71,6 +71,10 @@ pub spec fn is_below(heights: [Height?], cell: Int, level: Int) -> Bool {
   0 <= cell < heights.size and heights[cell] is some(height) and height < level
 }
 
+pub spec fn is_at_most(heights: [Height?], cell: Int, level: Int) -> Bool {
+  is_below(heights, cell, level + 1)
+}
+
 // How much a channel at this level takes off the cell.
 pub spec fn cut_at(heights: [Height?], cell: Int, level: Int) -> Int {
   if 0 <= cell < heights.size and heights[cell] is some(height) {
@@ -115,4 +119,27 @@ pub spec fn has_channel_within(
       survey.shape.are_neighbors(cell, next)
         and has_channel_within(survey, max_depth, heights, next, level, left, steps - 1)
     })
+}
+
+// Water can run from the cell to a way out, and never go uphill.
+pub spec fn drains(survey: Terrain, heights: [Height?], cell: Int) -> Bool {
+  opaque
+  any steps: Steps { drains_within(survey, heights, cell, steps.count) }
+}
+
+pub spec fn drains_within(survey: Terrain, heights: [Height?], cell: Int, steps: Int) -> Bool {
+  decreases steps
+
+  if steps < 0 or not 0 <= cell < heights.size { return false }
+  height = heights[cell] else return false
+  survey.is_way_out(cell)
+    or (steps > 0 and any next in 0..heights.size {
+      survey.shape.are_neighbors(cell, next)
+        and is_at_most(heights, next, height)
+        and drains_within(survey, heights, next, steps - 1)
+    })
+}
+
+pub spec fn drains_everywhere(survey: Terrain, heights: [Height?]) -> Bool {
+  every cell in 0..heights.size { heights[cell] is none or drains(survey, heights, cell) }
 }

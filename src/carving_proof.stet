@@ -1,0 +1,143 @@
+// Why every cell drains once each pit has its channel.
+part of carving
+
+// The pits are in order, and every other cell is a way out or has a way down.
+spec fn are_the_pits(survey: Terrain, heights: [Height?], pits: [Pit]) -> Bool {
+  (every pit in pits { pit.cell < heights.size and heights[pit.cell] == pit.level })
+    and (every later in 0..pits.size {
+      every earlier in 0..later { pits[earlier].level <= pits[later].level }
+    })
+    and every cell in 0..heights.size {
+      not is_pit(survey, heights, cell) or any pit in pits { pit.cell == cell }
+    }
+}
+
+spec fn is_pit(survey: Terrain, heights: [Height?], cell: Int) -> Bool {
+  0 <= cell < heights.size
+    and heights[cell] is some(height)
+    and not survey.is_way_out(cell)
+    and every next in 0..heights.size {
+      not (survey.shape.are_neighbors(cell, next) and is_below(heights, next, height))
+    }
+}
+
+// The channel's cells are cut down to the level, and the rest are as they were.
+spec fn is_cut(before: [Height?], after: [Height?], channel: [Size], level: Height) -> Bool {
+  after.size == before.size and every cell in 0..before.size {
+    after[cell]
+      == if channel.has(cell) and cut_at(before, cell, level) > 0 {
+        some(level)
+      } else {
+        before[cell]
+      }
+  }
+}
+
+// Each marked cell drains, and is too low for a channel at this level to cut it.
+spec fn are_marks_true(
+  survey: Terrain,
+  heights: [Height?],
+  is_drained: [Bool],
+  level: Int,
+) -> Bool {
+  is_drained.size == heights.size and every cell in 0..heights.size {
+    if is_drained[cell] {
+      is_at_most(heights, cell, level) and drains(survey, heights, cell)
+    }
+  }
+}
+
+// What the carving starts from: the terrain after the fallback filling, and its pits.
+spec data Plan { survey: Terrain, max_depth: Int, filled: List<Height?>, pits: List<Pit> }
+  where keeps_limits(survey, max_depth, filled), are_the_pits(survey, filled, pits)
+
+// The level of the next pit after the first few. When there are no more, it's above every cell.
+spec fn Plan.level(self, done: Int) -> Int {
+  if 0 <= done < @pits.size { @pits[done].level } else { 1_000_000_001 }
+}
+
+// The first few pits drain, and so does each cell that has been cut.
+spec fn Plan.has_drained(self, done: Int, heights: [Height?]) -> Bool {
+  keeps_limits(@survey, @max_depth, heights)
+    and (every at, pit in @pits { at >= done or drains(@survey, heights, pit.cell) })
+    and every cell in 0..heights.size {
+      heights[cell] == @filled[cell]
+        or (@filled[cell] is some(was)
+          and is_below(heights, cell, was)
+          and is_at_most(heights, cell, @level(done))
+          and drains(@survey, heights, cell))
+    }
+}
+
+// Going down from a cell that's lower than the next pit leads to one that's known to drain.
+proof fn lower_cell_drains(plan: Plan, done: Int, heights: [Height?], cell: Int) {
+  require 0 <= done <= plan.pits.size,
+    plan.has_drained(done, heights),
+    is_below(heights, cell, plan.level(done))
+  decreases (heights[cell] else 0) + 1_000_000_000
+  claim drains(plan.survey, heights, cell)
+
+  rules.drains_at_way_out(plan.survey, heights, cell)
+  if heights[cell] is some(height) and heights[cell] == plan.filled[cell] {
+    prove every next in 0..heights.size {
+      if plan.survey.shape.are_neighbors(cell, next) and is_below(plan.filled, next, height) {
+        drains(plan.survey, heights, cell)
+      }
+    } by {
+      lower_cell_drains(plan, done, heights, next)
+      rules.drains_through(plan.survey, heights, cell, next)
+    }
+  }
+}
+
+proof fn lower_cells_drain(plan: Plan, done: Int, heights: [Height?]) {
+  require 0 <= done <= plan.pits.size, plan.has_drained(done, heights)
+  claim every cell in 0..heights.size {
+    if is_below(heights, cell, plan.level(done)) { drains(plan.survey, heights, cell) }
+  } by {
+    lower_cell_drains(plan, done, heights, cell)
+  }
+}
+
+// Once a channel's mouth drains, so does each cell up it.
+proof fn channel_drains(site: Site, cells: [Size], after: [Height?], at: Int) {
+  require site.is_channel(cells), 0 <= at < cells.size, after.size == site.heights.size
+  require is_level(site, cells, after), drains(site.survey, after, cells[0])
+  decreases at
+  claim drains(site.survey, after, cells[at])
+
+  if at > 0 {
+    channel_drains(site, cells, after, at - 1)
+    rules.drains_through(site.survey, after, cells[at], cells[at - 1])
+  }
+}
+
+// The channel is level with its pit, except that its mouth may be lower.
+spec fn is_level(site: Site, cells: [Size], after: [Height?]) -> Bool {
+  every at, cell in cells {
+    is_at_most(after, cell, site.pit.level) and (at == 0 or after[cell] == site.pit.level)
+  }
+}
+
+proof fn cut_drains_pit(plan: Plan, done: Int, site: Site, channel: [Size], after: [Height?]) {
+  require 0 <= done < plan.pits.size, plan.pits[done] == site.pit
+  require identical(site.survey, plan.survey), site.max_depth == plan.max_depth
+  require plan.has_drained(done, site.heights),
+    are_marks_true(site.survey, site.heights, site.is_drained, site.pit.level)
+  require site.is_channel(channel + [site.pit.cell]),
+    is_cut(site.heights, after, channel, site.pit.level)
+  claim plan.has_drained(done + 1, after)
+  claim are_marks_true(site.survey, after, site.is_drained, site.pit.level)
+
+  cells = channel + [site.pit.cell]
+  lower_cells_drain(plan, done, site.heights)
+  rules.still_drains(site.survey, site.heights, after, site.pit.level)
+  prove is_level(site, cells, after)
+  rules.drains_at_way_out(site.survey, after, cells[0])
+  prove every at in 0..cells.size { drains(site.survey, after, cells[at]) } by {
+    channel_drains(site, cells, after, at)
+  }
+
+  prove drains(site.survey, after, cells[channel.size])
+  prove every at, cell in channel { cells[at] == cell and drains(site.survey, after, cell) }
+}
