@@ -15,6 +15,9 @@ part carving_proof, search_proof
 pub fn correct(survey: Terrain, max_depth: Depth) -> Terrain {
   claim keeps_limits(survey, max_depth, result.heights)
   claim rules.drains_everywhere(survey, result.heights)
+  claim rules.fills_least(survey, max_depth, result.heights)
+  claim rules.cuts_only_channels(survey, result.heights)
+  claim if rules.drains_everywhere(survey, survey.heights) { result.heights == survey.heights }
   claim result.shape == survey.shape and result.is_sink == survey.is_sink
   claim never panics except [cost_overflows]
   claim terminates
@@ -26,6 +29,7 @@ pub fn correct(survey: Terrain, max_depth: Depth) -> Terrain {
   for done, pit in pits {
     invariant plan.has_drained(done, heights) and search.is_reached.size == heights.size
     invariant are_marks_true(survey, heights, is_drained, plan.level(done))
+    invariant rules.cuts_only_channels(survey, heights)
 
     if is_drained[pit.cell] { continue }
 
@@ -33,10 +37,13 @@ pub fn correct(survey: Terrain, max_depth: Depth) -> Terrain {
     cells = search.cheapest_channel(survey, max_depth, heights, is_drained, pit)
     cut(edit heights, cells, pit.level)
     proof cut_drains_pit(plan, done, site, cells, heights)
+    proof cut_is_a_channel(plan, done, site, cells, heights)
     mark_flat(survey, heights, pit, edit is_drained)
   }
 
   proof lower_cells_drain(plan, pits.size, heights)
+  proof still_fills_least(plan, pits.size, heights)
+  proof rules.drained_survey_is_left_alone(survey, max_depth, heights)
   Terrain { ..survey, heights }
 }
 
@@ -134,7 +141,7 @@ fn Search.new(cell_count: Size) -> Search {
 
 fn Search.clear(edit self) {
   claim @is_reached.size == old @is_reached.size and every is_set in @is_reached { not is_set }
-  claim @is_reached.count(is_set => is_set) == 0
+  claim @is_reached.count(is_set => is_set) == 0 and @steps.size == 0 and @frontier.size == 0
 
   for step in @steps { @is_reached[step.cell] = false }
   @steps.clear()
@@ -166,13 +173,7 @@ fn Search.cheapest_channel(
   proved require can_drain(survey, max_depth, pit.cell, pit.level)
   proved require cut_at(heights, pit.cell, pit.level) == 0
   spec site = Site { survey, max_depth, heights, is_drained, pit }
-  claim site.is_channel(result + [pit.cell])
-  claim every budget: Int {
-    if has_channel(survey, max_depth, heights, pit.cell, pit.level, budget) {
-      result.sum(cell => cut_at(heights, cell, pit.level)) <= budget
-    }
-  }
-
+  claim site.is_cheapest(result)
   claim @is_reached.size == old @is_reached.size
   claim never panics except [cost_overflows]
   claim before cost_overflows() { heights.size > 1 << 32 }
@@ -181,6 +182,7 @@ fn Search.cheapest_channel(
   @clear()
   @reach(Step { cell: pit.cell, previous: none }, 0)
   spec var costs = Costs { of: heights.map(_ => none), tide: 0 }.reach(pit.cell, 0)
+  proof starts_at_pit(site, costs, self)
   while @frontier.pop(is_cheaper) is some(best) {
     invariant site.matches(costs, self) and site.is_spreading(costs, self, none)
     decreases heights.size - @steps.size + @frontier.size

@@ -1,4 +1,4 @@
-// Why every cell drains once each pit has its channel.
+// Why every cell drains once each pit has its channel, and why nothing else is cut.
 part of carving
 
 // The pits are in order, and every other cell is a way out or has a way down.
@@ -49,7 +49,11 @@ spec fn are_marks_true(
 
 // What the carving starts from: the terrain after the fallback filling, and its pits.
 spec data Plan { survey: Terrain, max_depth: Int, filled: List<Height?>, pits: List<Pit> }
-  where keeps_limits(survey, max_depth, filled), are_the_pits(survey, filled, pits)
+  where keeps_limits(survey, max_depth, filled),
+    are_the_pits(survey, filled, pits),
+    max_depth >= 0,
+    fallback.only_raises(survey.heights, filled),
+    rules.fills_least(survey, max_depth, filled)
 
 // The level of the next pit after the first few. When there are no more, it's above every cell.
 spec fn Plan.level(self, done: Int) -> Int {
@@ -67,6 +71,15 @@ spec fn Plan.has_drained(self, done: Int, heights: [Height?]) -> Bool {
           and is_at_most(heights, cell, @level(done))
           and drains(@survey, heights, cell))
     }
+}
+
+// The site is that of the next pit after the first few.
+spec fn Plan.is_at(self, done: Int, site: Site) -> Bool {
+  0 <= done < @pits.size
+    and @pits[done] == site.pit
+    and identical(site.survey, @survey)
+    and site.max_depth == @max_depth
+    and @has_drained(done, site.heights)
 }
 
 // Going down from a cell that's lower than the next pit leads to one that's known to drain.
@@ -120,12 +133,9 @@ spec fn is_level(site: Site, cells: [Size], after: [Height?]) -> Bool {
 }
 
 proof fn cut_drains_pit(plan: Plan, done: Int, site: Site, channel: [Size], after: [Height?]) {
-  require 0 <= done < plan.pits.size, plan.pits[done] == site.pit
-  require identical(site.survey, plan.survey), site.max_depth == plan.max_depth
-  require plan.has_drained(done, site.heights),
-    are_marks_true(site.survey, site.heights, site.is_drained, site.pit.level)
-  require site.is_channel(channel + [site.pit.cell]),
-    is_cut(site.heights, after, channel, site.pit.level)
+  require plan.is_at(done, site), site.is_channel(channel + [site.pit.cell])
+  require are_marks_true(site.survey, site.heights, site.is_drained, site.pit.level)
+  require is_cut(site.heights, after, channel, site.pit.level)
   claim plan.has_drained(done + 1, after)
   claim are_marks_true(site.survey, after, site.is_drained, site.pit.level)
 
@@ -140,4 +150,58 @@ proof fn cut_drains_pit(plan: Plan, done: Int, site: Site, channel: [Size], afte
 
   prove drains(site.survey, after, cells[channel.size])
   prove every at, cell in channel { cells[at] == cell and drains(site.survey, after, cell) }
+}
+
+// Carving raises nothing.
+proof fn still_fills_least(plan: Plan, done: Int, heights: [Height?]) {
+  require plan.has_drained(done, heights)
+  claim rules.fills_least(plan.survey, plan.max_depth, heights)
+
+  prove every cell in 0..heights.size {
+    if heights[cell] is some(now)
+        and plan.filled[cell] is some(was)
+        and can_drain(plan.survey, plan.max_depth, cell, now - 1) {
+      can_drain(plan.survey, plan.max_depth, cell, was - 1)
+    }
+  } by {
+    if heights[cell] is some(now) and plan.filled[cell] is some(was) {
+      rules.can_drain_higher(plan.survey, plan.max_depth, plan.max_depth, cell, now - 1, was - 1)
+    }
+  }
+}
+
+proof fn joins_pit(site: Site, cells: [Size], after: [Height?], at: Int) {
+  require site.is_channel(cells), 0 <= at < cells.size, after.size == site.heights.size
+  require is_level(site, cells, after), after[cells[at]] == site.pit.level
+  require rules.is_in_hollow(site.survey, cells[cells.size - 1], site.pit.level)
+  decreases cells.size - at
+  claim rules.is_in_channel(site.survey, after, cells[at], site.pit.level)
+
+  if at + 1 < cells.size {
+    joins_pit(site, cells, after, at + 1)
+    rules.in_channel_through(site.survey, after, cells[at], cells[at + 1], site.pit.level)
+  } else {
+    rules.in_channel_at_pit(site.survey, after, cells[at], site.pit.level)
+  }
+}
+
+// A pit that isn't in a hollow has a channel that's free, so its cheapest one cuts nothing.
+proof fn cut_is_a_channel(plan: Plan, done: Int, site: Site, channel: [Size], after: [Height?]) {
+  require plan.is_at(done, site), site.is_cheapest(channel)
+  require is_cut(site.heights, after, channel, site.pit.level)
+  require rules.cuts_only_channels(site.survey, site.heights)
+  claim rules.cuts_only_channels(site.survey, after)
+
+  Site { survey, max_depth, heights, pit, .. } = site
+  cells = channel + [pit.cell]
+  rules.still_in_channel(survey, heights, after, pit.level)
+  still_fills_least(plan, done, heights)
+  rules.open_way_is_free(survey, max_depth, heights, pit.cell, pit.level)
+  prove is_level(site, cells, after)
+  prove every at, cell in channel {
+    if cut_at(heights, cell, pit.level) > 0 { rules.is_in_channel(survey, after, cell, pit.level) }
+  } by {
+    prove channel.sum(each => cut_at(heights, each, pit.level)) > 0
+    joins_pit(site, cells, after, at)
+  }
 }

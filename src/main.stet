@@ -81,6 +81,8 @@ fn refuse_to_overwrite(input: cli.File, folder: Path) {
 fn drain(layout: Layout, survey: Terrain, max_depth: Depth) -> Results {
   claim if succeeds {
     rules.keeps_limits(survey, max_depth, result.drainage.terrain.heights)
+      and rules.fills_least(survey, max_depth, result.drainage.terrain.heights)
+      and rules.cuts_only_channels(survey, result.drainage.terrain.heights)
   }
 
   // These decide which cells are neighbors, and where water may leave.

@@ -143,3 +143,42 @@ pub spec fn drains_within(survey: Terrain, heights: [Height?], cell: Int, steps:
 pub spec fn drains_everywhere(survey: Terrain, heights: [Height?]) -> Bool {
   every cell in 0..heights.size { heights[cell] is none or drains(survey, heights, cell) }
 }
+
+// A cell is below its surveyed height only if it's in a channel.
+pub spec fn cuts_only_channels(survey: Terrain, heights: [Height?]) -> Bool {
+  heights.size == survey.heights.size and every cell in 0..heights.size {
+    if heights[cell] is some(now) and survey.heights[cell] is some(was) and now < was {
+      is_in_channel(survey, heights, cell, now)
+    }
+  }
+}
+
+// The cell is at this level, and so are cells that join it to a pit in a hollow of the survey.
+pub spec fn is_in_channel(survey: Terrain, heights: [Height?], cell: Int, level: Height) -> Bool {
+  opaque
+  any steps: Steps {
+    is_in_channel_within(survey, heights, cell, level, steps.count)
+  }
+}
+
+pub spec fn is_in_channel_within(
+  survey: Terrain,
+  heights: [Height?],
+  cell: Int,
+  level: Height,
+  steps: Int,
+) -> Bool {
+  decreases steps
+
+  if steps < 0 or not 0 <= cell < heights.size or heights[cell] != level { return false }
+  is_in_hollow(survey, cell, level)
+    or (steps > 0 and any next in 0..heights.size {
+      survey.shape.are_neighbors(cell, next)
+        and is_in_channel_within(survey, heights, next, level, steps - 1)
+    })
+}
+
+// In the survey, water could stand on the cell at this level, and would have no way to leave.
+pub spec fn is_in_hollow(survey: Terrain, cell: Int, level: Int) -> Bool {
+  is_at_most(survey.heights, cell, level) and not can_drain(survey, 0, cell, level)
+}

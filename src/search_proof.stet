@@ -32,6 +32,15 @@ spec fn Site.is_channel(self, cells: [Size]) -> Bool {
   cells.size > 0 and @is_mouth(cells[0]) and @is_linked(cells)
 }
 
+// These cells and the pit are a channel, and no allowed channel would remove less height.
+spec fn Site.is_cheapest(self, cells: [Size]) -> Bool {
+  @is_channel(cells + [@pit.cell]) and every budget: Int {
+    if has_channel(@survey, @max_depth, @heights, @pit.cell, @pit.level, budget) {
+      cells.sum(cell => cut_at(@heights, cell, @pit.level)) <= budget
+    }
+  }
+}
+
 spec data Costs {
   of: List<Int?>,  // the cost at which the search reached each cell
   tide: Int,       // the cost that it last spread from
@@ -137,6 +146,23 @@ spec fn Site.has_spread_below(self, costs: Costs, limit: Int?) -> Bool {
       @has_spread(costs, cell, cost) or (limit is some(least) and cost >= least)
     }
   }
+}
+
+proof fn starts_at_pit(site: Site, costs: Costs, search: Search) {
+  require site.allows(site.pit.cell), costs.tide == 0
+  require costs.of.size == search.is_reached.size == site.heights.size
+  require search.steps.size
+    == search.frontier.size
+    == search.is_reached.count(is_set => is_set)
+    == 1
+  require search.steps[0] == Step { cell: site.pit.cell, previous: none }
+  require search.frontier.items()[0] == Candidate { cost: 0, step: 0 }
+  require every cell in 0..costs.of.size {
+    search.is_reached[cell] == (cell == site.pit.cell)
+      and costs.of[cell] == if cell == site.pit.cell { some(0) } else { none }
+  }
+
+  claim site.matches(costs, search) and site.is_spreading(costs, search, none)
 }
 
 proof fn full_turn_spreads(site: Site, costs: Costs, cell: Size) {
