@@ -107,6 +107,14 @@ fn save(results: Results, folder: Path) {
 }
 
 fn run(options: Options) {
+  // Only results that `drain` returned are saved, and only in a folder that passed for each input.
+  claim before save(saved, _) { last drain returned drained and identical(drained, saved) }
+  claim before save(_, folder) {
+    every input in [some(options.terrain), options.protected, options.sinks] {
+      if input is some(file) { refuse_to_overwrite(file, folder) returned _ }
+    }
+  }
+
   for input in [some(options.terrain), options.protected, options.sinks] {
     if input is some(file) { refuse_to_overwrite(file, options.out.path()) }
   }
@@ -133,6 +141,9 @@ fn report_error(exit_code: u8, message: Str) -> u8 {
 }
 
 fn main() -> u8 {
+  claim never uses files except [files.read, save]
+  claim never uses save except [run]
+
   options = cli.read<Options>("drain") catch e { return cli.report(e) }
   run(options) catch failure {
     return match failure {

@@ -115,10 +115,11 @@ test "input that can't be used is refused" with scenarios {
 
 test "an input is never overwritten" with scenarios {
   with_tool(() => {
-    write_file("flow.asc", road)
-    expect run_command("{each("", "road.asc --sinks", "road.asc --protected")} flow.asc --out .")
-      == refused("flow.asc: the results would overwrite this input")
-    expect read_file("flow.asc") == road
+    name = each(Output.all).file_name
+    write_file(name, road)
+    expect run_command("{each("", "road.asc --sinks", "road.asc --protected")} {name} --out .")
+      == refused("{name}: the results would overwrite this input")
+    expect read_file(name) == road
   })
 }
 
