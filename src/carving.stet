@@ -95,17 +95,20 @@ fn mark_flat(survey: Terrain, heights: [Height?], pit: Pit, edit is_drained: [Bo
   proved require are_marks_true(survey, heights, is_drained, pit.level)
   claim are_marks_true(survey, heights, is_drained, pit.level)
   claim never panics
+  claim terminates
 
   is_drained[pit.cell] = true
   var pending: List<Size> = [pit.cell]
   while pending.pop() is some(cell) {
     invariant are_marks_true(survey, heights, is_drained, pit.level)
     invariant every marked in pending { marked < heights.size and is_drained[marked] }
-    decreases is_drained.count(is_done => not is_done) + pending.size
+    decreases rules.work_left(is_drained, pending.size)
 
+    spec work = rules.work_left(is_drained, pending.size)
     for direction in Direction.all {
       invariant are_marks_true(survey, heights, is_drained, pit.level) and is_drained[cell]
       invariant every marked in pending { marked < heights.size and is_drained[marked] }
+      invariant rules.work_left(is_drained, pending.size) == work
 
       next = survey.shape.neighbor(cell, direction) else continue
       if not is_drained[next] and heights[next] == pit.level {

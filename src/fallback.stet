@@ -1,5 +1,5 @@
 // Fills the parts of hollows that carving can't drain.
-import ./rules { all_can_drain, can_drain, fills_least }
+import ./rules { all_can_drain, can_drain, fills_least, work_left }
 import ./terrain { Depth, Direction, Height, Terrain }
 
 part fallback_proof

@@ -96,10 +96,6 @@ spec fn Flood.has_turned(self, from: Shore, turns: Int) -> Bool {
     }
 }
 
-spec fn work_left(is_reached: [Bool], shore_size: Int) -> Int {
-  is_reached.count(is_done => not is_done) + shore_size
-}
-
 spec fn Flood.is_settled(self) -> Bool { @has_started(@levels.size) and @is_spreading([], none) }
 
 proof fn full_turn_spreads(flood: Flood, from: Shore) {

@@ -1,6 +1,11 @@
 // Facts about the rules, for the proofs of the filling and the carving.
 part of rules
 
+// A flood marks each cell as it starts to wait, so this falls with each cell that it takes.
+pub spec fn work_left(is_marked: [Bool], waiting: Int) -> Int {
+  is_marked.count(is_set => not is_set) + waiting
+}
+
 pub proof fn can_drain_at_way_out(survey: Terrain, max_depth: Int, cell: Int, level: Int) {
   require survey.is_way_out(cell), is_allowed(survey, max_depth, cell, level)
   claim can_drain(survey, max_depth, cell, level)
