@@ -17,10 +17,10 @@
 3. A cell that I protected is never lowered.
 4. No cell is lowered by more than my depth limit.
 5. A cell is filled only if no allowed cut could drain it, and never higher than the old module would.
-6. A cell is lowered only to make a channel out of a hollow. It then ends level with a pit, and joined
-   to it by cells at that level. That pit is a cell that wasn't lowered, and that water couldn't leave
-   at that level in my survey. The cut cell itself may have drained before, as a road's top does.
-   Only these cells and those of rule 5 change, so a terrain that drains everywhere is left as it is.
+6. A cell is lowered only to make a channel out of a hollow: it ends level with a pit, and joined to
+   it by cells at that level. The pit is a cell that wasn't lowered, and that water at that level
+   couldn't leave in my survey. The cut cell itself may have drained before, as a road's top does.
+   Only such cells and those of rule 5 change, so a terrain that drains everywhere is left as it is.
 7. My input files are never overwritten, and a folder never holds results from two different runs.
 
 ## Other rules

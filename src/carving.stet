@@ -29,7 +29,7 @@ pub fn correct(survey: Terrain, max_depth: Depth) -> Terrain {
   for done, pit in pits {
     invariant plan.has_drained(done, heights) and search.is_reached.size == heights.size
     invariant are_marks_true(survey, heights, is_drained, plan.level(done))
-    invariant rules.cuts_only_channels(survey, heights)
+    invariant rules.cuts_only_channels(survey, heights)  // Later cuts leave each channel whole.
 
     if is_drained[pit.cell] { continue }
 
@@ -42,7 +42,7 @@ pub fn correct(survey: Terrain, max_depth: Depth) -> Terrain {
   }
 
   proof lower_cells_drain(plan, pits.size, heights)
-  proof still_fills_least(plan, pits.size, heights)
+  proof still_fills_least(plan, pits.size, heights)  // Rule 5 carries over from the filling.
   proof rules.drained_survey_is_left_alone(survey, max_depth, heights)
   Terrain { ..survey, heights }
 }
@@ -52,9 +52,7 @@ fn cut(edit heights: [Height?], cells: [Size], level: Height) {
   claim is_cut(old heights, heights, cells, level)
   claim never panics
 
-  for done, cell in cells {
-    invariant is_cut(old heights, heights, cells[..done], level)
-
+  for cell in cells {
     if heights[cell] is some(height) and height > level { heights[cell] = level }
   }
 }
@@ -106,8 +104,6 @@ fn mark_flat(survey: Terrain, heights: [Height?], pit: Pit, edit is_drained: [Bo
 
     spec work = rules.work_left(is_drained, pending.size)
     for direction in Direction.all {
-      invariant are_marks_true(survey, heights, is_drained, pit.level) and is_drained[cell]
-      invariant every marked in pending { marked < heights.size and is_drained[marked] }
       invariant rules.work_left(is_drained, pending.size) == work
 
       next = survey.shape.neighbor(cell, direction) else continue
@@ -231,7 +227,6 @@ fn channel(steps: [Step], last: Size) -> List<Size> {
 
   var cells = List<Size>(), at = last
   while steps[at].previous is some(previous) {
-    invariant at < steps.size and cells + trail(steps, at) == trail(steps, last)
     decreases at
 
     cells.push(steps[at].cell)

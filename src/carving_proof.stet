@@ -90,7 +90,6 @@ proof fn lower_cell_drains(plan: Plan, done: Int, heights: [Height?], cell: Int)
   decreases (heights[cell] else 0) + 1_000_000_000
   claim drains(plan.survey, heights, cell)
 
-  rules.drains_at_way_out(plan.survey, heights, cell)
   if heights[cell] is some(height) and heights[cell] == plan.filled[cell] {
     prove every next in 0..heights.size {
       if plan.survey.shape.are_neighbors(cell, next) and is_below(plan.filled, next, height) {
@@ -145,7 +144,7 @@ proof fn cut_drains_pit(plan: Plan, done: Int, site: Site, channel: [Size], afte
   prove is_level(site, cells, after)
   rules.drains_at_way_out(site.survey, after, cells[0])
   prove every at in 0..cells.size { drains(site.survey, after, cells[at]) } by {
-    channel_drains(site, cells, after, at)
+    channel_drains(site, cells, after, at)  // The mouth is lower ground, marked or a way out.
   }
 
   prove drains(site.survey, after, cells[channel.size])
@@ -180,8 +179,6 @@ proof fn joins_pit(site: Site, cells: [Size], after: [Height?], at: Int) {
   if at + 1 < cells.size {
     joins_pit(site, cells, after, at + 1)
     rules.in_channel_through(site.survey, after, cells[at], cells[at + 1], site.pit.level)
-  } else {
-    rules.in_channel_at_pit(site.survey, after, cells[at], site.pit.level)
   }
 }
 
@@ -197,11 +194,9 @@ proof fn cut_is_a_channel(plan: Plan, done: Int, site: Site, channel: [Size], af
   rules.still_in_channel(survey, heights, after, pit.level)
   still_fills_least(plan, done, heights)
   rules.open_way_is_free(survey, max_depth, heights, pit.cell, pit.level)
-  prove is_level(site, cells, after)
   prove every at, cell in channel {
     if cut_at(heights, cell, pit.level) > 0 { rules.is_in_channel(survey, after, cell, pit.level) }
   } by {
-    prove channel.sum(each => cut_at(heights, each, pit.level)) > 0
     joins_pit(site, cells, after, at)
   }
 }

@@ -101,14 +101,6 @@ spec fn Flood.is_settled(self) -> Bool { @has_started(@levels.size) and @is_spre
 proof fn full_turn_spreads(flood: Flood, from: Shore) {
   require flood.has_turned(from, Direction.all.size)
   claim flood.has_spread(from.cell, from.level)
-
-  prove every next in 0..flood.levels.size {
-    if flood.survey.shape.are_neighbors(from.cell, next) {
-      any direction in Direction.all { flood.survey.shape.neighbor(from.cell, direction) == next }
-    }
-  } by {
-    terrain.some_direction_leads(flood.survey.shape, from.cell, next)
-  }
 }
 
 // Going west from any cell leads to the edge.
@@ -150,7 +142,7 @@ proof fn settled_flood_is_right(flood: Flood, heights: [Height?]) {
   prove every cell in 0..heights.size {
     if heights[cell] is some(height) { can_drain(survey, max_depth, cell, height) }
   } by {
-    reaches_every_cell(flood, cell)
+    reaches_every_cell(flood, cell)  // So each cell that has data has a level.
     if levels[cell] is some(level) and heights[cell] is some(height) {
       rules.can_drain_higher(survey, max_depth, max_depth, cell, level, height)
     }

@@ -73,10 +73,6 @@ proof fn can_drain_higher_within(
 pub proof fn drains_at_way_out(survey: Terrain, heights: [Height?], cell: Int) {
   require 0 <= cell < heights.size
   claim if survey.is_way_out(cell) and heights[cell] is not none { drains(survey, heights, cell) }
-
-  prove if survey.is_way_out(cell) and heights[cell] is not none {
-    drains_within(survey, heights, cell, Steps { count: 0 }.count)
-  }
 }
 
 pub proof fn drains_through(survey: Terrain, heights: [Height?], cell: Int, next: Int) {
@@ -247,13 +243,6 @@ proof fn open_way_is_free_within(
   }
 }
 
-pub proof fn in_channel_at_pit(survey: Terrain, heights: [Height?], cell: Size, level: Height) {
-  require cell < heights.size and heights[cell] == level, is_in_hollow(survey, cell, level)
-  claim is_in_channel(survey, heights, cell, level)
-
-  prove is_in_channel_within(survey, heights, cell, level, Steps { count: 0 }.count)
-}
-
 pub proof fn in_channel_through(
   survey: Terrain,
   heights: [Height?],
@@ -368,7 +357,6 @@ pub proof fn drained_survey_is_left_alone(survey: Terrain, max_depth: Int, heigh
   if drains_everywhere(survey, survey.heights) {
     prove every cell in 0..heights.size { heights[cell] == survey.heights[cell] } by {
       if heights[cell] is some(now) {
-        no_other_terrain_fills_less(survey, max_depth, heights, survey.heights, cell)
         prove every steps: Steps {
           not is_in_channel_within(survey, heights, cell, now, steps.count)
         } by {

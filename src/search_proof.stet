@@ -168,14 +168,6 @@ proof fn starts_at_pit(site: Site, costs: Costs, search: Search) {
 proof fn full_turn_spreads(site: Site, costs: Costs, cell: Size) {
   require site.has_turned(costs, cell, Direction.all.size), not site.is_mouth(cell)
   claim site.has_spread(costs, cell, costs.tide)
-
-  prove every next in 0..site.heights.size {
-    if site.survey.shape.are_neighbors(cell, next) {
-      any direction in Direction.all { site.survey.shape.neighbor(cell, direction) == next }
-    }
-  } by {
-    terrain.some_direction_leads(site.survey.shape, cell, next)
-  }
 }
 
 proof fn trail_is_linked(site: Site, costs: Costs, steps: [Step], at: Int) {

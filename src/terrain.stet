@@ -81,12 +81,6 @@ pub proof fn neighbors_are_mutual(shape: Shape, a: Int, b: Int) {
   }
 }
 
-// Some direction leads to each of a cell's neighbors.
-pub proof fn some_direction_leads(shape: Shape, cell: Size, next: Int) {
-  require shape.rows * shape.columns <= 1 << 56, shape.are_neighbors(cell, next)
-  claim any direction in Direction.all { shape.neighbor(cell, direction) == next }
-}
-
 // A cell's height is none where the survey has no data.
 pub data Terrain {
   shape: Shape,
