@@ -50,20 +50,37 @@ output was lost. A made-up forest of 7,000 by 7,000 cells took about 40 seconds 
 4. src/drainage.stet checks that flow, and measures the catchments.
 
 ## What's proved, and what's tested
-**Proved,** of the heights in memory, after rounding:
+**Proved,** of the heights in memory, after rounding. src/rules.stet defines the terms.
+- Every cell of the corrected terrain has a way to the edge or a declared sink that never goes
+  uphill. That the C code then traces such a way is checked on every run, as below.
 - No protected cell is lowered, and no cell is lowered by more than the limit.
-- The same cells have data afterward as before.
+- A cell is filled only if no allowed cut could drain it any lower. So it's no higher than in any
+  other terrain that keeps the limits and drains. That the old filling is one is only tested.
+- A cell is lowered only if it ends level with a pit in one of the survey's hollows, and joined to
+  it at that level. A terrain that already drains everywhere is left as it is.
+- Pits are taken from the lowest up, and each search finds a channel that no allowed one beats, on
+  the ground as earlier channels left it. That's a claim about each search: that the finished
+  terrain has no more cut from it than those channels is only tested.
+- Filling and carving always end. They never panic on a grid of up to 2^32 cells, and on a larger
+  one only if a channel's cost passes 64 bits. Running out of memory isn't covered, and nor are
+  panics in the rest of the program.
+- The result has the survey's shape and sinks, and the same cells have data.
 - Each cell that has data is in one catchment, and the catchments' sizes add up to the number of
   those cells.
 
-**Checked on every run,** before anything is saved: every cell drains to its catchment's outlet, on
-the edge or at a declared sink, without looping or going uphill. It's proved that this check lets no
-other flow through, whatever the C code returns.
+It's also proved that files change only in the step that saves, which is given just those results,
+and only after each input has been checked against their folder. That this check recognizes an
+input, and that saving writes only the six files above, are only tested.
+
+**Checked on every run,** before anything is saved: by the traced flow, every cell drains to its
+catchment's outlet, on the edge or at a declared sink, without looping or going uphill. It's proved
+that this check lets no other flow through, whatever the C code returns.
 
 **Only tested:**
-- That the corrected terrain always passes that check, that a lone pit gets the cheapest channel,
-  that no more is filled than has to be, and that ground which drains is left alone. These use
-  generated terrains and the slow models in src/model.tests.
-- The C module, the compass directions of the flow codes, the upstream counts and the summary.
-- Reading and writing the files, never overwriting an input, and never mixing two runs' results,
-  even after a kill, a power cut or a full disk, or with two runs at once.
+- The C module: its filling, the steepest way down, the fewest steps across a flat, and that its
+  flow always passes the check. These use generated terrains and the slow models in src/model.tests.
+- The compass directions of the flow codes, the upstream counts and the summary. test/large.py sets
+  them against the saved files, on large grids with and without missing data.
+- Reading the options and the files, rounding, and writing the files.
+- Never mixing two runs' results, even after a kill, a power cut or a full disk, or with two runs at
+  once.

@@ -20,6 +20,7 @@ pub fn correct(survey: Terrain, max_depth: Depth) -> Terrain {
   claim if rules.drains_everywhere(survey, survey.heights) { result.heights == survey.heights }
   claim result.shape == survey.shape and result.is_sink == survey.is_sink
   claim never panics except [cost_overflows]
+  claim before cost_overflows() { survey.heights.size > 1 << 32 }
   claim terminates
 
   var heights = fallback.fill_too_deep(survey, max_depth)
