@@ -85,6 +85,22 @@ test "a real sink keeps its hollow, and has a catchment of its own" with scenari
   })
 }
 
+test "an option that's given twice is refused, so that no mask or limit is dropped" with scenarios {
+  with_tool(() => {
+    write_file("flow.asc", mask("0 0 0 1 0 0"))
+    write_file("blank.asc", mask("0 0 0 0 0 0"))
+    (option, first, second) = each(
+      ("--protected", "flow.asc", "blank.asc"),
+      ("--sinks", "flow.asc", "blank.asc"),
+      ("--max-depth", "1", "2"),
+      ("--out", "here", "there"),
+    )
+    expect run_command("road.asc --out . {option} {first} {option} {second}")
+      == refused("{option} was given twice (see --help)")
+    expect read_file("flow.asc") == mask("0 0 0 1 0 0")
+  })
+}
+
 test "a mask of some other place is refused" with scenarios {
   with_tool(() => {
     write_file("far.asc", mask("0 0 1 0 0 0").replace("xllcorner 0", "xllcorner 2"))
