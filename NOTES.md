@@ -32,6 +32,7 @@
 - A channel may cut a sink or a cell on the edge, unless it's protected. So near the edge, a hollow
   may drain against its valley's slope, if that's cheaper.
 - Each channel is the cheapest given those of lower pits. Together they needn't be the least possible.
+- An option that's given twice is refused, so merge two masks of one kind first.
 - A mark in a mask is ignored where the terrain has no data.
 - A mask has to line up with the terrain to a hundredth of a cell, and cells have to be square.
 - A height beyond 1,000 km either way is refused, since the old module keeps millimeters in 32 bits.

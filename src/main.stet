@@ -144,7 +144,7 @@ fn main() -> u8 {
   claim never uses files except [files.read, save]
   claim never uses save except [run]
 
-  options = cli.read<Options>("drain") catch e { return cli.report(e) }
+  options = cli.read<Options>("drain", reject_repeats: true) catch e { return cli.report(e) }
   run(options) catch failure {
     return match failure {
       :old_module(message) => report_error(1, message)
