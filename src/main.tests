@@ -109,6 +109,20 @@ test "a mask of some other place is refused" with scenarios {
   })
 }
 
+test "small cells don't lose an outlet's place or area" with scenarios {
+  with_tool(() => {
+    (cell_size, figures) = each(
+      ("0.00001", "0.000055,0.000015,18,0.0000000018"),
+      ("0.125", "0.6875,0.1875,18,0.28125"),
+      ("0.1", "0.550,0.150,18,0.180"),
+    )
+    write_file("fine.asc", road.replace("cellsize 2", "cellsize {cell_size}"))
+    expect run_command("fine.asc --out out").exit_code == 0
+    expect read_file("out/outlets.csv")
+      == "outlet,kind,row,column,x,y,cells,area\n1,edge,2,6,{figures}\n"
+  })
+}
+
 test "a grid with no data at all has no outlets" with scenarios {
   with_tool(() => {
     write_file("sea.asc", header + "-9999 ".repeat(18))
