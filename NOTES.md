@@ -38,5 +38,7 @@
 - A height beyond 1,000 km either way is refused, since the old module keeps millimeters in 32 bits.
 - The results mark missing data with -9999, whatever the input used. If that's a real height,
   corrected.asc uses -9999999.
+- An outlet's place and area have up to 15 digits, and at least three decimal places. A cell size
+  whose areas don't fit in a 64-bit float is refused.
 - Rows, columns and outlets count from 1, from the north-west corner.
 - An earlier run's results are removed only when the new ones are ready to be saved.

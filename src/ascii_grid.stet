@@ -138,6 +138,11 @@ fn Header.layout(self) -> Layout {
   shape = Shape { columns: @side(:ncols), rows: @side(:nrows) }
   cell_size = @number(:cellsize)
   if cell_size <= 0.0 { fail BadGrid { message: "cellsize isn't above 0" } }
+  cell_area = cell_size * cell_size
+  if cell_area < F64.smallest_normal() or not (cell_area * F64(shape.size())).is_finite() {
+    fail BadGrid { message: "cellsize is too large or too small to measure areas with" }
+  }
+
   (west, west_line) = @origin(:xllcorner, :xllcenter, cell_size)
   (south, south_line) = @origin(:yllcorner, :yllcenter, cell_size)
   position_lines = "{west_line}{south_line}cellsize {@text(:cellsize)}\n"

@@ -63,6 +63,8 @@ test refusal {
   header.replace("nrows 2", "nrows 0")    => "nrows isn't a whole number from 1 to 2147483647"
   header.replace("-20", "inf")            => "yllcorner isn't a number"
   header.replace("size 0.5", "size 0")    => "cellsize isn't above 0"
+  header.replace(" 0.5", " 1e-200")       => "cellsize is too large or too small to measure areas with"
+  header.replace(" 0.5", " 1e154")        => "cellsize is too large or too small to measure areas with"
   header.replace(" 2\n", " 2147483647\n") => "it ends after 0 of 4611686014132420609 cells"
 }
 

@@ -1,4 +1,5 @@
 // The files that a run writes.
+import printf
 import ./ascii_grid { Layout }
 import ./drainage { Drainage }
 import ./terrain { Height, Meters }
@@ -54,6 +55,15 @@ fn Results.write_numbers<E>(self, number_at: fn(Size) -> Int, add: fn([u8]) fail
   ascii_grid.write(@layout, usual_no_data, cell => heights[cell].map(_ => "{number_at(cell)}"), add)
 }
 
+// No fixed number of places suits every map, since a cell may be a tiny part of a degree. This
+// gives at least three, and up to 15 digits, beyond which a float has only its rounding errors.
+fn map_units(number: F64) -> Text {
+  rounded = printf.parse_double(printf.format_double(number, 'g', 15)).value
+  digits = rounded.without_exponent()
+  (whole, fraction) = digits.cut('.')
+  "{whole}.{(fraction else "").pad_end(3, '0')}"
+}
+
 fn Results.write_outlets<E>(self, add: fn([u8]) fails E) {
   add("outlet,kind,row,column,x,y,cells,area\n")
   columns = @layout.shape.columns
@@ -62,6 +72,6 @@ fn Results.write_outlets<E>(self, add: fn([u8]) fails E) {
     (x, y) = @layout.center(cell)
     size = @drainage.catchment_sizes[position]
     add("{position + 1},{kind},{cell / columns + 1},{cell % columns + 1},")
-    add("{x.to_fixed(3)},{y.to_fixed(3)},{size},{@layout.area(size).to_fixed(3)}\n")
+    add("{map_units(x)},{map_units(y)},{size},{map_units(@layout.area(size))}\n")
   }
 }
