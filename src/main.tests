@@ -123,6 +123,18 @@ test "small cells don't lose an outlet's place or area" with scenarios {
   })
 }
 
+test "a missing cell that was saved as a 32-bit float is neither ground nor a sink" with scenarios {
+  with_tool(() => {
+    write_file("gap.asc", road.replace("-9999", "-9999.9").replace("4.5", "-9999.900390625"))
+    expect run_command("gap.asc --out out").exit_code == 0
+    expect stream_row("out/corrected.asc") == "6.000 4.000 3.000 -9999 2.000 1.000"
+
+    write_file("sinks.asc", mask("0 0 -3.3999999521443642e+38 0 0 0").replace("-9999", "-3.4e+38"))
+    expect run_command("road.asc --out out --sinks sinks.asc").exit_code == 0
+    expect stream_row("out/flow.asc") == "1 1 1 1 1 0"
+  })
+}
+
 test "a grid with no data at all has no outlets" with scenarios {
   with_tool(() => {
     write_file("sea.asc", header + "-9999 ".repeat(18))
