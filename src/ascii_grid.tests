@@ -1,3 +1,5 @@
+import printf
+
 const header = "ncols 2\nnrows 2\nxllcorner 100.50\nyllcorner -20\ncellsize 0.5\n"
 
 fn read(text: Str) -> Grid<F64> {
@@ -34,6 +36,37 @@ test "any number may stand for no data, and -9999 does by default" {
   marker = each("0", "-3.4028234663852886e+38", "nan", "-NaN")
   expect read("{header}nodata_value {marker}\n{marker} 1 2 3").cells == [none, 1.0, 2.0, 3.0]
   expect read("{header}-9999.0 1 2 3").cells == [none, 1.0, 2.0, 3.0]
+}
+
+type Exponent = Int where -6 <= it <= 29
+
+test "a marker is no data, whether or not it was rounded to 32 bits in the header or a cell" (
+  digits: i32,
+  exponent: Exponent,
+) {
+  marker = F64.from_decimal(digits, exponent)
+  spellings = [
+    "{digits}e{exponent}",
+    printf.format_double(F32(marker), 'e', 8),
+    printf.format_double(F32(marker), 'e', 19),
+  ]
+  for spelling in spellings {
+    expect read("{header}nodata_value {spelling}\n{spellings.join(" ")} {spelling}").cells
+      == [none, none, none, none]
+  }
+}
+
+type EarthlyMillimeters = Int where -12_000_000 <= it <= 12_000_000
+
+test "a height a millimeter from the marker is data, and so is the next whole number" (
+  millimeters: EarthlyMillimeters,
+  whole: i32,
+) {
+  for (number, suffix) in [(Int(millimeters), "e-3"), (Int(whole), "")] {
+    cells = [-1, 0, 0, 1].map(step => "{number + step}{suffix}").join(" ")
+    grid = parse("{header}nodata_value {number}{suffix}\n{cells}", _ => some(true))
+    expect grid.cells == [true, none, none, true]
+  }
 }
 
 fn lines_up_after(from: Str, to: Str) -> Bool {
