@@ -36,6 +36,8 @@
 - A mark in a mask is ignored where the terrain has no data.
 - A mask has to line up with the terrain to a hundredth of a cell, and cells have to be square.
 - A height beyond 1,000 km either way is refused, since the old module keeps millimeters in 32 bits.
+- A cell has no data if its value and the header's marker are the same 32-bit float. One that's
+  written as an integer has to equal the marker exactly.
 - The results mark missing data with -9999, whatever the input used. If that's a real height,
   corrected.asc uses -9999999.
 - An outlet's place and area have up to 15 digits, and at least three decimal places. A cell size

@@ -57,7 +57,7 @@ pub fn parse<T: Plain>(contents: [u8], convert: fn(F64) -> T?) -> Grid<T> {
   for word in body.words() {
     if cells.size == size { fail BadGrid { message: "there are more than {size} cells" } }
     number = read_number(word) else fail bad_cell(layout, cells.size, "isn't a number")
-    if number == no_data or (number.is_nan() and no_data.is_nan()) {
+    if is_marker(word, number, no_data) {
       cells.push(none)
     } else {
       value = convert(number) else fail bad_cell(layout, cells.size, "is out of range")
@@ -70,6 +70,14 @@ pub fn parse<T: Plain>(contents: [u8], convert: fn(F64) -> T?) -> Grid<T> {
   }
 
   Grid { layout, cells }
+}
+
+// A grid of 32-bit floats can't hold every marker, so where its header says -9999.9, its missing
+// cells say -9999.900390625. A word such as 2147483646 is from a grid of integers, which is exact.
+fn is_marker(word: [u8], number: F64, marker: F64) -> Bool {
+  number == marker
+    or (number.is_nan() and marker.is_nan())
+    or (F32(number) == F32(marker) and word.to_int() is none)
 }
 
 fn bad_cell(layout: Layout, cell: Size, problem: Str) -> BadGrid {
