@@ -55,6 +55,16 @@ fn read_mask(file: cli.File?, layout: Layout) -> List<Bool> {
 }
 
 fn read_survey(options: Options) -> (Layout, Terrain) {
+  // Each mask comes from its own option's file.
+  claim if succeeds {
+    (any read_mask(file, _) returned mask {
+      identical(file, options.protected) and mask == result.1.is_protected
+    })
+      and any read_mask(file, _) returned mask {
+        identical(file, options.sinks) and mask == result.1.is_sink
+      }
+  }
+
   Grid { layout, cells } = read_grid(options.terrain, height_of)
   survey = Terrain {
     shape: layout.shape,
@@ -107,6 +117,14 @@ fn save(results: Results, folder: Path) {
 }
 
 fn run(options: Options) {
+  // The rules are kept for the survey that was read, and for the limit that the user gave.
+  claim before drain(_, given, limit) {
+    limit == options.max_depth.units
+      and last read_survey(asked) returned loaded
+      and identical(asked, options)
+      and identical(loaded.1, given)
+  }
+
   // Only results that `drain` returned are saved, and only in a folder that passed for each input.
   claim before save(saved, _) { last drain returned drained and identical(drained, saved) }
   claim before save(_, folder) {
