@@ -68,9 +68,11 @@ output was lost. A made-up forest of 7,000 by 7,000 cells took about 40 seconds 
 - Each cell that has data is in one catchment, and the catchments' sizes add up to the number of
   those cells.
 
+The limit and the masks in those rules are proved to be the ones that were read for their options.
+
 It's also proved that files change only in the step that saves, which is given just those results,
-and only after each input has been checked against their folder. That this check recognizes an
-input, and that saving writes only the six files above, are only tested.
+and only after each input has been checked against their folder. That step removes and writes no
+file but the six results. Their names, and that the check recognizes an input, are only tested.
 
 **Checked on every run,** before anything is saved: by the traced flow, every cell drains to its
 catchment's outlet, on the edge or at a declared sink, without looping or going uphill. It's proved

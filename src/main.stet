@@ -76,9 +76,15 @@ fn read_survey(options: Options) -> (Layout, Terrain) {
   (layout, survey)
 }
 
+fn result_path(folder: Path, output: Output) -> Path { "{folder}/{output.file_name}" }
+
+spec fn is_result_path(path: Path, folder: Path) -> Bool {
+  any output in Output.all { identical(path, result_path(folder, output)) }
+}
+
 fn refuse_to_overwrite(input: cli.File, folder: Path) {
   for output in Output.all {
-    is_input = io.is_same_file(input.path(), "{folder}/{output.file_name}") catch e {
+    is_input = io.is_same_file(input.path(), result_path(folder, output)) catch e {
       fail Failure.bad_input("{e.unquoted()}")
     }
 
@@ -108,11 +114,16 @@ fn drain(layout: Layout, survey: Terrain, max_depth: Depth) -> Results {
 
 // An earlier run's files go first, so a run that stops partway can't leave a mix of the two.
 fn save(results: Results, folder: Path) {
+  // The folder may hold the user's own files, even the inputs.
+  claim never uses files except [io.make_folders, io.lock, io.remove, io.save_with]
+  claim before io.remove(path, _) { is_result_path(path, folder) }
+  claim before io.save_with(path, _, _) { is_result_path(path, folder) }
+
   io.make_folders(folder)
   _lock = io.lock("{folder}/")
-  for output in reverse Output.all { io.remove("{folder}/{output.file_name}") }
+  for output in reverse Output.all { io.remove(result_path(folder, output)) }
   for output in Output.all {
-    io.save_with("{folder}/{output.file_name}", add => results.write(output, add))
+    io.save_with(result_path(folder, output), add => results.write(output, add))
   }
 }
 

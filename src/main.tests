@@ -165,6 +165,13 @@ test "an input is never overwritten" with scenarios {
   })
 }
 
+test "the inputs and other files in the results' folder are left alone" with scenarios {
+  with_tool(() => {
+    expect run_command("road.asc --out .").exit_code == 0
+    expect read_file("road.asc") == road and read_file("slope.asc") == slope
+  })
+}
+
 test "nothing is saved if the old module traces a wrong flow" with scenarios {
   Hydro.trace.answer_next(List.filled(18, u8(0)))
   with_tool(() => {
