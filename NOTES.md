@@ -10,6 +10,14 @@
    So a small pit in a wide plain gets a long channel, though filling it would alter less.
 4. **Which are the methods in "the total height each method altered"?** The report covers both
    readings: the old filling against the new method, and within that, carving against filling.
+5. **May rounding move a protected cell?** Yes: the rules below hold for heights rounded to the old
+   module's millimeters. So a protected 4.5004 is saved as 4.500, and a cut may pass the limit by half
+   a millimeter. Keeping the survey's own digits would let water run uphill by up to a millimeter.
+6. **Is the cheapest channel worth any wait?** Yes: the spec sets no time, and each pit gets a full
+   search. That's very slow on one odd kind of terrain, which README.md describes. A limit on a
+   channel's length would bound the time, but would fill some hollows that are carved now.
+7. **Is a grid whole if its last line has no line end?** Yes, since a file may be written that way.
+   So one that was cut off inside its very last number isn't noticed. It could be refused instead.
 
 ## Rules that must always hold
 1. Water from every cell reaches the edge or a sink that I declared, and never loops or goes uphill.

@@ -40,7 +40,11 @@ is a grid of the same cells, where any value but 0 or no data marks a cell.
 | summary.txt | What was printed. It's saved last, so without it the results are incomplete |
 
 It exits with 1 if the old module fails or traces a wrong flow, 2 for bad options or input, and 3 if
-output was lost. A made-up forest of 7,000 by 7,000 cells took about 40 seconds and over 2 GB.
+output was lost. If the old module's process crashes or is killed, it exits with 101.
+
+A made-up forest of 7,000 by 7,000 cells took about 40 seconds and over 2 GB. But time can grow with
+the square of the number of cells, if many diked pits lie a few millimeters below one wide flat,
+since each pit's search then crosses that flat. A grid of 400 by 400, built that way, took as long.
 
 ## How it works
 1. src/fallback.stet raises each cell that no allowed cut could drain, just until one can.
@@ -71,7 +75,7 @@ output was lost. A made-up forest of 7,000 by 7,000 cells took about 40 seconds 
 The limit and the masks in those rules are proved to be the ones that were read for their options.
 
 It's also proved that files change only in the step that saves, which is given just those results,
-and only after each input has been checked against their folder. That step removes and writes no
+and only after each input has been checked against their folder. That step removes and saves no
 file but the six results. Their names, and that the check recognizes an input, are only tested.
 
 **Checked on every run,** before anything is saved: by the traced flow, every cell drains to its
@@ -79,10 +83,11 @@ catchment's outlet, on the edge or at a declared sink, without looping or going 
 that this check lets no other flow through, whatever the C code returns.
 
 **Only tested:**
-- The C module: its filling, the steepest way down, the fewest steps across a flat, and that its
-  flow always passes the check. These use generated terrains and the slow models in src/model.tests.
+- The C module: its filling, the steepest way down, the fewest steps across a flat, that water
+  stops at every sink, and that its flow always passes the check. These use generated terrains and
+  the slow models in src/model.tests.
 - The compass directions of the flow codes, the upstream counts and the summary. test/large.py sets
   them against the saved files, on large grids with and without missing data.
-- Reading the options and the files, rounding, and writing the files.
+- Reading the options and the files, rounding, the outlets' places and areas, and writing the files.
 - Never mixing two runs' results, even after a kill, a power cut or a full disk, or with two runs at
   once.
