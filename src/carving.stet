@@ -7,7 +7,7 @@ import ./fallback
 import ./rules {
   can_drain, cut_at, drains, has_channel, is_allowed, is_at_most, is_below, keeps_limits,
 }
-import ./terrain { Depth, Direction, Height, Terrain }
+import ./terrain { Depth, Height, Terrain, all_ways }
 
 part carving_proof, search_proof
 
@@ -19,6 +19,7 @@ pub fn correct(survey: Terrain, max_depth: Depth) -> Terrain {
   claim rules.cuts_only_channels(survey, result.heights)
   claim if rules.drains_everywhere(survey, survey.heights) { result.heights == survey.heights }
   claim result.shape == survey.shape and result.is_sink == survey.is_sink
+  claim identical(result.other_ends, survey.other_ends)
   claim never panics except [cost_overflows]
   claim before cost_overflows() { survey.heights.size > 1 << 32 }
   claim terminates
@@ -74,10 +75,8 @@ fn find_pits(survey: Terrain, heights: [Height?]) -> List<Pit> {
     }
 
     level = height else continue
-    has_way_down = Direction.all.any(direction => {
-      survey.shape.neighbor(cell, direction) is some(next)
-        and heights[next] is some(below)
-        and below < level
+    has_way_down = all_ways.any(way => {
+      survey.neighbor(cell, way) is some(next) and heights[next] is some(below) and below < level
     })
 
     if not has_way_down and not survey.is_exit(cell) { pits.push(Pit { cell, level }) }
@@ -104,10 +103,10 @@ fn mark_flat(survey: Terrain, heights: [Height?], pit: Pit, edit is_drained: [Bo
     decreases rules.work_left(is_drained, pending.size)
 
     spec work = rules.work_left(is_drained, pending.size)
-    for direction in Direction.all {
+    for way in all_ways {
       invariant rules.work_left(is_drained, pending.size) == work
 
-      next = survey.shape.neighbor(cell, direction) else continue
+      next = survey.neighbor(cell, way) else continue
       if not is_drained[next] and heights[next] == pit.level {
         proof rules.drains_through(survey, heights, next, cell)
         is_drained[next] = true
@@ -197,13 +196,13 @@ fn Search.cheapest_channel(
     }
 
     spec spread = @steps.size - @frontier.size
-    for turn, direction in Direction.all {
+    for turn, way in all_ways {
       invariant site.matches(costs, self) and site.is_spreading(costs, self, cell)
       invariant site.has_turned(costs, cell, turn) and costs.tide == best.cost
       invariant best.step < @steps.size and @steps[best.step].cell == cell
       invariant @steps.size - @frontier.size == spread
 
-      next = survey.shape.neighbor(cell, direction) else continue
+      next = survey.neighbor(cell, way) else continue
       height = heights[next] else continue
       can_cut = survey.floor(next, max_depth) is some(floor) and floor <= pit.level
       if can_cut and not @is_reached[next] {

@@ -1,7 +1,7 @@
 import ./drainage { Drainage }
 import ./legacy
 import ./model
-import ./samples { drawn, jagged, rough }
+import ./samples { drawn, jagged, piped, rough }
 
 const wall = "99 99 99 99 99 99 99"
 
@@ -13,24 +13,37 @@ fn valley(row: Str, max_depth: Depth) -> Text {
 
 test valley {
   // A road is cut through, at exactly the limit.
-  "20 8 3 7 6 2 1", 4  => "20 8 3 3 3 2 1"
+  "20 8 3 7 6 2 1", 4       => "20 8 3 3 3 2 1"
 
   // Where that would be too deep, the hollow is filled until the cut isn't.
-  "20 8 3 7 6 2 1", 3  => "20 8 4 4 4 2 1"
-  "20 8 3 7 6 2 1", 0  => "20 8 7 7 6 2 1"
+  "20 8 3 7 6 2 1", 3       => "20 8 4 4 4 2 1"
+  "20 8 3 7 6 2 1", 0       => "20 8 7 7 6 2 1"
 
   // A protected road is never cut, though the bank beyond it is.
-  "20 8 3 5p 6 2 1", 4 => "20 8 5 5 5 2 1"
+  "20 8 3 5p 6 2 1", 4      => "20 8 5 5 5 2 1"
 
   // The least height in all wins, and not the shallowest or the shortest cut.
-  "0 8 3 5 5 5 0", 9   => "0 3 3 5 5 5 0"
-  "0 10 3 5 5 5 0", 9  => "0 10 3 3 3 3 0"
+  "0 8 3 5 5 5 0", 9        => "0 3 3 5 5 5 0"
+  "0 10 3 5 5 5 0", 9       => "0 10 3 3 3 3 0"
 
   // A pit may drain into a lower one, and a channel may cut the edge.
-  "20 5 6 2 4 4 4", 9  => "20 5 5 2 2 2 2"
+  "20 5 6 2 4 4 4", 9       => "20 5 5 2 2 2 2"
 
   // A real sink is kept, and takes the water of a pit beside it.
-  "20 5 6 2s 4 4 4", 9 => "20 5 5 2 4 4 4"
+  "20 5 6 2s 4 4 4", 9      => "20 5 5 2 4 4 4"
+
+  // A culvert drains a hollow, whatever ground is between its ends.
+  "20 8 3A 90p 90 2A 1", 4  => "20 8 3 90 90 2 1"
+
+  // Either end may be cut, and a channel may lead to one and go on from the other.
+  "20 3 4A 90 5A 6 1", 4    => "20 3 3 90 3 3 1"
+
+  // The limit and protection hold at an end, and an end may be filled.
+  "20 8 3A 90 90 9A 1", 4   => "20 8 5 90 90 5 1"
+  "20 8 3A 90 90 5pA 1", 4  => "20 8 5 90 90 5 1"
+
+  // An end isn't on the edge, so a culvert between two hollows drains neither.
+  "20 3A 90 90 90 2A 30", 0 => "20 20 90 90 90 20 30"
 }
 
 test "a channel goes round a protected cell" {
@@ -63,6 +76,16 @@ test "the furthest heights and the largest limit don't overflow" {
 
 type SmallDepth = Depth where it <= 12
 
+// Returns terrains with many ties and with few, with and without culverts, and a limit for each.
+fn surveys(seed: u64, max_depth: SmallDepth) -> List<(Terrain, Depth)> {
+  [
+    (rough(seed), max_depth),
+    (jagged(seed), max_depth * 150),
+    (piped(rough(seed), seed), max_depth),
+    (piped(jagged(seed), seed), max_depth * 150),
+  ]
+}
+
 test "every drop drains the corrected terrain, within the limits" (
   seed: u64,
   max_depth: SmallDepth,
@@ -89,7 +112,7 @@ test "a cell is raised only as far as it must be, and lowered only into a hollow
   seed: u64,
   max_depth: SmallDepth,
 ) {
-  for (survey, limit) in [(rough(seed), max_depth), (jagged(seed), max_depth * 150)] {
+  for (survey, limit) in surveys(seed, max_depth) {
     before = model.millimeters(survey)
     after = model.millimeters(correct(survey, limit))
     filled = model.least_filling(survey, limit)
@@ -111,13 +134,15 @@ test "a terrain that already drains everywhere is left as it is" (
   seed: u64,
   max_depth: SmallDepth,
 ) {
-  for drained in [correct(rough(seed), 0), correct(rough(seed), max_depth)] {
+  survey = each(rough(seed), piped(rough(seed), seed))
+  for drained in [correct(survey, 0), correct(survey, max_depth)] {
     expect correct(drained, max_depth) == drained
   }
 }
 
 test "a lone pit gets the cheapest channel that there is" (seed: u64, max_depth: SmallDepth) {
-  drained = Terrain { ..rough(seed), heights: legacy.filled_heights(rough(seed)) }
+  terrain = each(rough(seed), piped(rough(seed), seed))
+  drained = Terrain { ..terrain, heights: legacy.filled_heights(terrain) }
   for pit in 0..drained.heights.size by 7 {
     var survey = copy drained
     survey.heights[pit] = Height((survey.heights[pit] else continue) - 6)
@@ -136,7 +161,7 @@ test "a lone pit gets the cheapest channel that there is" (seed: u64, max_depth:
 // A channel is level with its pit, so the result shows what was cut at each level, and what the
 // ground was like before that. Flats at one level may share a channel, so theirs is only bounded.
 test "each channel is the cheapest, given those of lower pits" (seed: u64, max_depth: SmallDepth) {
-  for (survey, limit) in [(rough(seed), max_depth), (jagged(seed), max_depth * 150)] {
+  for (survey, limit) in surveys(seed, max_depth) {
     filled = model.least_filling(survey, limit)
     after = model.millimeters(correct(survey, limit))
     cells = List.filled_by(after.size, cell => cell)

@@ -17,7 +17,7 @@ spec fn is_pit(survey: Terrain, heights: [Height?], cell: Int) -> Bool {
     and heights[cell] is some(height)
     and not survey.is_way_out(cell)
     and every next in 0..heights.size {
-      not (survey.shape.are_neighbors(cell, next) and is_below(heights, next, height))
+      not (survey.are_neighbors(cell, next) and is_below(heights, next, height))
     }
 }
 
@@ -92,7 +92,7 @@ proof fn lower_cell_drains(plan: Plan, done: Int, heights: [Height?], cell: Int)
 
   if heights[cell] is some(height) and heights[cell] == plan.filled[cell] {
     prove every next in 0..heights.size {
-      if plan.survey.shape.are_neighbors(cell, next) and is_below(plan.filled, next, height) {
+      if plan.survey.are_neighbors(cell, next) and is_below(plan.filled, next, height) {
         drains(plan.survey, heights, cell)
       }
     } by {

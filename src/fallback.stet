@@ -1,6 +1,6 @@
 // Fills the parts of hollows that carving can't drain.
 import ./rules { all_can_drain, can_drain, fills_least, work_left }
-import ./terrain { Depth, Direction, Height, Terrain }
+import ./terrain { Depth, Height, Terrain, all_ways }
 
 part fallback_proof
 
@@ -57,12 +57,12 @@ pub fn fill_too_deep(survey: Terrain, max_depth: Depth) -> List<Height?> {
 
     spec flood = Flood { ..flood, tide: lowest.level }
     spec work = work_left(is_reached, shore.size)
-    for turn, direction in Direction.all {
+    for turn, way in all_ways {
       invariant flood.matches(survey, max_depth, heights, is_reached, shore.items())
       invariant flood.has_started(heights.size) and flood.is_spreading(shore.items(), lowest.cell)
       invariant flood.has_turned(lowest, turn) and work_left(is_reached, shore.size) == work
 
-      cell = survey.shape.neighbor(lowest.cell, direction) else continue
+      cell = survey.neighbor(lowest.cell, way) else continue
       if is_reached[cell] { continue }
       floor = survey.floor(cell, max_depth) else continue
 

@@ -1,6 +1,6 @@
 import ./legacy
 import ./model
-import ./samples { drawn, rough }
+import ./samples { drawn, piped, rough }
 
 // Returns the height that a pit at 1 ends up with, behind this dam.
 fn pit_behind(dam: Str, max_depth: Depth) -> Height? {
@@ -22,7 +22,7 @@ test "a cell is raised to the lowest level that any allowed cut could drain" (
   seed: u64,
   max_depth: SmallDepth,
 ) {
-  survey = rough(seed)
+  survey = each(rough(seed), piped(rough(seed), seed))
   lowest = model.spill_levels(survey, model.floors(survey, max_depth))
   for cell, height in fill_too_deep(survey, max_depth) {
     expect height.map(known => Int(known))

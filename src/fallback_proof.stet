@@ -67,7 +67,7 @@ spec fn Flood.has_started(self, end: Int) -> Bool {
 // Each neighbor has been reached, and no higher than it would be from this cell at this level.
 spec fn Flood.has_spread(self, cell: Int, level: Int) -> Bool {
   every next in 0..@levels.size {
-    if @survey.shape.are_neighbors(cell, next) and @survey.heights[next] is not none {
+    if @survey.are_neighbors(cell, next) and @survey.heights[next] is not none {
       @levels[next] is some(reached) and reached <= max(@floor(next), level)
     }
   }
@@ -82,14 +82,14 @@ spec fn Flood.is_spreading(self, shore: [Shore], in_hand: Int?) -> Bool {
   }
 }
 
-// The flood is at this cell's level, and has spread from it in the first few directions.
+// The flood is at this cell's level, and has spread from it in the first few ways.
 spec fn Flood.has_turned(self, from: Shore, turns: Int) -> Bool {
   from.cell < @levels.size
     and @levels[from.cell] == from.level
     and @tide == from.level
-    and every turn, direction in Direction.all {
+    and every turn, way in all_ways {
       if turn < turns
-          and @survey.shape.neighbor(from.cell, direction) is some(next)
+          and @survey.neighbor(from.cell, way) is some(next)
           and @survey.heights[next] is not none {
         @levels[next] is some(reached) and reached <= max(@floor(next), from.level)
       }
@@ -99,7 +99,7 @@ spec fn Flood.has_turned(self, from: Shore, turns: Int) -> Bool {
 spec fn Flood.is_settled(self) -> Bool { @has_started(@levels.size) and @is_spreading([], none) }
 
 proof fn full_turn_spreads(flood: Flood, from: Shore) {
-  require flood.has_turned(from, Direction.all.size)
+  require flood.has_turned(from, all_ways.size)
   claim flood.has_spread(from.cell, from.level)
 }
 

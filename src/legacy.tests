@@ -12,6 +12,10 @@ test "a hollow that has a sink, or is beside a gap, isn't filled" {
   expect filled_heights(terrain) == terrain.heights
 }
 
+test "the old filling ignores culverts" {
+  expect filled_heights(drawn(["9 9 9 9", "9 1A 5 0A", "9 9 9 9"]))[5] == 5
+}
+
 test "filling matches the model" (seed: u64) {
   terrain = rough(seed)
   expect model.millimeters(Terrain { ..terrain, heights: filled_heights(terrain) })

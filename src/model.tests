@@ -15,6 +15,13 @@ pub fn around(terrain: Terrain, cell: Int) -> List<Int> {
   cells
 }
 
+// Returns those cells, and the other end of any culvert that ends in this one.
+pub fn neighbors(terrain: Terrain, cell: Int) -> List<Int> {
+  var cells = around(terrain, cell)
+  if terrain.other_ends.get(cell) is some(other) { cells.push(other) }
+  cells
+}
+
 pub fn is_way_out(terrain: Terrain, cell: Int) -> Bool {
   terrain.is_sink[cell] or around(terrain, cell).size < 8
 }
@@ -31,7 +38,7 @@ pub fn spill_levels(terrain: Terrain, ground: [Int?]) -> List<Int?> {
     before = copy levels
     for cell, height in ground {
       if height is some(bed) {
-        lowest = around(terrain, cell).filter_map(other => levels[other]).min()
+        lowest = neighbors(terrain, cell).filter_map(other => levels[other]).min()
         levels[cell] = if is_way_out(terrain, cell) {
           bed
         } else {
@@ -92,7 +99,7 @@ pub fn least_cut(terrain: Terrain, max_depth: Int, heights: [Int?], pit: Int, le
         onward = if is_end {
           some(0)
         } else {
-          around(terrain, cell).filter_map(next => costs[next]).min()
+          neighbors(terrain, cell).filter_map(next => costs[next]).min()
         }
 
         costs[cell] = onward.map(cost => cost + max(ground - level, 0))
@@ -107,7 +114,7 @@ pub fn least_cut(terrain: Terrain, max_depth: Int, heights: [Int?], pit: Int, le
 pub fn flat(terrain: Terrain, heights: [Int?], cell: Int) -> List<Int> {
   var cells: List<Int> = [cell], at = 0
   while at < cells.size {
-    for next in around(terrain, cells[at]) {
+    for next in neighbors(terrain, cells[at]) {
       if heights[next] == heights[cell] { cells.push_unique(next) }
     }
 

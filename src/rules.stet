@@ -1,5 +1,6 @@
 // The rules of NOTES.md about heights, in the terms that the claims use. They call none of the
-// program's code. `survey` gives the grid and the masks, and `heights` is the ground in question.
+// program's code. `survey` gives the grid, the masks and the culverts, and `heights` is the ground
+// in question.
 import ./terrain { Height, Terrain }
 
 part rules_lemmas
@@ -46,7 +47,7 @@ pub spec fn can_drain_within(
   if steps < 0 or not is_allowed(survey, max_depth, cell, level) { return false }
   survey.is_way_out(cell)
     or (steps > 0 and any next in 0..survey.heights.size {
-      survey.shape.are_neighbors(cell, next)
+      survey.are_neighbors(cell, next)
         and can_drain_within(survey, max_depth, next, level, steps - 1)
     })
 }
@@ -116,7 +117,7 @@ pub spec fn has_channel_within(
   is_below(heights, cell, level)
     or survey.is_way_out(cell)
     or (steps > 0 and any next in 0..heights.size {
-      survey.shape.are_neighbors(cell, next)
+      survey.are_neighbors(cell, next)
         and has_channel_within(survey, max_depth, heights, next, level, left, steps - 1)
     })
 }
@@ -134,7 +135,7 @@ pub spec fn drains_within(survey: Terrain, heights: [Height?], cell: Int, steps:
   height = heights[cell] else return false
   survey.is_way_out(cell)
     or (steps > 0 and any next in 0..heights.size {
-      survey.shape.are_neighbors(cell, next)
+      survey.are_neighbors(cell, next)
         and is_at_most(heights, next, height)
         and drains_within(survey, heights, next, steps - 1)
     })
@@ -173,7 +174,7 @@ pub spec fn is_in_channel_within(
   if steps < 0 or not 0 <= cell < heights.size or heights[cell] != level { return false }
   is_in_hollow(survey, cell, level)
     or (steps > 0 and any next in 0..heights.size {
-      survey.shape.are_neighbors(cell, next)
+      survey.are_neighbors(cell, next)
         and is_in_channel_within(survey, heights, next, level, steps - 1)
     })
 }

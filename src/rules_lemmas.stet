@@ -12,7 +12,7 @@ pub proof fn can_drain_at_way_out(survey: Terrain, max_depth: Int, cell: Int, le
 }
 
 pub proof fn can_drain_through(survey: Terrain, max_depth: Int, cell: Int, next: Int, level: Int) {
-  require survey.shape.are_neighbors(cell, next), is_allowed(survey, max_depth, cell, level)
+  require survey.are_neighbors(cell, next), is_allowed(survey, max_depth, cell, level)
   require can_drain(survey, max_depth, next, level)
   claim can_drain(survey, max_depth, cell, level)
 
@@ -76,7 +76,7 @@ pub proof fn drains_at_way_out(survey: Terrain, heights: [Height?], cell: Int) {
 }
 
 pub proof fn drains_through(survey: Terrain, heights: [Height?], cell: Int, next: Int) {
-  require survey.shape.are_neighbors(cell, next), drains(survey, heights, next)
+  require survey.are_neighbors(cell, next), drains(survey, heights, next)
   require 0 <= cell < heights.size
     and heights[cell] is some(height)
     and is_at_most(heights, next, height)
@@ -251,7 +251,7 @@ pub proof fn in_channel_through(
   level: Height,
 ) {
   require cell < heights.size and heights[cell] == level, next < heights.size
-  require survey.shape.are_neighbors(cell, next), is_in_channel(survey, heights, next, level)
+  require survey.are_neighbors(cell, next), is_in_channel(survey, heights, next, level)
   claim is_in_channel(survey, heights, cell, level)
 
   prove every steps: Steps {

@@ -3,20 +3,32 @@ import random
 import ./terrain { Height, Shape, Terrain }
 
 // Reads a picture that has a word for each cell: its height in millimeters, or `.` for no data.
-// A `p` after a height protects the cell, and an `s` makes it a sink.
+// A `p` after a height protects the cell, and an `s` makes it a sink. Two cells that end in the
+// same capital letter are the ends of a culvert.
 pub fn drawn(rows: [Str]) -> Terrain {
   cells = rows.flat_map(row => row.words().list())
+  var other_ends = Map<Size, Size>()
+  for end, word in cells {
+    for other, other_word in cells {
+      letter = word[word.size - 1]
+      if letter is 'A'..='Z' and other != end and other_word.has(letter) { other_ends[end] = other }
+    }
+  }
+
   Terrain {
     shape: Shape { rows: rows.size, columns: cells.size / rows.size },
     heights: cells.map(drawn_height),
     is_protected: cells.map(cell => cell.has('p')),
     is_sink: cells.map(cell => cell.has('s')),
+    other_ends,
   }
 }
 
+const marks = ascii_set_where(c => c is 'p' | 's' | 'A'..='Z')
+
 fn drawn_height(cell: Str) -> Height? {
   if cell == "." { return none }
-  Height(cell.trim_suffix("p").trim_suffix("s").to_int() else panic("not a height: {cell}"))
+  Height(cell.trim_chars(marks).to_int() else panic("not a height: {cell}"))
 }
 
 // Returns a small, rough terrain. Some have many ties and some few, and likewise for gaps in the
@@ -67,4 +79,20 @@ pub fn plains(seed: u64) -> Terrain {
 
   is_sink = List.filled_by(heights.size, _ => rng.below(500) == 0)
   Terrain { shape, heights, is_protected: List.filled(heights.size, false), is_sink }
+}
+
+// Returns the terrain with culverts between random cells. Some have a few, and some very many.
+pub fn piped(terrain: Terrain, seed: u64) -> Terrain {
+  var rng = random.new(seed)
+  var cells = List.filled_by(terrain.heights.size, cell => Size(cell))
+  cells.retain(cell => terrain.heights[cell] is not none)
+  rng.shuffle(edit cells)
+
+  var other_ends = Map<Size, Size>()
+  for pair in 0..cells.size / [2, 4, 8, 20][rng.below(4)] {
+    other_ends[cells[2 * pair]] = cells[2 * pair + 1]
+    other_ends[cells[2 * pair + 1]] = cells[2 * pair]
+  }
+
+  Terrain { ..terrain, other_ends }
 }

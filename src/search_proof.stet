@@ -23,7 +23,7 @@ spec fn Site.is_mouth(self, cell: Int) -> Bool {
 // The cells may be cut, each is beside the last, and only the first may be below the pit.
 spec fn Site.is_linked(self, cells: [Size]) -> Bool {
   (every cell in cells { @allows(cell) }) and every at in 1..cells.size {
-    @survey.shape.are_neighbors(cells[at], cells[at - 1])
+    @survey.are_neighbors(cells[at], cells[at - 1])
       and not is_below(@heights, cells[at], @pit.level)
   }
 }
@@ -81,7 +81,7 @@ spec fn Site.has_steps(self, costs: Costs, steps: [Step]) -> Bool {
       and 0 <= cost <= at * 2_000_000_000
       and if step.previous is some(previous) {
         previous < at
-          and @survey.shape.are_neighbors(steps[previous].cell, step.cell)
+          and @survey.are_neighbors(steps[previous].cell, step.cell)
           and not is_below(@heights, steps[previous].cell, @pit.level)
           and costs.at(steps[previous].cell) == cost - @cut(step.cell)
       } else {
@@ -113,7 +113,7 @@ spec fn Site.matches(self, costs: Costs, search: Search) -> Bool {
 // would be from here.
 spec fn Site.has_spread(self, costs: Costs, cell: Int, cost: Int) -> Bool {
   not @is_mouth(cell) and every next in 0..@heights.size {
-    if @survey.shape.are_neighbors(cell, next) and @allows(next) {
+    if @survey.are_neighbors(cell, next) and @allows(next) {
       costs.at(next) is some(reached) and reached <= cost + @cut(next)
     }
   }
@@ -130,10 +130,10 @@ spec fn Site.is_spreading(self, costs: Costs, search: Search, in_hand: Int?) -> 
   }
 }
 
-// The search is at this cell's cost, and has spread from it in the first few directions.
+// The search is at this cell's cost, and has spread from it in the first few ways.
 spec fn Site.has_turned(self, costs: Costs, cell: Size, turns: Int) -> Bool {
-  cell < @heights.size and costs.at(cell) == costs.tide and every turn, direction in Direction.all {
-    if turn < turns and @survey.shape.neighbor(cell, direction) is some(next) and @allows(next) {
+  cell < @heights.size and costs.at(cell) == costs.tide and every turn, way in all_ways {
+    if turn < turns and @survey.neighbor(cell, way) is some(next) and @allows(next) {
       costs.at(next) is some(reached) and reached <= costs.tide + @cut(next)
     }
   }
@@ -166,7 +166,7 @@ proof fn starts_at_pit(site: Site, costs: Costs, search: Search) {
 }
 
 proof fn full_turn_spreads(site: Site, costs: Costs, cell: Size) {
-  require site.has_turned(costs, cell, Direction.all.size), not site.is_mouth(cell)
+  require site.has_turned(costs, cell, all_ways.size), not site.is_mouth(cell)
   claim site.has_spread(costs, cell, costs.tide)
 }
 

@@ -29,6 +29,21 @@ pub table Direction | row_step: Int | column_step: Int | code: u8 {
   north_east        | -1            | 1                | 128
 }
 
+// How water can get from a cell to a neighbor.
+pub type Way = toward(Direction) | through_culvert
+
+pub const all_ways: [Way; 9] = [
+  :toward(:east),
+  :toward(:south),
+  :toward(:west),
+  :toward(:north),
+  :toward(:south_east),
+  :toward(:south_west),
+  :toward(:north_west),
+  :toward(:north_east),
+  :through_culvert,
+]
+
 pub fn Shape.size(self) -> Int { @rows * @columns }
 
 // Rows and columns count from 1 wherever a person sees them.
@@ -87,12 +102,32 @@ pub data Terrain {
   heights: List<Height?>,
   is_protected: List<Bool>,
   is_sink: List<Bool>,
+  other_ends: Map<Size, Size> = Map(),  // from each end of a culvert to its other end
 }
   where heights.size == shape.size(),
     is_protected.size == heights.size,
-    is_sink.size == heights.size
+    is_sink.size == heights.size,
+    every end, other in other_ends { other < heights.size and other_ends.get(other) == end }
 
-// A cell is on the edge if it's on the grid's border, or next to a cell that has no data.
+// A culvert's two ends are neighbors, as are cells that touch.
+pub spec fn Terrain.are_neighbors(self, a: Int, b: Int) -> Bool {
+  opaque
+  @shape.are_neighbors(a, b) or (0 <= a < @heights.size and @other_ends.get(a) == b)
+}
+
+// Returns none if the step leaves the grid, or needs a culvert that isn't there.
+pub fn Terrain.neighbor(self, cell: Size, way: Way) -> Size? {
+  claim never panics
+  claim if result is some(next) { next < @heights.size }
+  claim if result is some(next) and cell < @heights.size { @are_neighbors(cell, next) }
+
+  match way {
+    :toward(direction) => @shape.neighbor(cell, direction)
+    :through_culvert => @other_ends.get(cell)
+  }
+}
+
+// A cell is on the edge if it's on the grid's border, or touches a cell that has no data.
 pub spec fn Terrain.is_on_edge(self, cell: Int) -> Bool {
   opaque
   @shape.is_on_border(cell)

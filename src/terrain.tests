@@ -32,3 +32,11 @@ test height_of {
   -3.4e38            => none
   F64.nan()          => none
 }
+
+test "a culvert's ends are neighbors, and every direction is a way" {
+  terrain = drawn(["1A 1 1 1", "1 1 1 1A"])
+  expect all_ways.filter_map(way => terrain.neighbor(0, way)) == [1, 4, 5, 7]
+  expect all_ways.filter_map(way => terrain.neighbor(7, way)) == [6, 3, 2, 0]
+  expect terrain.neighbor(1, :through_culvert) is none
+  expect all_ways[..8] == Direction.all.map(direction => Way.toward(direction))
+}
