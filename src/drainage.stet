@@ -1,12 +1,12 @@
 // Follows the flow directions that the old module traced, and measures the catchments. Nothing is
 // proved about the C code, so a Drainage only exists for directions that passed every check here.
-import ./terrain { Direction, Terrain }
+import ./terrain { Terrain, Way, all_ways }
 
 part drainage_rules
 
 pub type Drainage {
   pub readonly terrain: Terrain,
-  pub readonly directions: List<Direction?>,  // none at an outlet, and where there's no data
+  pub readonly directions: List<Way?>,  // none at an outlet, and where there's no data
   pub readonly outlets: List<Size>,  // their cells, in the grid's order
   pub readonly catchments: List<Size?>,  // for each cell, the position of its outlet in `outlets`
   pub readonly catchment_sizes: List<Size>,  // for each outlet, in cells
@@ -34,12 +34,12 @@ pub table Fault | message: Str {
 
 pub data BadFlow { cell: Size, fault: Fault }
 
-const outlet_code: u8 = 0
+const outlet_code: u16 = 0
 
-// `codes` has a Direction's code for each cell, or 0 for an outlet.
-pub fn Drainage.new(take terrain: Terrain, codes: [u8]) -> Drainage {
+// `codes` has a Way's code for each cell, or 0 for an outlet.
+pub fn Drainage.new(take terrain: Terrain, codes: [u16]) -> Drainage {
   require codes.size == terrain.heights.size
-  claim if succeeds { result.terrain == old terrain }
+  claim if succeeds { identical(result.terrain, old terrain) }
 
   (directions, outlets) = read_codes(terrain, codes)
   (catchments, order) = find_catchments(terrain, directions, outlets)
@@ -49,13 +49,13 @@ pub fn Drainage.new(take terrain: Terrain, codes: [u8]) -> Drainage {
 }
 
 // Returns each cell's direction, and the outlets.
-fn read_codes(terrain: Terrain, codes: [u8]) -> (List<Direction?>, List<Size>) {
+fn read_codes(terrain: Terrain, codes: [u16]) -> (List<Way?>, List<Size>) {
   claim if succeeds {
     result.0.size == codes.size
       and every outlet in result.1 { is_outlet(terrain, result.0, outlet) }
   }
 
-  var directions = List<Direction?>(), outlets = List<Size>()
+  var directions = List<Way?>(), outlets = List<Size>()
   for cell, code in codes {
     if terrain.heights[cell] is none {
       directions.push(none)
@@ -64,7 +64,7 @@ fn read_codes(terrain: Terrain, codes: [u8]) -> (List<Direction?>, List<Size>) {
       directions.push(none)
       outlets.push(cell)
     } else {
-      direction = Direction.all.first_where(known => known.code == code)
+      direction = all_ways.first_where(known => known.code() == code)
         else fail BadFlow { cell, fault: :no_direction }
       directions.push(direction)
     }
@@ -74,8 +74,8 @@ fn read_codes(terrain: Terrain, codes: [u8]) -> (List<Direction?>, List<Size>) {
 }
 
 // Returns the cell that this one's water flows into, unless that step is impossible.
-fn downstream(terrain: Terrain, directions: [Direction?], cell: Size) -> Size? {
-  next = try terrain.shape.neighbor(cell, try directions[cell])
+fn downstream(terrain: Terrain, directions: [Way?], cell: Size) -> Size? {
+  next = try terrain.neighbor(cell, try directions[cell])
   height = try terrain.heights[cell]
   next_height = try terrain.heights[next]
   if next_height <= height { next } else { none }
@@ -84,7 +84,7 @@ fn downstream(terrain: Terrain, directions: [Direction?], cell: Size) -> Size? {
 // Returns each cell's catchment, and the cells that have data, each after the one it flows into.
 fn find_catchments(
   terrain: Terrain,
-  directions: [Direction?],
+  directions: [Way?],
   outlets: [Size],
 ) -> (List<Size?>, List<Size>) {
   proved require directions.size == terrain.heights.size
@@ -149,7 +149,7 @@ fn count_catchments(catchments: [Size?], outlet_count: Size) -> List<Size> {
   sizes
 }
 
-fn count_upstream(terrain: Terrain, directions: [Direction?], order: [Size]) -> List<Size> {
+fn count_upstream(terrain: Terrain, directions: [Way?], order: [Size]) -> List<Size> {
   var counts = List.filled(directions.size, Size(0))
   for cell in reverse order {
     counts[cell] += 1

@@ -1,6 +1,6 @@
 import ./legacy
 import ./model
-import ./samples { drawn, rough }
+import ./samples { drawn, piped, rough }
 
 test "a ridge parts two catchments" {
   drainage = Drainage(drawn(["1 5 9 4 2 ."]), [0, 16, 16, 1, 0, 255])
@@ -21,13 +21,25 @@ test "directions that break a rule are refused" {
   ]) fails BadFlow { cell: 4, fault: :false_outlet }
 }
 
+test "catchments and upstream counts follow the water through a culvert" {
+  drainage = Drainage(drawn(["5 3A 9 2A 1"]), [1, 256, 1, 1, 0])
+  expect drainage.catchment_sizes == [5]
+  expect drainage.upstream_counts == [1, 2, 1, 4, 5]
+}
+
+test "a flow through a culvert is held to the same rules" {
+  expect Drainage(drawn(["1A 9 1A"]), [256, 1, 256]) fails BadFlow { fault: :loops, .. }
+  expect Drainage(drawn(["1A 9 2A"]), [256, 1, 0]) fails BadFlow { cell: 0, fault: :not_downhill }
+  expect Drainage(drawn(["2 1"]), [256, 0]) fails BadFlow { cell: 0, fault: :not_downhill }
+}
+
 fn filled(seed: u64) -> Terrain {
   terrain = rough(seed)
   Terrain { ..terrain, heights: legacy.filled_heights(terrain) }
 }
 
 // Returns the course of a drop from each cell that has data, if they all drain.
-fn courses(terrain: Terrain, codes: [u8]) -> List<List<Int>>? {
+fn courses(terrain: Terrain, codes: [u16]) -> List<List<Int>>? {
   var all = List<List<Int>>()
   for cell, height in terrain.heights {
     if height is not none { all.push(try model.course(terrain, codes, cell)) }
@@ -61,9 +73,9 @@ test "a damaged direction is accepted only if every drop still drains" (
   at: u8,
   bit: u8,
 ) {
-  terrain = filled(seed)
+  terrain = each(filled(seed), piped(filled(seed), seed))
   var codes = legacy.flow_codes(terrain)
-  codes[Int(at) % codes.size] = u8.wrap(1 << (Int(bit) % 9))
+  codes[Int(at) % codes.size] = u16([0, 1, 2, 4, 8, 16, 32, 64, 128, 256][Int(bit) % 10])
   if courses(terrain, codes) is none {
     expect Drainage(terrain, codes) fails BadFlow { .. }
   } else {

@@ -2,19 +2,19 @@
 part of drainage
 
 // The water at `cell` flows into `next`, which has data and isn't higher.
-spec fn flows_into(terrain: Terrain, directions: [Direction?], cell: Int, next: Int) -> Bool {
+spec fn flows_into(terrain: Terrain, directions: [Way?], cell: Int, next: Int) -> Bool {
   0 <= cell < directions.size
     and cell < terrain.heights.size
     and 0 <= next < terrain.heights.size
     and directions[cell] is some(direction)
-    and terrain.shape.neighbor(cell, direction) == next
+    and terrain.neighbor(cell, direction) == next
     and terrain.heights[cell] is some(height)
     and terrain.heights[next] is some(next_height)
     and next_height <= height
 }
 
 // The water stops at this cell, and it's on the edge or a declared sink.
-spec fn is_outlet(terrain: Terrain, directions: [Direction?], cell: Int) -> Bool {
+spec fn is_outlet(terrain: Terrain, directions: [Way?], cell: Int) -> Bool {
   0 <= cell < directions.size
     and cell < terrain.heights.size
     and directions[cell] is none
@@ -25,13 +25,7 @@ spec fn is_outlet(terrain: Terrain, directions: [Direction?], cell: Int) -> Bool
 spec data Steps { count: Int }
 
 // The water stops at the outlet after this many steps.
-spec fn arrives(
-  terrain: Terrain,
-  directions: [Direction?],
-  cell: Int,
-  outlet: Int,
-  steps: Int,
-) -> Bool {
+spec fn arrives(terrain: Terrain, directions: [Way?], cell: Int, outlet: Int, steps: Int) -> Bool {
   decreases steps
 
   if steps <= 0 {
@@ -45,14 +39,14 @@ spec fn arrives(
 }
 
 // The water stops at the outlet after some number of steps, so it doesn't loop.
-spec fn drains_to(terrain: Terrain, directions: [Direction?], cell: Int, outlet: Int) -> Bool {
+spec fn drains_to(terrain: Terrain, directions: [Way?], cell: Int, outlet: Int) -> Bool {
   any steps: Steps { arrives(terrain, directions, cell, outlet, steps.count) }
 }
 
 // Each cell that's in a catchment drains to that catchment's outlet.
 spec fn all_drain(
   terrain: Terrain,
-  directions: [Direction?],
+  directions: [Way?],
   outlets: [Size],
   catchments: [Size?],
 ) -> Bool {
@@ -64,19 +58,13 @@ spec fn all_drain(
 }
 
 // Each cell of the path flows into the next, and the last into `end`.
-spec fn leads_to(terrain: Terrain, directions: [Direction?], path: [Size], end: Int) -> Bool {
+spec fn leads_to(terrain: Terrain, directions: [Way?], path: [Size], end: Int) -> Bool {
   every at in 0..path.size {
     flows_into(terrain, directions, path[at], if at + 1 < path.size { path[at + 1] } else { end })
   }
 }
 
-proof fn drains_through(
-  terrain: Terrain,
-  directions: [Direction?],
-  cell: Int,
-  next: Int,
-  outlet: Int,
-) {
+proof fn drains_through(terrain: Terrain, directions: [Way?], cell: Int, next: Int, outlet: Int) {
   require directions.size == terrain.heights.size
   require flows_into(terrain, directions, cell, next), drains_to(terrain, directions, next, outlet)
   claim drains_to(terrain, directions, cell, outlet)

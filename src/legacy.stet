@@ -1,6 +1,6 @@
 // Calls the researchers' old C module, legacy/hydro.c. The glue in legacy.c answers the port.
 import glue
-import ./terrain { Height, Terrain }
+import ./terrain { Height, Terrain, Way }
 
 // A terrain in the form that the module reads.
 pub data Grid { rows: i32, columns: i32, heights: List<i32>, is_sink: List<u8> }
@@ -33,5 +33,15 @@ pub fn filled_heights(terrain: Terrain) -> List<Height?> {
   Hydro.fill(grid_of(terrain)).map(height => if height == no_data { none } else { Height(height) })
 }
 
-// Returns a code for each cell: its Direction's, 0 for an outlet, or 255 if it has no way to flow.
-pub fn flow_codes(terrain: Terrain) -> List<u8> { Hydro.trace(grid_of(terrain)) }
+// Returns a code for each cell: its Way's, 0 for an outlet, or 255 if it has no way to flow.
+//
+// The module knows nothing of culverts, so it's told that each inlet is a sink. That makes an inlet
+// a way out of its flat, and changes no other direction.
+pub fn flow_codes(terrain: Terrain, inlets: [Size] = []) -> List<u16> {
+  var grid = grid_of(terrain)
+  for inlet in inlets { grid.is_sink[inlet] = 1 }
+
+  var codes = Hydro.trace(grid).map(code => u16(code))
+  for inlet in inlets { codes[inlet] = Way.through_culvert.code() }
+  codes
+}

@@ -37,6 +37,11 @@ test "water crosses a flat to its nearest way out" {
   expect flow_codes(terrain)[7..14] == [0, 16, 16, 16, 1, 1, 0]
 }
 
+test "an inlet is a way out of its flat, and is never an outlet" {
+  terrain = drawn(["9 9 9 9 9 9 9", "4B 5 5 5 5A 5 9", "9 9 9 9 9 0A 0B"])
+  expect flow_codes(terrain, [7, 11])[7..12] == [256, 16, 16, 1, 256]
+}
+
 test "the bottom of a hollow has no direction, and nor has a gap" {
   codes = flow_codes(drawn(["9 9 9 .", "9 1 9 9", "9 9 9 9"]))
   expect codes[5] == 255 and codes[3] == 255

@@ -51,8 +51,10 @@ pub fn spill_levels(terrain: Terrain, ground: [Int?]) -> List<Int?> {
   }
 }
 
-// Returns the neighbor that one of ESRI's codes points to, unless that's off the data.
-pub fn pointed_to(terrain: Terrain, cell: Int, code: u8) -> Int? {
+// Returns the neighbor that one of ESRI's codes points to, unless that's off the data. 256 points
+// through a culvert.
+pub fn pointed_to(terrain: Terrain, cell: Int, code: u16) -> Int? {
+  if code == 256 { return terrain.other_ends.get(cell).map(other => Int(other)) }
   if code is not 1 | 2 | 4 | 8 | 16 | 32 | 64 | 128 { return none }
   columns = terrain.shape.columns
   row = cell / columns + Int(code is 2 | 4 | 8) - Int(code is 32 | 64 | 128)
@@ -63,7 +65,7 @@ pub fn pointed_to(terrain: Terrain, cell: Int, code: u8) -> Int? {
 
 // Returns the cells that a drop passes, by ESRI's codes, from this one to its outlet. Returns none
 // if it loops, goes uphill, leaves the data or stops where it may not.
-pub fn course(terrain: Terrain, codes: [u8], start: Int) -> List<Int>? {
+pub fn course(terrain: Terrain, codes: [u16], start: Int) -> List<Int>? {
   heights = millimeters(terrain)
   var cells: List<Int> = [start], cell = start
   while codes[cell] != 0 {

@@ -44,6 +44,14 @@ pub const all_ways: [Way; 9] = [
   :through_culvert,
 ]
 
+// The way's number in flow.asc.
+pub fn Way.code(self) -> u16 {
+  match self {
+    :toward(direction) => direction.code
+    :through_culvert => 256
+  }
+}
+
 pub fn Shape.size(self) -> Int { @rows * @columns }
 
 // Rows and columns count from 1 wherever a person sees them.
