@@ -1,7 +1,8 @@
 import ./drainage { Drainage }
+import ./inlets
 import ./legacy
 import ./model
-import ./samples { drawn, jagged, piped, rough }
+import ./samples { drawn, jagged, piped, rough, terraces }
 
 const wall = "99 99 99 99 99 99 99"
 
@@ -90,9 +91,9 @@ test "every drop drains the corrected terrain, within the limits" (
   seed: u64,
   max_depth: SmallDepth,
 ) {
-  survey = rough(seed)
+  survey = each(rough(seed), piped(rough(seed), seed), piped(terraces(seed), seed))
   corrected = correct(survey, max_depth)
-  codes = legacy.flow_codes(corrected)
+  codes = legacy.flow_codes(corrected, inlets.find(corrected))
   expect Drainage(corrected, codes) succeeds
 
   floors = model.floors(survey, max_depth)

@@ -1,3 +1,4 @@
+import ./inlets
 import ./legacy
 import ./model
 import ./samples { drawn, piped, rough }
@@ -49,8 +50,8 @@ fn courses(terrain: Terrain, codes: [u16]) -> List<List<Int>>? {
 }
 
 test "the old module's flow drains its own filling, as following each drop shows" (seed: u64) {
-  terrain = filled(seed)
-  codes = legacy.flow_codes(terrain)
+  terrain = each(filled(seed), piped(filled(seed), seed))
+  codes = legacy.flow_codes(terrain, inlets.find(terrain))
   drops = courses(terrain, codes) else panic("a drop didn't drain")
   drainage = Drainage(terrain, codes)
 
@@ -74,7 +75,7 @@ test "a damaged direction is accepted only if every drop still drains" (
   bit: u8,
 ) {
   terrain = each(filled(seed), piped(filled(seed), seed))
-  var codes = legacy.flow_codes(terrain)
+  var codes = legacy.flow_codes(terrain, inlets.find(terrain))
   codes[Int(at) % codes.size] = u16([0, 1, 2, 4, 8, 16, 32, 64, 128, 256][Int(bit) % 10])
   if courses(terrain, codes) is none {
     expect Drainage(terrain, codes) fails BadFlow { .. }

@@ -1,6 +1,7 @@
 // These tests call the real C code, in its sandbox.
+import ./inlets
 import ./model
-import ./samples { drawn, jagged, plains, rough }
+import ./samples { drawn, jagged, piped, plains, rough }
 
 test "a hollow is filled to the level where it spills" {
   expect filled_heights(drawn(["9 9 9 9 9", "9 1 2 5 3", "9 9 9 9 9"]))
@@ -47,16 +48,20 @@ test "the bottom of a hollow has no direction, and nor has a gap" {
   expect codes[5] == 255 and codes[3] == 255
 }
 
-test "every cell takes its steepest way down, or else the fewest steps across its flat" (
+test "every cell but an inlet takes its steepest way down, or else the fewest steps across its flat" (
   seed: u64,
 ) {
-  for terrain in [rough(seed), jagged(seed), plains(seed)] {
-    steps = model.steps_across_flats(terrain)
-    for cell, code in flow_codes(terrain) {
+  bare = [rough(seed), jagged(seed), plains(seed)]
+  for terrain in bare.flat_map(ground => [ground, piped(ground, seed)]) {
+    senders = inlets.find(terrain)
+    steps = model.steps_across_flats(terrain, senders)
+    for cell, code in flow_codes(terrain, senders) {
       ways_down = model.steepest_ways(terrain, cell)
       next = model.pointed_to(terrain, cell, code)
       if steps[cell] is none {
         expect code == 255
+      } else if senders.has(cell) {
+        expect code == 256
       } else if terrain.is_sink[cell] or (steps[cell] == 0 and ways_down.is_empty()) {
         expect code == 0
       } else if steps[cell] == 0 {

@@ -8,6 +8,7 @@ import system
 import ./ascii_grid { Grid, Layout }
 import ./carving
 import ./drainage { BadFlow, Drainage }
+import ./inlets
 import ./legacy
 import ./results { Output, Results }
 import ./rules
@@ -106,7 +107,7 @@ fn drain(layout: Layout, survey: Terrain, max_depth: Depth) -> Results {
   claim if succeeds { result.drainage.terrain.is_sink == survey.is_sink }
 
   corrected = carving.correct(survey, max_depth)
-  codes = legacy.flow_codes(corrected)
+  codes = legacy.flow_codes(corrected, inlets.find(corrected))
   drainage = Drainage(corrected, codes)
   report = summary.report(survey.heights, legacy.filled_heights(survey), drainage)
   Results { layout, drainage, report }

@@ -151,11 +151,13 @@ pub fn steepest_ways(terrain: Terrain, cell: Int) -> List<Int> {
   slopes.filter(((slope, _)) => slope == steepest).map(((_, next)) => next)
 }
 
-// Returns the fewest level steps from each cell to a way out or a way down, if there's one.
-pub fn steps_across_flats(terrain: Terrain) -> List<Int?> {
+// Returns the fewest level steps from each cell to a way out, an inlet or a way down, if there's
+// one.
+pub fn steps_across_flats(terrain: Terrain, inlets: [Size]) -> List<Int?> {
   heights = terrain.heights
   var steps = List.filled_by(heights.size, cell => {
-    is_end = is_way_out(terrain, cell) or not steepest_ways(terrain, cell).is_empty()
+    is_end =
+      is_way_out(terrain, cell) or inlets.has(cell) or not steepest_ways(terrain, cell).is_empty()
     if heights[cell] is not none and is_end { some(0) } else { none }
   })
 
@@ -170,4 +172,41 @@ pub fn steps_across_flats(terrain: Terrain) -> List<Int?> {
   }
 
   steps
+}
+
+// Returns the fewest level culverts to pass from each cell to lower ground, the edge or a sink.
+fn level_culverts_to_pass(terrain: Terrain) -> List<Int?> {
+  heights = millimeters(terrain)
+  var counts = List<Int?>.filled(heights.size, none)
+  loop {
+    before = copy counts
+    for cell, ground in heights {
+      height = ground else continue
+      var choices: List<Int> = if is_way_out(terrain, cell) { [0] } else { [] }
+      for next in neighbors(terrain, cell) {
+        if heights[next] is some(other) and other < height { choices.push(0) }
+        if heights[next] == height and counts[next] is some(count) {
+          choices.push(if around(terrain, cell).has(next) { count } else { count + 1 })
+        }
+      }
+
+      counts[cell] = choices.min()
+    }
+
+    if counts == before { return counts }
+  }
+}
+
+// Returns the cells that send their water through a culvert, in a terrain that drains everywhere.
+pub fn inlets(terrain: Terrain) -> List<Int> {
+  counts = level_culverts_to_pass(terrain)
+  var cells = List<Int>()
+  for end, other in terrain.other_ends {
+    (some(here), some(there)) = (terrain.heights[end], terrain.heights[other]) else panic("no data")
+    (some(from_here), some(from_there)) = (counts[end], counts[other]) else panic("no way out")
+    if terrain.is_sink[end] { continue }
+    if there < here or (there == here and from_there < from_here) { cells.push(end) }
+  }
+
+  cells.sorted()
 }

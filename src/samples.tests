@@ -81,6 +81,19 @@ pub fn plains(seed: u64) -> Terrain {
   Terrain { shape, heights, is_protected: List.filled(heights.size, false), is_sink }
 }
 
+// Returns a terrain of many small flats at one level, which walls keep apart. Few have a way down.
+pub fn terraces(seed: u64) -> Terrain {
+  var rng = random.new(seed)
+  shape = Shape { rows: 5 + rng.below(9), columns: 5 + rng.below(9) }
+  heights = List<Height?>.filled_by(shape.size(), cell => {
+    is_wall = cell / shape.columns % 3 == 0 or cell % shape.columns % 3 == 0
+    Height(if is_wall { 20 } else if rng.below(25) == 0 { 0 } else { 5 })
+  })
+
+  is_sink = List.filled_by(heights.size, _ => rng.below(100) == 0)
+  Terrain { shape, heights, is_protected: List.filled(heights.size, false), is_sink }
+}
+
 // Returns the terrain with culverts between random cells. Some have a few, and some very many.
 pub fn piped(terrain: Terrain, seed: u64) -> Terrain {
   var rng = random.new(seed)
