@@ -1,11 +1,15 @@
 // Reads and writes ESRI ASCII grids: a header, and then a number for each cell.
+import big { Integer }
 import ./terrain { Shape, Side }
 
-// Where a grid lies on the map. `west` and `south` are its outer sides.
+// The x or y that a header gives for the south-west cell, which is its corner's or its center's.
+data Origin { at: F64, is_center: Bool }
+
+// Where a grid lies on the map.
 pub type Layout {
   pub readonly shape: Shape,
-  west: F64,
-  south: F64,
+  west: Origin,
+  south: Origin,
   cell_size: F64,
   position_lines: Text,  // the header's own words for those three, which are written back unchanged
 }
@@ -27,11 +31,46 @@ type Keyword =
 
 type Header { values: Map<Keyword, Text> }
 
+// Returns the x or y of the grid's outer side.
+fn Origin.side(self, cell_size: F64) -> F64 {
+  if @is_center { @at - cell_size / 2.0 } else { @at }
+}
+
+// Returns how many whole cells lie between the grid's side and a coordinate, and whether that's on
+// a line. This is exact in decimals, since in floats 0.3 / 0.1 is less than 3.
+fn Origin.cells_to(self, coordinate: F64, cell_size: F64) -> (Integer, Bool) {
+  [point, origin, cell] = in_one_unit([coordinate, @at, cell_size]) else panic("there are three")
+  twice_distance = point.sub(origin).mul_int(2).add(cell.mul_int(Int(@is_center)))
+  division = twice_distance.div_rem_floor(cell.mul_int(2)) else panic("a cell's size is above 0")
+  (division.quotient, division.remainder.is_zero())
+}
+
+// Multiplies finite numbers by one power of ten, which makes the decimals that they print as whole.
+fn in_one_unit(numbers: [F64]) -> List<Integer> {
+  decimals = numbers.map(number => number.decimal_digits() else panic("the number is finite"))
+  unit = decimals.map(((_, exponent)) => exponent).min() else return []
+  decimals.map(((digits, exponent)) => Integer.from_int(10).pow(exponent - unit).mul_int(digits))
+}
+
+// Returns the cell that holds a point, unless it's off the grid. A point on a line belongs to the
+// cell east or south of it.
+pub fn Layout.cell_at(self, x: F64, y: F64) -> Size? {
+  require x.is_finite(), y.is_finite()
+
+  (cells_to_west, _) = @west.cells_to(x, @cell_size)
+  (cells_to_south, is_on_line) = @south.cells_to(y, @cell_size)
+  column = try cells_to_west.to_int()
+  rows_below = try cells_to_south.sub_int(Int(is_on_line)).to_int()
+  if not (0 <= column < @shape.columns and 0 <= rows_below < @shape.rows) { return none }
+  Size((@shape.rows - 1 - rows_below) * @shape.columns + column)
+}
+
 // Returns the x and y of a cell's center.
 pub fn Layout.center(self, cell: Size) -> (F64, F64) {
   columns_from_west = F64(cell % @shape.columns) + 0.5
   rows_from_south = F64(@shape.rows - cell / @shape.columns) - 0.5
-  (@west + columns_from_west * @cell_size, @south + rows_from_south * @cell_size)
+  (west, south) = (@west.side(@cell_size), @south.side(@cell_size))
+  (west + columns_from_west * @cell_size, south + rows_from_south * @cell_size)
 }
 
 pub fn Layout.area(self, cell_count: Size) -> F64 { F64(cell_count) * @cell_size * @cell_size }
@@ -132,14 +171,15 @@ fn Header.no_data(self) -> F64 {
   read_number(text) else fail BadGrid { message: "nodata_value isn't a number" }
 }
 
-// Returns the grid's west or south side, and the header's line that gives it.
-fn Header.origin(self, corner: Keyword, center: Keyword, cell_size: F64) -> (F64, Text) {
-  if not @values.has(center) { return (@number(corner), "{corner.name} {@text(corner)}\n") }
-  if @values.has(corner) {
+// Returns the grid's origin along one axis, and the header's line that gives it.
+fn Header.origin(self, corner: Keyword, center: Keyword) -> (Origin, Text) {
+  is_center = @values.has(center)
+  if is_center and @values.has(corner) {
     fail BadGrid { message: "the header has both {corner.name} and {center.name}" }
   }
 
-  (@number(center) - cell_size / 2.0, "{center.name} {@text(center)}\n")
+  keyword = if is_center { center } else { corner }
+  (Origin { at: @number(keyword), is_center }, "{keyword.name} {@text(keyword)}\n")
 }
 
 fn Header.layout(self) -> Layout {
@@ -151,8 +191,8 @@ fn Header.layout(self) -> Layout {
     fail BadGrid { message: "cellsize is too large or too small to measure areas with" }
   }
 
-  (west, west_line) = @origin(:xllcorner, :xllcenter, cell_size)
-  (south, south_line) = @origin(:yllcorner, :yllcenter, cell_size)
+  (west, west_line) = @origin(:xllcorner, :xllcenter)
+  (south, south_line) = @origin(:yllcorner, :yllcenter)
   position_lines = "{west_line}{south_line}cellsize {@text(:cellsize)}\n"
   Layout { shape, west, south, cell_size, position_lines }
 }

@@ -28,7 +28,7 @@ test "case, order, spacing, line ends and a byte-order mark don't matter" {
     "\u{feff}NROWS\t1\r\n NCOLS  3\r\nCellSize 2\r\n\r\nXLLCENTER 11\r\nyllcenter 21\r\n 1e1\r\n+2 3"
   )
   expect grid.cells == [10.0, 2.0, 3.0]
-  expect grid.layout.west == 10.0 and grid.layout.south == 20.0
+  expect grid.layout.west.side(2.0) == 10.0 and grid.layout.south.side(2.0) == 20.0
   expect written(grid).starts_with("ncols 3\nnrows 1\nxllcenter 11\nyllcenter 21\ncellsize 2\n")
 }
 
@@ -107,4 +107,52 @@ test "a damaged file is read or refused, and never panics" (position: u8, new_by
   if new_byte is some(byte) { bytes[index] = byte } else { bytes.truncate(index) }
   grid = parse(bytes, number => some(number)) catch _ { return }
   expect grid.cells.size == 4
+}
+
+// The grid runs from 100.5 to 101.5 eastward, and from -20 to -19 northward.
+fn cell_holding(x: F64, y: F64) -> Size? { read("{header}1 2 3 4").layout.cell_at(x, y) }
+
+test cell_holding {
+  100.7, -19.2                     => 0
+  101.2, -19.7                     => 3
+
+  // A point on a line belongs to the cell east or south of it, but one that's only near doesn't.
+  101.0, -19.5                     => 3
+  100.99999999999, -19.49999999999 => 0
+  100.5, -19.0                     => 0
+  101.5, -19.2                     => none
+  100.7, -20.0                     => none
+
+  100.4, -19.2                     => none
+  100.7, -18.9                     => none
+  1.7e308, -19.2                   => none
+  100.7, -1.7e308                  => none
+  5e-324, 5e-324                   => none
+}
+
+type HalfCell = Int where 1 <= it <= 9999
+type Scale = Int where -12 <= it <= 6
+
+test "at any scale, a point on or beside a line is in the right cell" (
+  half_cell: HalfCell,
+  scale: Scale,
+  corner: i32,
+) {
+  (anchor, origin) = each(("corner", Int(corner)), ("center", corner + half_cell))
+  position = "xll{anchor} {origin}e{scale}\nyll{anchor} {origin}e{scale}\n"
+  layout =
+    read("ncols 5\nnrows 5\n{position}cellsize {2 * half_cell}e{scale}\n" + "0 ".repeat(25)).layout
+
+  // These points are on the diagonal from the south-west corner.
+  for line in 1..5 {
+    at = corner + line * 2 * half_cell
+    for (nudge, row, column) in [
+      (-1, 5 - line, line - 1),
+      (0, 5 - line, line),
+      (1, 4 - line, line),
+    ] {
+      point = F64.from_decimal(at * 1000 + nudge, scale - 3)
+      expect layout.cell_at(point, point) == row * 5 + column
+    }
+  }
 }
