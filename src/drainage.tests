@@ -39,20 +39,10 @@ fn filled(seed: u64) -> Terrain {
   Terrain { ..terrain, heights: legacy.filled_heights(terrain) }
 }
 
-// Returns the course of a drop from each cell that has data, if they all drain.
-fn courses(terrain: Terrain, codes: [u16]) -> List<List<Int>>? {
-  var all = List<List<Int>>()
-  for cell, height in terrain.heights {
-    if height is not none { all.push(try model.course(terrain, codes, cell)) }
-  }
-
-  all
-}
-
 test "the old module's flow drains its own filling, as following each drop shows" (seed: u64) {
   terrain = each(filled(seed), piped(filled(seed), seed))
   codes = legacy.flow_codes(terrain, inlets.find(terrain))
-  drops = courses(terrain, codes) else panic("a drop didn't drain")
+  drops = model.courses(terrain, codes) else panic("a drop didn't drain")
   drainage = Drainage(terrain, codes)
 
   for drop in drops {
@@ -77,7 +67,7 @@ test "a damaged direction is accepted only if every drop still drains" (
   terrain = each(filled(seed), piped(filled(seed), seed))
   var codes = legacy.flow_codes(terrain, inlets.find(terrain))
   codes[Int(at) % codes.size] = u16([0, 1, 2, 4, 8, 16, 32, 64, 128, 256][Int(bit) % 10])
-  if courses(terrain, codes) is none {
+  if model.courses(terrain, codes) is none {
     expect Drainage(terrain, codes) fails BadFlow { .. }
   } else {
     expect Drainage(terrain, codes) succeeds

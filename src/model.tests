@@ -78,6 +78,16 @@ pub fn course(terrain: Terrain, codes: [u16], start: Int) -> List<Int>? {
   if is_way_out(terrain, cell) { cells } else { none }
 }
 
+// Returns the course of a drop from each cell that has data, if they all drain.
+pub fn courses(terrain: Terrain, codes: [u16]) -> List<List<Int>>? {
+  var all = List<List<Int>>()
+  for cell, height in terrain.heights {
+    if height is not none { all.push(try course(terrain, codes, cell)) }
+  }
+
+  all
+}
+
 // Returns the lowest height that the rules allow for each cell.
 pub fn floors(terrain: Terrain, max_depth: Int) -> List<Int?> {
   List.filled_by(terrain.heights.size, cell => {
