@@ -1,4 +1,5 @@
 // drain TERRAIN --out FOLDER [--max-depth METERS] [--protected GRID] [--sinks GRID]
+//   [--culverts FILE]
 //
 // Removes the false hollows from an elevation grid, and saves it with its flow and catchments.
 import cli
@@ -7,13 +8,15 @@ import io
 import system
 import ./ascii_grid { Grid, Layout }
 import ./carving
+import ./crossings
+import ./culverts { Culvert }
 import ./drainage { BadFlow, Drainage }
 import ./inlets
 import ./legacy
 import ./results { Output, Results }
 import ./rules
 import ./summary
-import ./terrain { Depth, Meters, Terrain, height_of }
+import ./terrain { Depth, Height, Meters, Terrain, height_of }
 
 type DepthInMeters = Meters where 0 <= it <= 2_000_000
 
@@ -24,6 +27,7 @@ data Options {
   max_depth: DepthInMeters = 2,  // how far carving may lower a cell
   protected: cli.File?,          // a grid that's nonzero where carving may not cut
   sinks: cli.File?,              // a grid that's nonzero where water really goes underground
+  culverts: cli.File?,           // a CSV of culverts, with the columns name, x1, y1, x2 and y2
 }
 
 Options is cli.Cli {
@@ -31,14 +35,19 @@ Options is cli.Cli {
   out as "--out FOLDER",
   max_depth as "--max-depth METERS",
   protected as "--protected GRID",
-  sinks as "--sinks GRID"
+  sinks as "--sinks GRID",
+  culverts as "--culverts FILE"
 }
 
 // The ways that a run can fail. Each one holds the message for the user.
 type Failure = old_module(Text) | bad_input(Text) | write_failed(Text)
 
+fn read_input(file: cli.File) -> List<u8> {
+  io.read(file.path()) catch e { fail Failure.bad_input("{e.unquoted()}") }
+}
+
 fn read_grid<T: Plain>(file: cli.File, convert: fn(F64) -> T?) -> Grid<T> {
-  contents = io.read(file.path()) catch e { fail Failure.bad_input("{e.unquoted()}") }
+  contents = read_input(file)
   ascii_grid.parse(contents, convert) catch e {
     fail Failure.bad_input("{file.text()}: {e.message}")
   }
@@ -55,7 +64,16 @@ fn read_mask(file: cli.File?, layout: Layout) -> List<Bool> {
   mask.cells.map(is_marked => is_marked == true)
 }
 
-fn read_survey(options: Options) -> (Layout, Terrain) {
+// Returns none if there's no file.
+fn read_culverts(file: cli.File?, ground: Grid<Height>) -> List<Culvert>? {
+  named = try file
+  contents = read_input(named)
+  culverts.parse(contents, ground) catch e {
+    fail Failure.bad_input("{named.text()}: line {e.line}: {e.problem}")
+  }
+}
+
+fn read_survey(options: Options) -> (Layout, Terrain, List<Culvert>?) {
   // Each mask comes from its own option's file.
   claim if succeeds {
     (any read_mask(file, _) returned mask {
@@ -66,15 +84,18 @@ fn read_survey(options: Options) -> (Layout, Terrain) {
       }
   }
 
-  Grid { layout, cells } = read_grid(options.terrain, height_of)
+  ground = read_grid(options.terrain, height_of)
+  listed = read_culverts(options.culverts, ground)
+  Grid { layout, cells } = take ground
   survey = Terrain {
     shape: layout.shape,
     heights: cells,
     is_protected: read_mask(options.protected, layout),
     is_sink: read_mask(options.sinks, layout),
+    other_ends: if listed is some(known) { culverts.other_ends(known) } else { Map() },
   }
 
-  (layout, survey)
+  (layout, survey, listed)
 }
 
 fn result_path(folder: Path, output: Output) -> Path { "{folder}/{output.file_name}" }
@@ -95,7 +116,7 @@ fn refuse_to_overwrite(input: cli.File, folder: Path) {
   }
 }
 
-fn drain(layout: Layout, survey: Terrain, max_depth: Depth) -> Results {
+fn drain(layout: Layout, survey: Terrain, listed: List<Culvert>?, max_depth: Depth) -> Results {
   claim if succeeds {
     rules.keeps_limits(survey, max_depth, result.drainage.terrain.heights)
       and rules.fills_least(survey, max_depth, result.drainage.terrain.heights)
@@ -105,12 +126,16 @@ fn drain(layout: Layout, survey: Terrain, max_depth: Depth) -> Results {
   // These decide which cells are neighbors, and where water may leave.
   claim if succeeds { result.drainage.terrain.shape == survey.shape }
   claim if succeeds { result.drainage.terrain.is_sink == survey.is_sink }
+  claim if succeeds {
+    identical(result.drainage.terrain.other_ends, survey.other_ends)
+  }
 
   corrected = carving.correct(survey, max_depth)
   codes = legacy.flow_codes(corrected, inlets.find(corrected))
   drainage = Drainage(corrected, codes)
-  report = summary.report(survey.heights, legacy.filled_heights(survey), drainage)
-  Results { layout, drainage, report }
+  measured = listed.map(known => crossings.measure(known, drainage))
+  report = summary.report(survey.heights, legacy.filled_heights(survey), drainage, measured)
+  Results { layout, drainage, crossings: measured, report }
 }
 
 // An earlier run's files go first, so a run that stops partway can't leave a mix of the two.
@@ -124,33 +149,35 @@ fn save(results: Results, folder: Path) {
   _lock = io.lock("{folder}/")
   for output in reverse Output.all { io.remove(result_path(folder, output)) }
   for output in Output.all {
+    if not results.has(output) { continue }
     io.save_with(result_path(folder, output), add => results.write(output, add))
   }
 }
 
 fn run(options: Options) {
   // The rules are kept for the survey that was read, and for the limit that the user gave.
-  claim before drain(_, given, limit) {
+  claim before drain(_, given, listed, limit) {
     limit == options.max_depth.units
       and last read_survey(asked) returned loaded
       and identical(asked, options)
       and identical(loaded.1, given)
+      and identical(loaded.2, listed)
   }
 
   // Only results that `drain` returned are saved, and only in a folder that passed for each input.
   claim before save(saved, _) { last drain returned drained and identical(drained, saved) }
   claim before save(_, folder) {
-    every input in [some(options.terrain), options.protected, options.sinks] {
+    every input in [some(options.terrain), options.protected, options.sinks, options.culverts] {
       if input is some(file) { refuse_to_overwrite(file, folder) returned _ }
     }
   }
 
-  for input in [some(options.terrain), options.protected, options.sinks] {
+  for input in [some(options.terrain), options.protected, options.sinks, options.culverts] {
     if input is some(file) { refuse_to_overwrite(file, options.out.path()) }
   }
 
-  (layout, survey) = read_survey(options)
-  results = drain(layout, survey, options.max_depth.units) catch e {
+  (layout, survey, listed) = read_survey(options)
+  results = drain(layout, survey, listed, options.max_depth.units) catch e {
     fail Failure.old_module(match e {
       glue.LibraryError(error) => "the old module failed: {error.message}"
       BadFlow(bad) => "the flow traced from {layout.shape.describe(bad.cell)} {bad.fault.message}"

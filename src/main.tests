@@ -8,8 +8,19 @@ const header = "ncols 6\nnrows 3\nxllcorner 0\nyllcorner 0\ncellsize 2\nNODATA_v
 const road = "{header}9 9 9 9 9 9\n6 4 3 4.5 2 1\n9 9 9 9 9 9\n"
 const slope = "{header}6 5 4 3 2 1\n6 5 4 3 2 1\n6 5 4 3 2 1\n"
 
+const culverts_header = "name,x1,y1,x2,y2\n"
+const crossings_header = "name,status,inlet,cells,area,catchment\n"
+
+// A culvert under that road.
+const pipe = "{culverts_header}pipe,5,3,9,3\n"
+
 fn with_tool(scene: fn()) {
-  scenarios.run(main, autostart: false, files: [("road.asc", road), ("slope.asc", slope)], scene)
+  scenarios.run(
+    main,
+    autostart: false,
+    files: [("road.asc", road), ("slope.asc", slope), ("pipe.csv", pipe)],
+    scene,
+  )
 }
 
 // Returns the stream's row of a saved grid.
@@ -92,6 +103,7 @@ test "an option that's given twice is refused, so that no mask or limit is dropp
     (option, first, second) = each(
       ("--protected", "flow.asc", "blank.asc"),
       ("--sinks", "flow.asc", "blank.asc"),
+      ("--culverts", "flow.asc", "pipe.csv"),
       ("--max-depth", "1", "2"),
       ("--out", "here", "there"),
     )
@@ -159,7 +171,8 @@ test "an input is never overwritten" with scenarios {
   with_tool(() => {
     name = each(Output.all).file_name
     write_file(name, road)
-    expect run_command("{each("", "road.asc --sinks", "road.asc --protected")} {name} --out .")
+    before = each("", "road.asc --sinks", "road.asc --protected", "road.asc --culverts")
+    expect run_command("{before} {name} --out .")
       == refused("{name}: the results would overwrite this input")
     expect read_file(name) == road
   })
@@ -201,8 +214,47 @@ test "results that can't be saved end with 3" with scenarios {
   })
 }
 
+test "a culvert spares the road, and a run without it leaves no crossings" with scenarios {
+  with_tool(() => {
+    printed = run_command("road.asc --out out --culverts pipe.csv").stdout
+    expect printed.contains("outlets: 1\nculverts: 1 flowing, 0 idle, 0 outside\n\nheight")
+    expect read_file("out/summary.txt") == printed
+    expect stream_row("out/corrected.asc") == "6.000 4.000 3.000 4.500 2.000 1.000"
+    expect stream_row("out/flow.asc") == "1 1 256 1 1 0"
+    expect stream_row("out/upstream.asc") == "1 6 9 1 15 18"
+    expect read_file("out/crossings.csv") == "{crossings_header}pipe,flowing,1,9,36.000,1\n"
+
+    expect not run_command("road.asc --out out").stdout.contains("culverts")
+    expect read_file("out/crossings.csv") is none
+  })
+}
+
+test "a header alone adds an empty report, and changes nothing else" with scenarios {
+  with_tool(() => {
+    write_file("none.csv", culverts_header)
+    plain = run_command("road.asc --out plain").stdout
+    expect run_command("road.asc --out out --culverts none.csv").stdout
+      == plain.replace("\n\n", "\nculverts: 0 flowing, 0 idle, 0 outside\n\n")
+    expect read_file("out/crossings.csv") == crossings_header
+    expect saved("out")[..5] == saved("plain")[..5]
+  })
+}
+
+test "a bad file of culverts is refused, and an earlier run's results stay" with scenarios {
+  with_tool(() => {
+    expect run_command("road.asc --out out --culverts pipe.csv").exit_code == 0
+    earlier = saved("out")
+    write_file("bad.csv", "{pipe}\"open,1,1,3,1\n")
+    expect run_command("road.asc --out out --culverts bad.csv")
+      == refused("bad.csv: line 3: a quote isn't closed")
+    expect run_command("road.asc --out out --culverts x") == refused("x: no such file or folder")
+    expect saved("out") == earlier
+  })
+}
+
 test "two runs into one folder act as if one ran after the other" with scenarios {
-  with_tool(() => check_concurrent("road.asc --out out", "slope.asc --out out"))
+  option = each("", "--culverts pipe.csv")
+  with_tool(() => check_concurrent("road.asc --out out {option}", "slope.asc --out out"))
 }
 
 fn saved(folder: Str) -> List<Text?> {
@@ -212,14 +264,15 @@ fn saved(folder: Str) -> List<Text?> {
 test "whatever fails, a folder has whole files from one run, and a summary only with them all"
     with scenarios {
   with_tool(() => {
-    expect run_command("road.asc --out expected").exit_code == 0
-    expect run_command("slope.asc --out out").exit_code == 0
+    (earlier, later) = (each("", "--culverts pipe.csv"), each("", "--culverts pipe.csv"))
+    expect run_command("road.asc --out expected {later}").exit_code == 0
+    expect run_command("slope.asc --out out {earlier}").exit_code == 0
     runs = [saved("out"), saved("expected")]
 
-    exit_code = simulate(() => run_command("road.asc --out out").exit_code)
+    exit_code = simulate(() => run_command("road.asc --out out {later}").exit_code)
 
     files = saved("out")
-    count = files.count(file => file is not none)
+    count = files.find_last_where(file => file is not none).map(last => last + 1) else 0
     expect runs.any(run => files[..count] == run[..count])
     if exit_code == 0 { expect files == runs[1] }
   })

@@ -1,6 +1,8 @@
 // The files that a run writes.
+import csv
 import printf
 import ./ascii_grid { Layout }
+import ./crossings { Crossing }
 import ./drainage { Drainage }
 import ./terrain { Height, Meters }
 
@@ -11,21 +13,32 @@ pub table Output | file_name: Str {
   upstream       | "upstream.asc"
   catchments     | "catchments.asc"
   outlets        | "outlets.csv"
+  crossings      | "crossings.csv"
   summary        | "summary.txt"
 }
 
-pub data Results { layout: Layout, drainage: Drainage, report: Text }
+pub data Results {
+  layout: Layout,
+  drainage: Drainage,
+  crossings: List<Crossing>? = none,  // none unless a file of culverts was given
+  report: Text,
+}
 
 const usual_no_data = -9999
 
+pub fn Results.has(self, output: Output) -> Bool { output != :crossings or @crossings is not none }
+
 // Passes one file's contents to `add`, a piece at a time.
 pub fn Results.write<E>(self, output: Output, add: fn([u8]) fails E) {
+  require @has(output)
+
   match output {
     :corrected => @write_heights(add)
     :flow => @write_numbers(cell => Int(@drainage.directions[cell]?.code() else 0), add)
     :upstream => @write_numbers(cell => @drainage.upstream_counts[cell], add)
     :catchments => @write_numbers(cell => @outlet_number(cell), add)
     :outlets => @write_outlets(add)
+    :crossings => @write_crossings(add)
     :summary => add(@report)
   }
 }
@@ -74,4 +87,26 @@ fn Results.write_outlets<E>(self, add: fn([u8]) fails E) {
     add("{position + 1},{kind},{cell / columns + 1},{cell % columns + 1},")
     add("{map_units(x)},{map_units(y)},{size},{map_units(@layout.area(size))}\n")
   }
+}
+
+fn Results.write_crossings<E>(self, add: fn([u8]) fails E) {
+  crossings = @crossings else panic("only a run with culverts has this file")
+  var writer = csv.Writer.for_programs(',', line_ending: :lf)
+  writer.write_row(["name", "status", "inlet", "cells", "area", "catchment"])
+  for crossing in crossings {
+    writer.write_row(match crossing.status {
+      :flowing(flow) => [
+        crossing.name,
+        "flowing",
+        "{flow.inlet}",
+        "{flow.cells}",
+        map_units(@layout.area(flow.cells)),
+        "{flow.catchment + 1}",
+      ]
+      :idle => [crossing.name, "idle", "", "", "", ""]
+      :outside => [crossing.name, "outside", "", "", "", ""]
+    })
+  }
+
+  add(writer.take_text())
 }

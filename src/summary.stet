@@ -1,4 +1,5 @@
 // Compares how much the old method and the new one alter the survey.
+import ./crossings { Crossing }
 import ./drainage { Drainage }
 import ./terrain { Height, Meters }
 
@@ -37,12 +38,26 @@ fn Alteration.row(self, method: Str) -> Text {
   table_row(method, "{@cells}", Meters.units(@total).text(), Meters.units(@largest).text())
 }
 
-pub fn report(survey: [Height?], old_filling: [Height?], drainage: Drainage) -> Text {
+fn culverts_line(crossings: [Crossing]) -> Text {
+  flowing = crossings.count(crossing => crossing.status is :flowing(_))
+  idle = crossings.count(crossing => crossing.status is :idle)
+  outside = crossings.count(crossing => crossing.status is :outside)
+  "culverts: {flowing} flowing, {idle} idle, {outside} outside\n"
+}
+
+pub fn report(
+  survey: [Height?],
+  old_filling: [Height?],
+  drainage: Drainage,
+  crossings: List<Crossing>? = none,
+) -> Text {
   carved = rise(drainage.terrain.heights, survey)
   filled = rise(survey, drainage.terrain.heights)
   cell_count = survey.count(height => height is not none)
   [
-    "cells with data: {cell_count}\noutlets: {drainage.outlets.size}\n\n",
+    "cells with data: {cell_count}\noutlets: {drainage.outlets.size}\n",
+    crossings.map(listed => culverts_line(listed)) else "",
+    "\n",
     table_row("height altered by", "cells", "total (m)", "largest (m)"),
     rise(survey, old_filling).row("old filling"),
     carved.plus(filled).row("new method"),
