@@ -277,3 +277,198 @@ test "whatever fails, a folder has whole files from one run, and a summary only 
     if exit_code == 0 { expect files == runs[1] }
   })
 }
+
+// Returns a grid of 1 m cells whose middle row is a valley, eight cells long, between two of
+// `wall`.
+fn valley(row: Str, wall: Str = "120") -> Text {
+  side = "{wall} ".repeat(8)
+  "ncols 8\nnrows 3\nxllcorner 0\nyllcorner 0\ncellsize 1\nNODATA_value -9999\n{side}\n{row}\n{side}\n"
+}
+
+// Runs the tool on this terrain and these culverts.
+fn run_with_culverts(grid: Str, listed: Str, options: Str = "") -> CommandResult {
+  write_file("t.asc", grid)
+  write_file("c.csv", listed)
+  run_command("t.asc --out out --culverts c.csv {options}")
+}
+
+const silted_valley = valley("105 103 101.7 106 106 101.9 101 100")
+const silted_culvert = "{culverts_header}silted,2.5,1.5,5.5,1.5\n"
+
+test "a stream passes under a protected road, and every culvert is reported" with scenarios {
+  with_tool(() => {
+    position =
+      "ncols 9\nnrows 5\nxllcorner 500000\nyllcorner 6700000\ncellsize 2\nNODATA_value -9999\n"
+    grid = position + """
+      108.0 107.0 106.0 105.0 105.0 105.0 104.0 103.0 102.0
+      107.0 104.5 103.5 102.5 102.2 103.5 102.0 101.5 101.0
+      106.0 104.0 103.0 102.0 101.7 103.2 101.2 100.8 100.0
+      107.0 104.5 103.5 102.5 102.2 103.5 102.0 101.5 101.0
+      108.0 107.0 106.0 105.0 105.0 105.0 104.0 103.0 102.0
+      """
+    write_file("p.asc", position + "0 0 0 0 0 1 0 0 0\n".repeat(5))
+    listed = """
+      name,x1,y1,x2,y2
+      Mill Brook,500013,6700005,500009,6700005
+      ridge,500001,6700009,500001,6700001
+      next tile,500017,6700005,500031,6700005
+      """
+    report = """
+      cells with data: 45
+      outlets: 1
+      culverts: 1 flowing, 1 idle, 1 outside
+
+      height altered by       cells        total (m)  largest (m)
+      old filling                 7            6.300        1.500
+      new method                  0            0.000        0.000
+        carving                   0            0.000        0.000
+        fallback filling          0            0.000        0.000
+
+      """
+    expect run_with_culverts(grid, listed, "--protected p.asc") == CommandResult { stdout: report }
+    expect read_file("out/crossings.csv") == """
+      name,status,inlet,cells,area,catchment
+      Mill Brook,flowing,2,25,100.000,1
+      ridge,idle,,,,
+      next tile,outside,,,,
+
+      """
+  })
+}
+
+test "a culvert's silted end is cut" with scenarios {
+  with_tool(() => {
+    report = """
+      cells with data: 24
+      outlets: 1
+      culverts: 1 flowing, 0 idle, 0 outside
+
+      height altered by       cells        total (m)  largest (m)
+      old filling                 2            5.300        3.300
+      new method                  1            0.200        0.200
+        carving                   1            0.200        0.200
+        fallback filling          0            0.000        0.000
+
+      """
+    expect run_with_culverts(silted_valley, silted_culvert) == CommandResult { stdout: report }
+    expect stream_row("out/flow.asc") == "1 1 256 16 1 1 1 0"
+  })
+}
+
+test "if that end is protected, the other is filled" with scenarios {
+  with_tool(() => {
+    write_file("p.asc", valley("0 0 0 0 0 1 0 0", wall: "0"))
+    report = """
+      cells with data: 24
+      outlets: 1
+      culverts: 1 flowing, 0 idle, 0 outside
+
+      height altered by       cells        total (m)  largest (m)
+      old filling                 2            5.300        3.300
+      new method                  1            0.200        0.200
+        carving                   0            0.000        0.000
+        fallback filling          1            0.200        0.200
+
+      """
+    expect run_with_culverts(silted_valley, silted_culvert, "--protected p.asc")
+      == CommandResult { stdout: report }
+  })
+}
+
+test "a channel leads to an end whose point is on two lines" with scenarios {
+  with_tool(() => {
+    grid = valley("105 101.5 101.8 106 106 101 100.5 100")
+    listed = "{culverts_header}on the lines,2,2,5.5,1.5\n"
+    report = """
+      cells with data: 24
+      outlets: 1
+      culverts: 1 flowing, 0 idle, 0 outside
+
+      height altered by       cells        total (m)  largest (m)
+      old filling                 2            6.700        3.500
+      new method                  1            0.300        0.300
+        carving                   1            0.300        0.300
+        fallback filling          0            0.000        0.000
+
+      """
+    expect run_with_culverts(grid, listed) == CommandResult { stdout: report }
+  })
+}
+
+test "water passes two level culverts, from a spreadsheet's file" with scenarios {
+  with_tool(() => {
+    grid = valley("109 102 108 102 102 108 102 100")
+    listed = "\u{feff}x1,y1,x2,y2,diameter,name\r\n6.5,1.5,4.5,1.5,600,\"Lower road, km 2\"\r\n"
+      + "\r\n1.5,1.5,3.5,1.5,400,Upper road\r\n"
+    report = """
+      cells with data: 24
+      outlets: 1
+      culverts: 2 flowing, 0 idle, 0 outside
+
+      height altered by       cells        total (m)  largest (m)
+      old filling                 3           18.000        6.000
+      new method                  0            0.000        0.000
+        carving                   0            0.000        0.000
+        fallback filling          0            0.000        0.000
+
+      """
+    expect run_with_culverts(grid, listed, "--max-depth 0") == CommandResult { stdout: report }
+    expect read_file("out/crossings.csv") == """
+      name,status,inlet,cells,area,catchment
+      "Lower road, km 2",flowing,2,16,16.000,1
+      Upper road,flowing,1,7,7.000,1
+
+      """
+  })
+}
+
+test "an end on the edge sends, and a sink doesn't" with scenarios {
+  with_tool(() => {
+    grid = valley("103 104 108 102 108 101 100 -9999")
+    write_file("s.asc", valley("0 0 0 1 0 0 0 0", wall: "0"))
+    listed = """
+      name,x1,y1,x2,y2
+      from the edge,0.5,1.5,6.5,1.5
+      from the sink,3.5,1.5,5.5,1.5
+      into the gap,5.5,1.5,7.5,1.5
+      """
+    report = """
+      cells with data: 23
+      outlets: 2
+      culverts: 1 flowing, 1 idle, 1 outside
+
+      height altered by       cells        total (m)  largest (m)
+      old filling                 0            0.000        0.000
+      new method                  0            0.000        0.000
+        carving                   0            0.000        0.000
+        fallback filling          0            0.000        0.000
+
+      """
+    expect run_with_culverts(grid, listed, "--sinks s.asc") == CommandResult { stdout: report }
+    expect read_file("out/crossings.csv") == """
+      name,status,inlet,cells,area,catchment
+      from the edge,flowing,1,6,6.000,2
+      from the sink,idle,,,,
+      into the gap,outside,,,,
+
+      """
+  })
+}
+
+test "of two culverts that share a cell, the later is refused" with scenarios {
+  with_tool(() => {
+    listed = "{culverts_header}left,2.5,1.5,5.5,1.5\nright,6.5,1.5,2.9,1.1\n"
+    expect run_with_culverts(silted_valley, listed)
+      == refused("c.csv: line 3: it shares a cell with \"left\"")
+  })
+}
+
+test "the crossings never overwrite the culverts" with scenarios {
+  with_tool(() => {
+    write_file("t.asc", silted_valley)
+    write_file("out/crossings.csv", silted_culvert)
+    expect run_command("t.asc --out out --culverts out/crossings.csv")
+      == refused("out/crossings.csv: the results would overwrite this input")
+    expect read_file("out/crossings.csv") == silted_culvert
+  })
+}
