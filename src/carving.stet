@@ -7,7 +7,7 @@ import ./fallback
 import ./rules {
   can_drain, cut_at, drains, has_channel, is_allowed, is_at_most, is_below, keeps_limits,
 }
-import ./terrain { Depth, Height, Terrain, all_ways }
+import ./terrain { Depth, Direction, Height, Terrain, all_ways }
 
 part carving_proof, search_proof
 
@@ -75,15 +75,25 @@ fn find_pits(survey: Terrain, heights: [Height?]) -> List<Pit> {
     }
 
     level = height else continue
-    has_way_down = all_ways.any(way => {
-      survey.neighbor(cell, way) is some(next) and heights[next] is some(below) and below < level
-    })
-
-    if not has_way_down and not survey.is_exit(cell) { pits.push(Pit { cell, level }) }
+    if not has_way_down(survey, heights, cell, level) and not survey.is_exit(cell) {
+      pits.push(Pit { cell, level })
+    }
   }
 
   pits.sort_by_int(pit => pit.level)
   pits
+}
+
+// This is asked of every cell, and a loop over the directions is faster than one over all_ways.
+fn has_way_down(survey: Terrain, heights: [Height?], cell: Size, level: Height) -> Bool {
+  proved require heights.size == survey.heights.size
+
+  Direction.all.any(direction => is_lower(heights, survey.shape.neighbor(cell, direction), level))
+    or is_lower(heights, survey.neighbor(cell, :through_culvert), level)
+}
+
+fn is_lower(heights: [Height?], cell: Size?, level: Height) -> Bool {
+  cell is some(at) and heights[at] is some(height) and height < level
 }
 
 // Marks all that's now level with a drained pit and joined to it, so that a flat takes one search.

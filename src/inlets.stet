@@ -2,7 +2,7 @@
 //
 // Water that passes a culvert either drops, or stays level with fewer level culverts left to pass.
 // The old module's steps never add to either, so the two together make no loop.
-import ./terrain { Terrain, all_ways }
+import ./terrain { Direction, Terrain }
 
 // Returns the ends that send, given the corrected terrain.
 pub fn find(terrain: Terrain) -> List<Size> {
@@ -66,15 +66,16 @@ fn visit_flat(terrain: Terrain, start: Size, edit is_seen: [Bool]) -> Flat {
   is_seen[start] = true
   while pending.pop() is some(cell) {
     flat.has_way_out = flat.has_way_out or terrain.is_exit(cell)
-    for way in all_ways {
-      next = terrain.neighbor(cell, way) else continue
+    if terrain.other_ends.get(cell) is some(other) and terrain.heights[other] is some(height) {
+      if height < level { flat.has_way_out = true }
+      if height == level { flat.level_ends.push(cell) }
+    }
+
+    for direction in Direction.all {
+      next = terrain.shape.neighbor(cell, direction) else continue
       height = terrain.heights[next] else continue
       if height < level { flat.has_way_out = true }
-      if height != level { continue }
-
-      if way is :through_culvert {
-        flat.level_ends.push(cell)
-      } else if not is_seen[next] {
+      if height == level and not is_seen[next] {
         is_seen[next] = true
         pending.push(next)
       }
