@@ -16,6 +16,8 @@ SIDE = int(sys.argv[1]) if len(sys.argv) > 1 else 700
 MAX_DEPTH = 2000  # in millimeters, as all heights are here
 STEPS = {1: (0, 1), 2: (1, 1), 4: (1, 0), 8: (1, -1),
          16: (0, -1), 32: (-1, -1), 64: (-1, 0), 128: (-1, 1)}
+THROUGH_CULVERT = 256
+CULVERT_COUNT = min(10_000, SIDE * SIDE // 20)
 NO_DATA = -9999
 rng = random.Random(1)
 
@@ -53,6 +55,24 @@ def write_grid(name, values):
             file.write(" ".join(str(NO_DATA if value is None else value) for value in row) + "\n")
 
 
+def write_culverts(name):
+    """Returns each culvert's two cells. Most are short, and some cross the whole grid."""
+    culverts, taken = [], set()
+    while len(culverts) < CULVERT_COUNT:
+        first = rng.randrange(SIDE * SIDE)
+        step = rng.randrange(SIDE * SIDE) if rng.random() < 0.1 else rng.randrange(1, 9) * SIDE
+        ends = {first, (first + step) % (SIDE * SIDE)}
+        if len(ends - taken) == 2:
+            taken |= ends
+            culverts.append(tuple(ends))
+    with open(name, "w") as file:
+        file.write("name,x1,y1,x2,y2\n")
+        for number, ends in enumerate(culverts):
+            corners = ",".join(f"{end % SIDE},{SIDE - end // SIDE}" for end in ends)
+            file.write(f"culvert {number},{corners}\n")
+    return culverts
+
+
 def read_grid(name, scale=1):
     with open(name) as file:
         lines = list(file)
@@ -73,7 +93,7 @@ def find_exits(heights, sinks):
             and (sinks[cell] or any(neighbor(heights, cell, code) is None for code in STEPS))}
 
 
-def spill_levels(ground, exits):
+def spill_levels(ground, exits, other_ends):
     """Returns the lowest level at which water can leave each cell."""
     levels = {cell: ground[cell] for cell in exits}
     unreached = {cell for cell, height in enumerate(ground) if height is not None} - exits
@@ -81,8 +101,7 @@ def spill_levels(ground, exits):
     shore = sorted((level, cell) for cell, level in levels.items())
     while shore:
         level, cell = heapq.heappop(shore)
-        for offset in offsets:
-            beside = cell + offset
+        for beside in [cell + offset for offset in offsets] + [other_ends.get(cell)]:
             if beside in unreached:  # A step that wraps around ends on the border, so it isn't.
                 unreached.remove(beside)
                 levels[beside] = max(level, ground[beside])
@@ -90,10 +109,9 @@ def spill_levels(ground, exits):
     return [levels.get(cell) for cell in range(len(ground))]
 
 
-def check_flow(heights, sinks, exits, outlets):
-    flow, upstream, catchments = (
-        read_grid(f"out/{name}.asc") for name in ("flow", "upstream", "catchments"))
-    for grid in (flow, upstream, catchments):
+def check_flow(heights, sinks, exits, other_ends, outlets, grids):
+    flow, upstream, catchments = grids
+    for grid in grids:
         assert [value is None for value in grid] == [height is None for height in heights]
     assert sum(int(outlet["cells"]) for outlet in outlets) == len(heights) - heights.count(None)
     assert flow.count(0) == len(outlets)
@@ -106,7 +124,7 @@ def check_flow(heights, sinks, exits, outlets):
             assert (int(outlet["row"]) - 1, int(outlet["column"]) - 1) == divmod(cell, SIDE)
             assert int(outlet["cells"]) == upstream[cell]
         elif code is not None:
-            below = neighbor(heights, cell, code)
+            below = other_ends[cell] if code == THROUGH_CULVERT else neighbor(heights, cell, code)
             assert not sinks[cell] and below is not None
             assert heights[below] <= heights[cell] and catchments[below] == catchments[cell]
             assert upstream[below] > upstream[cell]  # So there's no loop.
@@ -114,11 +132,32 @@ def check_flow(heights, sinks, exits, outlets):
     assert counts == upstream
 
 
-def check_heights(survey, corrected, protected, exits):
+def check_crossings(heights, sinks, culverts, grids):
+    """Returns the summary's line for the culverts."""
+    flow, upstream, catchments = grids
+    expected = []
+    for number, ends in enumerate(culverts):
+        row = ["outside" if any(heights[end] is None for end in ends) else "idle", "", "", "", ""]
+        for inlet, end, other in [(1, *ends), (2, *reversed(ends))]:
+            if flow[end] == THROUGH_CULVERT:
+                cells = upstream[end]
+                row = ["flowing", str(inlet), str(cells), f"{cells}.000", str(catchments[end])]
+            elif row[0] != "outside":
+                assert sinks[end] or heights[end] <= heights[other]
+        expected.append([f"culvert {number}"] + row)
+    with open("out/crossings.csv") as file:
+        assert list(csv.reader(file))[1:] == expected
+    statuses = [row[1] for row in expected]
+    return "culverts: " + ", ".join(
+        f"{statuses.count(status)} {status}" for status in ("flowing", "idle", "outside"))
+
+
+def check_heights(survey, corrected, protected, exits, other_ends):
     assert [height is None for height in corrected] == [height is None for height in survey]
     floors = [height if height is None or is_protected else height - MAX_DEPTH
               for height, is_protected in zip(survey, protected)]
-    for before, after, floor, lowest in zip(survey, corrected, floors, spill_levels(floors, exits)):
+    spills = spill_levels(floors, exits, other_ends)
+    for before, after, floor, lowest in zip(survey, corrected, floors, spills):
         if before is not None:
             assert floor <= after <= max(before, lowest)
 
@@ -127,20 +166,43 @@ def rises(lower, upper):
     return [high - low for low, high in zip(lower, upper) if low is not None and high > low]
 
 
-def check_summary(printed, survey, corrected, exits, outlets):
+def check_summary(printed, survey, corrected, exits, outlets, culvert_lines):
     with open("out/summary.txt") as file:
         assert file.read() == printed
-    lines = printed.splitlines()
-    assert lines[:2] == [
-        f"cells with data: {len(survey) - survey.count(None)}", f"outlets: {len(outlets)}"]
+    counts, table = (part.splitlines() for part in printed.split("\n\n"))
+    assert counts == [f"cells with data: {len(survey) - survey.count(None)}",
+                      f"outlets: {len(outlets)}"] + culvert_lines
 
     cuts, fills = rises(corrected, survey), rises(survey, corrected)
-    methods = {"old filling": rises(survey, spill_levels(survey, exits)),
+    methods = {"old filling": rises(survey, spill_levels(survey, exits, {})),
                "new method": cuts + fills, "carving": cuts, "fallback filling": fills}
-    assert [line.strip().rsplit(maxsplit=3) for line in lines[4:]] == [
+    assert [line.strip().rsplit(maxsplit=3) for line in table[1:]] == [
         [method, str(len(changes)), f"{sum(changes) / 1000:.3f}",
          f"{max(changes, default=0) / 1000:.3f}"]
         for method, changes in methods.items()]
+
+
+def run_and_check(title, survey, protected, sinks, culverts):
+    start = time.monotonic()
+    printed = subprocess.run(
+        [os.environ["PROGRAM"], "terrain.asc", "--out", "out", "--max-depth", str(MAX_DEPTH / 1000),
+         "--protected", "protected.asc", "--sinks", "sinks.asc"]
+        + (["--culverts", "culverts.csv"] if culverts else []),
+        check=True, timeout=300, stdout=subprocess.PIPE, text=True).stdout
+    print(f"{printed}{title} took {time.monotonic() - start:.1f} s\n", flush=True)
+
+    corrected = read_grid("out/corrected.asc", scale=1000)
+    grids = [read_grid(f"out/{name}.asc") for name in ("flow", "upstream", "catchments")]
+    with open("out/outlets.csv") as file:
+        outlets = list(csv.DictReader(file))
+    exits = find_exits(survey, sinks)
+    other_ends = {end: other for ends in culverts for end, other in (ends, reversed(ends))
+                  if survey[end] is not None and survey[other] is not None}
+    check_heights(survey, corrected, protected, exits, other_ends)
+    check_flow(corrected, sinks, exits, other_ends, outlets, grids)
+    assert os.path.exists("out/crossings.csv") == bool(culverts)
+    culvert_lines = [check_crossings(corrected, sinks, culverts, grids)] if culverts else []
+    check_summary(printed, survey, corrected, exits, outlets, culvert_lines)
 
 
 for landscape in (forest, noise, pitted_lake, clipped_forest):
@@ -151,17 +213,6 @@ for landscape in (forest, noise, pitted_lake, clipped_forest):
     write_grid("protected.asc", protected)
     write_grid("sinks.asc", sinks)
 
-    start = time.monotonic()
-    printed = subprocess.run(
-        [os.environ["PROGRAM"], "terrain.asc", "--out", "out", "--max-depth", str(MAX_DEPTH / 1000),
-         "--protected", "protected.asc", "--sinks", "sinks.asc"],
-        check=True, timeout=300, stdout=subprocess.PIPE, text=True).stdout
-    print(f"{printed}{landscape.__name__} took {time.monotonic() - start:.1f} s\n", flush=True)
-
-    corrected = read_grid("out/corrected.asc", scale=1000)
-    with open("out/outlets.csv") as file:
-        outlets = list(csv.DictReader(file))
-    exits = find_exits(survey, sinks)
-    check_heights(survey, corrected, protected, exits)
-    check_flow(corrected, sinks, exits, outlets)
-    check_summary(printed, survey, corrected, exits, outlets)
+    run_and_check(landscape.__name__, survey, protected, sinks, [])
+    culverts = write_culverts("culverts.csv")
+    run_and_check(f"{landscape.__name__} with culverts", survey, protected, sinks, culverts)
