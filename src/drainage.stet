@@ -2,7 +2,7 @@
 // proved about the C code, so a Drainage only exists for directions that passed every check here.
 import ./terrain { Terrain, Way, all_ways }
 
-part drainage_rules
+part drainage_rules, upstream_proof
 
 pub type Drainage {
   pub readonly terrain: Terrain,
@@ -24,6 +24,7 @@ pub type Drainage {
     size == @catchments.count(catchment => catchment == position)
   }
   claim @catchment_sizes.sum() == @terrain.heights.count(height => height is not none)
+  claim are_upstream_counts(@terrain, @directions, @upstream_counts)
 
 pub table Fault | message: Str {
   no_direction  | "has no direction"
@@ -53,10 +54,13 @@ fn read_codes(terrain: Terrain, codes: [u16]) -> (List<Way?>, List<Size>) {
   claim if succeeds {
     result.0.size == codes.size
       and every outlet in result.1 { is_outlet(terrain, result.0, outlet) }
+      and are_distinct(result.1)
   }
 
   var directions = List<Way?>(), outlets = List<Size>()
   for cell, code in codes {
+    invariant are_distinct(outlets) and every outlet in outlets { outlet < cell }
+
     if terrain.heights[cell] is none {
       directions.push(none)
     } else if code == outlet_code {
@@ -89,6 +93,11 @@ fn find_catchments(
 ) -> (List<Size?>, List<Size>) {
   proved require directions.size == terrain.heights.size
   proved require every outlet in outlets { is_outlet(terrain, directions, outlet) }
+  proved require are_distinct(outlets)
+  claim if succeeds {
+    is_downstream_first(terrain, directions, result.1) and lists_known(result.1, result.0)
+  }
+
   claim if succeeds {
     result.0.size == directions.size
       and all_drain(terrain, directions, outlets, result.0)
@@ -98,27 +107,41 @@ fn find_catchments(
   }
 
   var catchments = List<Size?>.filled(directions.size, none), order = copy outlets
-  for position, outlet in outlets { catchments[outlet] = position }
+  for position, outlet in outlets {
+    invariant lists_known(outlets[..position], catchments)
+
+    catchments[outlet] = position
+  }
 
   var path = List<Size>()
   for start, height in terrain.heights {
+    invariant is_downstream_first(terrain, directions, order) and lists_known(order, catchments)
+    invariant every at in 0..start { terrain.heights[at] is none or catchments[at] is not none }
+    invariant path.is_empty()
+
     if height is none { continue }
 
     // Follow the water to a cell whose catchment is known, and then hand that back up the path.
     var cell: Size = start
     while catchments[cell] is none {
       invariant if path.is_empty() { cell == start } else { path[0] == start }
+      invariant every above in path { above < catchments.size and catchments[above] is none }
 
       if path.size == directions.size { fail BadFlow { cell, fault: :loops } }
       path.push(cell)
       cell = downstream(terrain, directions, cell) else fail BadFlow { cell, fault: :not_downhill }
     }
 
+    proof path_is_distinct(terrain, directions, path, cell)
     while path.pop() is some(above) {
+      invariant is_downstream_first(terrain, directions, order) and lists_known(order, catchments)
+      invariant are_distinct(path)
+        and every left in path { left < catchments.size and catchments[left] is none }
       invariant all_drain(terrain, directions, outlets, catchments)
       invariant every at in 0..start { terrain.heights[at] is none or catchments[at] is not none }
       invariant leads_to(terrain, directions, path, cell)
       invariant catchments[cell] is not none
+      invariant if path.is_empty() { cell == start } else { path[0] == start }
 
       proof if catchments[cell] is some(position) {
         drains_through(terrain, directions, above, cell, outlets[position])
@@ -150,10 +173,36 @@ fn count_catchments(catchments: [Size?], outlet_count: Size) -> List<Size> {
 }
 
 fn count_upstream(terrain: Terrain, directions: [Way?], order: [Size]) -> List<Size> {
+  proved require directions.size == terrain.heights.size
+  proved require is_downstream_first(terrain, directions, order)
+  proved require every cell, height in terrain.heights { height is none or order.has(cell) }
+  claim are_upstream_counts(terrain, directions, result)
+
   var counts = List.filled(directions.size, Size(0))
-  for cell in reverse order {
+  spec var drops = Drops {
+    terrain,
+    directions,
+    places: range_list(0, counts.size),
+    is_counted: counts.map(_ => false),
+  }
+
+  prove every cell in 0..counts.size { waiting_at(drops.places, cell) == 1 } by {
+    one_drop_each(counts.size, cell)
+  }
+
+  for at, cell in reverse order {
+    invariant identical(drops.terrain, terrain) and drops.directions == directions
+    invariant drops.has_counted(order, at) and drops.are_on_course() and drops.match_counts(counts)
+
+    spec before = counts
     counts[cell] += 1
-    if downstream(terrain, directions, cell) is some(next) { counts[next] += counts[cell] }
+    below = downstream(terrain, directions, cell)
+    if below is some(next) { counts[next] += counts[cell] }
+
+    spec place: Int = if below is some(next) { next } else { gone }
+    proof next_is_ready(drops, order, at)
+    proof passing_on_is_right(drops, cell, place, before, counts)
+    spec drops = drops.pass_on(cell, place)
   }
 
   counts

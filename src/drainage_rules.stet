@@ -57,6 +57,39 @@ spec fn all_drain(
   }
 }
 
+// The water from `start` is at `cell` at some point, which may be as it starts.
+pub spec fn passes(terrain: Terrain, directions: [Way?], start: Int, cell: Int) -> Bool {
+  opaque
+  any steps: Steps { passes_within(terrain, directions, start, cell, steps.count) }
+}
+
+spec fn passes_within(
+  terrain: Terrain,
+  directions: [Way?],
+  start: Int,
+  cell: Int,
+  steps: Int,
+) -> Bool {
+  decreases steps
+
+  start == cell
+    or (steps > 0 and any next in 0..directions.size {
+      flows_into(terrain, directions, start, next)
+        and passes_within(terrain, directions, next, cell, steps - 1)
+    })
+}
+
+// How many cells' water passes this one.
+pub spec fn count_passing(terrain: Terrain, directions: [Way?], cell: Int) -> Int {
+  range_list(0, directions.size).count(start => passes(terrain, directions, start, cell))
+}
+
+spec fn are_upstream_counts(terrain: Terrain, directions: [Way?], counts: [Size]) -> Bool {
+  counts.size == terrain.heights.size and every cell in 0..counts.size {
+    terrain.heights[cell] is none or counts[cell] == count_passing(terrain, directions, cell)
+  }
+}
+
 // Each cell of the path flows into the next, and the last into `end`.
 spec fn leads_to(terrain: Terrain, directions: [Way?], path: [Size], end: Int) -> Bool {
   every at in 0..path.size {
