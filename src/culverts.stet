@@ -13,10 +13,43 @@ type Column = name | x1 | y1 | x2 | y2
 // A row of the file, with a field for each Column.
 data Row { line: Size, fields: List<Text> }
 
-// Returns the culverts in the file's order. No two ends are in one cell.
+spec fn Culvert.ends_in(self, cell: Size) -> Bool {
+  @ends is some((first, second)) and (cell == first or cell == second)
+}
+
+pub spec fn share_no_cell(culverts: [Culvert]) -> Bool {
+  every later, culvert in culverts {
+    every earlier in 0..later {
+      if culvert.ends is some((first, second)) {
+        not culverts[earlier].ends_in(first) and not culverts[earlier].ends_in(second)
+      }
+    }
+  }
+}
+
+// Each culvert's ends lead to each other, and nothing else is joined.
+pub spec fn are_joined(culverts: [Culvert], others: Map<Size, Size>) -> Bool {
+  (every culvert in culverts {
+    if culvert.ends is some((first, second)) {
+      others.get(first) == second and others.get(second) == first
+    }
+  })
+    and every end, _ in others {
+      any culvert in culverts { culvert.ends_in(end) }
+    }
+}
+
+// Returns the culverts in the file's order.
 pub fn parse(contents: [u8], ground: Grid<Height>) -> List<Culvert> {
+  claim if succeeds { share_no_cell(result) }
+
   var culverts = List<Culvert>(), names = Set<Text>(), owners = Map<Size, Text>()
   for_each_row(contents, row => {
+    invariant share_no_cell(culverts)
+    invariant every culvert in culverts {
+      if culvert.ends is some((first, second)) { owners.has(first) and owners.has(second) }
+    }
+
     name = row.field(:name)
     if name.is_empty() { fail row.bad("the name is empty") }
     if names.has(name) { fail row.bad("an earlier culvert has the name \"{name}\"") }
@@ -42,8 +75,13 @@ pub fn parse(contents: [u8], ground: Grid<Height>) -> List<Culvert> {
 
 // Returns a Terrain's `other_ends`.
 pub fn other_ends(culverts: [Culvert]) -> Map<Size, Size> {
+  proved require share_no_cell(culverts)
+  claim are_joined(culverts, result)
+
   var others = Map<Size, Size>()
-  for culvert in culverts {
+  for at, culvert in culverts {
+    invariant are_joined(culverts[..at], others)
+
     (first, second) = culvert.ends else continue
     others[first] = second
     others[second] = first

@@ -66,6 +66,9 @@ fn read_mask(file: cli.File?, layout: Layout) -> List<Bool> {
 
 // Returns none if there's no file.
 fn read_culverts(file: cli.File?, ground: Grid<Height>) -> List<Culvert>? {
+  claim if succeeds { (result is none) == (file is none) }
+  claim if succeeds and result is some(listed) { culverts.share_no_cell(listed) }
+
   named = try file
   contents = read_input(named)
   culverts.parse(contents, ground) catch e {
@@ -84,6 +87,15 @@ fn read_survey(options: Options) -> (Layout, Terrain, List<Culvert>?) {
       }
   }
 
+  // So do the culverts, and the survey has just those.
+  claim if succeeds {
+    any read_culverts(file, _) returned listed {
+      identical(file, options.culverts) and listed == result.2
+    }
+  }
+
+  claim if succeeds { culverts.are_joined(result.2 else [], result.1.other_ends) }
+
   ground = read_grid(options.terrain, height_of)
   listed = read_culverts(options.culverts, ground)
   Grid { layout, cells } = take ground
@@ -92,7 +104,7 @@ fn read_survey(options: Options) -> (Layout, Terrain, List<Culvert>?) {
     heights: cells,
     is_protected: read_mask(options.protected, layout),
     is_sink: read_mask(options.sinks, layout),
-    other_ends: if listed is some(known) { culverts.other_ends(known) } else { Map() },
+    other_ends: culverts.other_ends(listed else []),
   }
 
   (layout, survey, listed)
@@ -128,6 +140,10 @@ fn drain(layout: Layout, survey: Terrain, listed: List<Culvert>?, max_depth: Dep
   claim if succeeds { result.drainage.terrain.is_sink == survey.is_sink }
   claim if succeeds {
     identical(result.drainage.terrain.other_ends, survey.other_ends)
+  }
+
+  claim if succeeds and listed is some(known) {
+    result.crossings is some(rows) and crossings.are_reported(known, result.drainage, rows)
   }
 
   corrected = carving.correct(survey, max_depth)
