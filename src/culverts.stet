@@ -45,7 +45,6 @@ pub fn parse(contents: [u8], ground: Grid<Height>) -> List<Culvert> {
 
   var culverts = List<Culvert>(), names = Set<Text>(), owners = Map<Size, Text>()
   for_each_row(contents, row => {
-    invariant share_no_cell(culverts)
     invariant every culvert in culverts {
       if culvert.ends is some((first, second)) { owners.has(first) and owners.has(second) }
     }

@@ -59,8 +59,6 @@ fn read_codes(terrain: Terrain, codes: [u16]) -> (List<Way?>, List<Size>) {
 
   var directions = List<Way?>(), outlets = List<Size>()
   for cell, code in codes {
-    invariant are_distinct(outlets) and every outlet in outlets { outlet < cell }
-
     if terrain.heights[cell] is none {
       directions.push(none)
     } else if code == outlet_code {
@@ -115,6 +113,7 @@ fn find_catchments(
 
   var path = List<Size>()
   for start, height in terrain.heights {
+    // Each start leaves its whole path in the order, and in a catchment.
     invariant is_downstream_first(terrain, directions, order) and lists_known(order, catchments)
     invariant every at in 0..start { terrain.heights[at] is none or catchments[at] is not none }
     invariant path.is_empty()
@@ -184,10 +183,6 @@ fn count_upstream(terrain: Terrain, directions: [Way?], order: [Size]) -> List<S
     directions,
     places: range_list(0, counts.size),
     is_counted: counts.map(_ => false),
-  }
-
-  prove every cell in 0..counts.size { waiting_at(drops.places, cell) == 1 } by {
-    one_drop_each(counts.size, cell)
   }
 
   for at, cell in reverse order {

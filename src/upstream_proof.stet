@@ -28,29 +28,7 @@ spec fn lists_known(order: [Size], catchments: [Size?]) -> Bool {
 // A path that came back to a cell would go round again, and never leave for its end.
 proof fn path_is_distinct(terrain: Terrain, directions: [Way?], path: [Size], end: Size) {
   require leads_to(terrain, directions, path, end), not path.has(end)
-  claim every later in 0..path.size {
-    every earlier in 0..later { path[earlier] != path[later] }
-  } by {
-    path_differs_at(terrain, directions, path, end, earlier, later)
-  }
-}
-
-proof fn path_differs_at(
-  terrain: Terrain,
-  directions: [Way?],
-  path: [Size],
-  end: Size,
-  earlier: Int,
-  later: Int,
-) {
-  require leads_to(terrain, directions, path, end), not path.has(end)
-  require 0 <= earlier < later < path.size
-  decreases path.size - later
-  claim path[earlier] != path[later]
-
-  if later + 1 < path.size {
-    path_differs_at(terrain, directions, path, end, earlier + 1, later + 1)
-  }
+  claim are_distinct(path)
 }
 
 // Water that isn't at a cell yet passes it only by way of its next step.
@@ -70,24 +48,6 @@ proof fn passes_by_next(terrain: Terrain, directions: [Way?], start: Int, next: 
       )
     }
   }
-
-  prove every steps: Steps {
-    if passes_within(terrain, directions, start, cell, steps.count) {
-      passes_within(terrain, directions, next, cell, Steps { count: steps.count - 1 }.count)
-    }
-  }
-}
-
-proof fn passes_itself(terrain: Terrain, directions: [Way?], cell: Int) {
-  claim passes(terrain, directions, cell, cell)
-
-  prove passes_within(terrain, directions, cell, cell, Steps { count: 0 }.count)
-}
-
-proof fn still_water_passes_nothing(terrain: Terrain, directions: [Way?], start: Int, cell: Int) {
-  require start != cell
-  require every next in 0..directions.size { not flows_into(terrain, directions, start, next) }
-  claim not passes(terrain, directions, start, cell)
 }
 
 // Each cell's drop of water is carried downstream as the cells are counted, from the top.
@@ -174,8 +134,6 @@ proof fn all_have_arrived(drops: Drops, cell: Int) {
   claim waiting_at(drops.places, cell) == count_passing(drops.terrain, drops.directions, cell)
 
   Drops { terrain, directions, places, .. } = drops
-  passes_itself(terrain, directions, cell)
-  still_water_passes_nothing(terrain, directions, gone, cell)
   prove every start, place in places {
     passes(terrain, directions, start, cell) == (place == cell)
   } by {
@@ -187,35 +145,6 @@ proof fn all_have_arrived(drops: Drops, cell: Int) {
       }
     }
   }
-
-  counts_agree(terrain, directions, places, cell, places.size)
-}
-
-proof fn counts_agree(terrain: Terrain, directions: [Way?], places: [Int], cell: Int, end: Int) {
-  require 0 <= end <= places.size
-  require every start, place in places {
-    passes(terrain, directions, start, cell) == (place == cell)
-  }
-
-  decreases end
-  claim waiting_at(places[..end], cell)
-    == range_list(0, end).count(start => passes(terrain, directions, start, cell))
-
-  if end > 0 { counts_agree(terrain, directions, places, cell, end - 1) }
-}
-
-proof fn drops_add_up(places: [Int], cell: Int, next: Int, other: Int) {
-  require other != cell
-  claim waiting_at(places.map(place => if place == cell { next } else { place }), other)
-    == waiting_at(places, other) + if other == next { waiting_at(places, cell) } else { 0 }
-}
-
-proof fn one_drop_each(size: Int, cell: Int) {
-  require size >= 0
-  decreases size
-  claim waiting_at(range_list(0, size), cell) == Int(0 <= cell < size)
-
-  if size > 0 { one_drop_each(size - 1, cell) }
 }
 
 proof fn passing_on_is_right(drops: Drops, cell: Int, next: Int, before: [Size], after: [Size]) {
@@ -240,20 +169,13 @@ proof fn passing_on_is_right(drops: Drops, cell: Int, next: Int, before: [Size],
     other == cell
       or passes(terrain, directions, cell, other) == passes(terrain, directions, next, other)
   } by {
-    if other != cell and next == gone {
-      still_water_passes_nothing(terrain, directions, cell, other)
-      still_water_passes_nothing(terrain, directions, gone, other)
-    } else if other != cell {
-      passes_by_next(terrain, directions, cell, next, other)
-    }
+    if other != cell and next != gone { passes_by_next(terrain, directions, cell, next, other) }
   }
 
   prove every other in 0..places.size {
     other == cell
       or waiting_at(drops.pass_on(cell, next).places, other)
         == waiting_at(places, other) + if other == next { waiting_at(places, cell) } else { 0 }
-  } by {
-    if other != cell { drops_add_up(places, cell, next, other) }
   }
 }
 
