@@ -1,7 +1,8 @@
 # drain
 A forest road looks like a dam in an elevation grid, because the culvert beneath it is invisible.
 `drain` removes such false hollows by carving the cheapest channel out of each, and fills only what
-would need too deep a cut. The researchers' old C module then traces the flow, in a sandbox.
+would need too deep a cut. Water passes through any culverts that you list. The researchers' old C
+module then traces the flow, in a sandbox.
 
 ## Running it
 Building needs a C compiler. Keep the folder drain.foreign beside the program.
@@ -26,17 +27,25 @@ is a grid of the same cells, where any value but 0 or no data marks a cell.
 | Option | Meaning |
 |-|-|
 | `--out FOLDER` | Where the results go. They replace an earlier run's |
-| `--max-depth METERS` | How far carving may lower a cell, 2 by default. 0 gives the old filling |
+| `--max-depth METERS` | How far carving may lower a cell, 2 by default. 0 gives the old filling, if there are no culverts |
 | `--protected GRID` | A mask of the cells that may not be lowered |
 | `--sinks GRID` | A mask of the real sinks, where water goes underground |
+| `--culverts FILE` | The culverts that you know, as CSV. examples/culverts.csv has one for the road above |
+
+The file of culverts is UTF-8, and has the columns `name`, `x1`, `y1`, `x2` and `y2`, in any order
+and among any others. Each row gives a culvert's two ends in map coordinates, either end first. The
+summary then gains a line such as `culverts: 1 flowing, 1 idle, 1 outside`. A culvert is flowing if
+one end, its inlet, sends its water through. It's outside if an end is off the grid or on missing
+data. NOTES.md has the rules.
 
 | Result | What it holds |
 |-|-|
 | corrected.asc | The corrected terrain |
-| flow.asc | Each cell's direction: 1 for east, doubling clockwise to 128, or 0 at an outlet |
+| flow.asc | Each cell's direction: 1 for east, doubling clockwise to 128, 256 at a culvert's inlet, or 0 at an outlet |
 | upstream.asc | How many cells drain through each cell, counting itself |
 | catchments.asc | The number of the outlet that each cell drains to |
 | outlets.csv | Each outlet's number, kind and place, and its catchment in cells and in square map units |
+| crossings.csv | Only with `--culverts`: each culvert's name and status. If it's flowing, also which end is the inlet, the cells and area that drain through it, and its outlet's number |
 | summary.txt | What was printed. It's saved last, so without it the results are incomplete |
 
 It exits with 1 if the old module fails or traces a wrong flow, 2 for bad options or input, and 3 if
@@ -45,16 +54,21 @@ output was lost. If the old module's process crashes or is killed, it exits with
 A made-up forest of 7,000 by 7,000 cells took about 40 seconds and over 2 GB. But time can grow with
 the square of the number of cells, if many diked pits lie a few millimeters below one wide flat,
 since each pit's search then crosses that flat. A grid of 400 by 400, built that way, took as long.
+Ten thousand culverts add a few percent to a forest's time, and about a fifth if the grid is one flat.
 
 ## How it works
 1. src/fallback.stet raises each cell that no allowed cut could drain, just until one can.
 2. src/carving.stet takes the pits from the lowest up, and cuts for each the level channel that
    removes the least height in all.
-3. legacy/hydro.c traces the flow. It also does its own filling, only for the comparison.
-4. src/drainage.stet checks that flow, and measures the catchments.
+3. src/inlets.stet decides which end of each culvert sends its water.
+4. legacy/hydro.c traces the rest of the flow, taking the inlets for sinks. It also does its own
+   filling, without culverts, only for the comparison.
+5. src/drainage.stet checks that flow, and measures the catchments.
+6. src/crossings.stet reports on each culvert.
 
 ## What's proved, and what's tested
-**Proved,** of the heights in memory, after rounding. src/rules.stet defines the terms.
+**Proved,** of the heights in memory, after rounding. src/rules.stet defines the terms. A culvert's
+two ends count as neighbors throughout.
 - Every cell of the corrected terrain has a way to the edge or a declared sink that never goes
   uphill. That the C code then traces such a way is checked on every run, as below.
 - No protected cell is lowered, and no cell is lowered by more than the limit.
@@ -68,26 +82,33 @@ since each pit's search then crosses that flat. A grid of 400 by 400, built that
 - Filling and carving always end. They never panic on a grid of up to 2^32 cells, and on a larger
   one only if a channel's cost passes 64 bits. Running out of memory isn't covered, and nor are
   panics in the rest of the program.
-- The result has the survey's shape and sinks, and the same cells have data.
+- The result has the survey's shape, sinks and culverts, and the same cells have data.
 - Each cell that has data is in one catchment, and the catchments' sizes add up to the number of
   those cells.
+- Each upstream count is the number of cells whose water passes there, by the traced flow.
+- Each culvert has its row, in order. It's flowing just if an end sends its water through, and then
+  its cells are those whose water passes that end, and its catchment is that end's. Choosing the
+  end that sends is only tested.
 
-The limit and the masks in those rules are proved to be the ones that were read for their options.
+The limit, the masks and the culverts in those rules are proved to be the ones that were read for
+their options, and no two of those culverts share a cell.
 
 It's also proved that files change only in the step that saves, which is given just those results,
 and only after each input has been checked against their folder. That step removes and saves no
-file but the six results. Their names, and that the check recognizes an input, are only tested.
+file but the seven results. Their names, and that the check recognizes an input, are only tested.
 
 **Checked on every run,** before anything is saved: by the traced flow, every cell drains to its
-catchment's outlet, on the edge or at a declared sink, without looping or going uphill. It's proved
-that this check lets no other flow through, whatever the C code returns.
+catchment's outlet, on the edge or at a declared sink, without looping or going uphill, even through
+culverts. It's proved that this check lets no other flow through, whatever the C code returns.
 
 **Only tested:**
 - The C module: its filling, the steepest way down, the fewest steps across a flat, that water
   stops at every sink, and that its flow always passes the check. These use generated terrains and
   the slow models in src/model.tests.
-- The compass directions of the flow codes, the upstream counts and the summary. test/large.py sets
-  them against the saved files, on large grids with and without missing data.
-- Reading the options and the files, rounding, the outlets' places and areas, and writing the files.
+- Which end of a culvert sends, against a slow model, and that the flow then passes the check.
+- The compass directions of the flow codes, and the summary. test/large.py sets them and the
+  crossings against the saved files, on large grids with and without missing data and culverts.
+- Reading the options and the files, rounding, finding the cells of a culvert's ends, the outlets'
+  places, the areas, and writing the files.
 - Never mixing two runs' results, even after a kill, a power cut or a full disk, or with two runs at
   once.
