@@ -1,7 +1,10 @@
 # Notes
 
 ## Open questions about the spec
-None.
+1. Where should an island's water go, if a small gap surrounds it? By the ticket for `--max-gap` it
+   has no edge, so its water couldn't leave, which breaks rule 1. A culvert may lead off it, but if
+   the island had to be filled for that, it would break rule 5, since the old module fills nothing
+   there. I kept the rules: such an island's shore stays on the edge, as "Gaps" says below.
 
 ## Rules that must always hold
 They're about heights that are rounded to millimeters. In rules 5 and 6, a culvert's two ends are
@@ -19,13 +22,15 @@ neighbors, and the ground between them plays no part.
    Only such cells and those of rule 5 change, so a terrain that drains everywhere is left as it is.
 7. My input files are never overwritten, and a folder never holds results from two different runs.
 8. A culvert's reported cells are exactly those whose water passes through it.
+9. A cell without data has none in any result grid, and no water flows into it.
+10. Without `--max-gap`, or where no gap is small, every cell that touches a gap is on the edge, and
+    every answer is the same as with `--max-gap 0`.
 
 ## Other rules
 - Water moves to any of a cell's eight neighbors, by the steepest way down, unless the cell is an
   inlet. Level is not uphill: on a flat or in a channel, it takes the fewest steps to a way out.
 - A cell on the edge is an outlet only if it has no lower neighbor and isn't an inlet. A sink always
   is, and each cell of a larger sink is an outlet of its own.
-- A gap in the data is an edge, even in the middle of the grid, so a stream may end at one.
 - A hollow whose cut would be too deep is filled only as far as it has to be. Behind a 5 m dam, with
   a limit of 2 m, the dam is cut by 2 m and the lowest 3 m are filled.
 - A channel may be of any length, and each pit gets a full search, however long that takes.
@@ -48,6 +53,20 @@ neighbors, and the ground between them plays no part.
   size whose areas don't fit in a 64-bit float is refused.
 - Rows, columns and outlets count from 1, from the north-west corner.
 - An earlier run's results are removed only when the new ones are ready to be saved.
+
+### Gaps
+- A gap is a group of cells without data, joined by their sides or corners. It's small if it has at
+  most `--max-gap` cells, and none is in the grid's first or last row or column.
+- A cell is on the edge if it's on the grid's border, or touches a gap that isn't small, even in the
+  middle of the grid. So a stream may end at such a gap.
+- Water goes round a small gap, and a hollow beside one is carved or filled like any other. That goes
+  for the summary's "old filling" too. Water may pass diagonally between two missing cells.
+- An island is ground that a small gap surrounds, with no sink and no cell on the edge. Its cells that
+  touch that gap stay on the edge. The gap's outer bank doesn't, and nor does the bank of a small gap
+  within the island.
+- But if culverts can drain a whole island with no filling, and without the help of any island's
+  shore, they do, and none of it is on the edge. The "old filling" then leaves it as it is.
+- `--max-gap` is written in digits, and may be of any size. So 1.0 and 1e3 are refused.
 
 ### Culverts
 - An end is the cell that holds its point. A point on a line belongs to the cell east or south of
