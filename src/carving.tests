@@ -33,6 +33,10 @@ test valley {
   // A real sink is kept, and takes the water of a pit beside it.
   "20 5 6 2s 4 4 4", 9      => "20 5 5 2 4 4 4"
 
+  // A channel may end beside a gap, unless it's small.
+  "6 5 3 4 . 2 1", 4        => "6 5 3 3 . 2 1"
+  "6 5 3 4 o 2 1", 4        => "3 3 3 4 . 2 1"
+
   // A culvert drains a hollow, whatever ground is between its ends.
   "20 8 3A 90p 90 2A 1", 4  => "20 8 3 90 90 2 1"
 

@@ -22,6 +22,15 @@ test "directions that break a rule are refused" {
   ]) fails BadFlow { cell: 4, fault: :false_outlet }
 }
 
+test "water may neither stop beside a small gap nor flow into it" {
+  (code, fault) = each((0, Fault.false_outlet), (1, Fault.not_downhill))
+  terrain = drawn(["9 9 9 9", "9 1 o 9", "9 9 9 9"])
+  expect Drainage(terrain, [0, 0, 0, 0, 0, u16(code), 255, 0, 0, 0, 0, 0]) fails BadFlow {
+    cell: 5,
+    fault,
+  }
+}
+
 test "catchments and upstream counts follow the water through a culvert" {
   drainage = Drainage(drawn(["5 3A 9 2A 1"]), [1, 256, 1, 1, 0])
   expect drainage.catchment_sizes == [5]

@@ -15,8 +15,14 @@ pub port Hydro {
 
 const no_data = i32.min_value()
 
+// The module takes any gap for an edge, so it's told that a small one is a wall, above every
+// Height.
+const wall: i32 = 1_000_000_001
+
+const no_direction: u16 = 255
+
 fn grid_of(terrain: Terrain) -> Grid {
-  Grid {
+  var grid = Grid {
     rows: i32(terrain.shape.rows),
     columns: i32(terrain.shape.columns),
     heights: terrain.heights.map(height => if height is some(known) {
@@ -26,11 +32,26 @@ fn grid_of(terrain: Terrain) -> Grid {
     }),
     is_sink: terrain.is_sink.map(is_sink => if is_sink { u8(1) } else { 0 }),
   }
+
+  for cell, _ in terrain.small_gaps {
+    grid.heights[cell] = wall
+    grid.is_sink[cell] = 0
+  }
+
+  grid
 }
 
-// Returns the heights with every hollow filled to the level where it spills.
+// Returns the heights with every hollow filled to the level where it spills. Ground that could
+// only spill over a wall is left as it is.
 pub fn filled_heights(terrain: Terrain) -> List<Height?> {
-  Hydro.fill(grid_of(terrain)).map(height => if height == no_data { none } else { Height(height) })
+  levels = Hydro.fill(grid_of(terrain))
+  List.filled_by(levels.size, cell => {
+    if levels[cell] == no_data or levels[cell] == wall {
+      terrain.heights[cell]
+    } else {
+      Height(levels[cell])
+    }
+  })
 }
 
 // Returns a code for each cell: its Way's, 0 for an outlet, or 255 if it has no way to flow.
@@ -43,5 +64,6 @@ pub fn flow_codes(terrain: Terrain, inlets: [Size] = []) -> List<u16> {
 
   var codes = Hydro.trace(grid).map(code => u16(code))
   for inlet in inlets { codes[inlet] = Way.through_culvert.code() }
+  for cell, _ in terrain.small_gaps { codes[cell] = no_direction }
   codes
 }

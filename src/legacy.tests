@@ -13,6 +13,25 @@ test "a hollow that has a sink, or is beside a gap, isn't filled" {
   expect filled_heights(terrain) == terrain.heights
 }
 
+test "a hollow beside a small gap is filled, even if a sink is marked in the gap" {
+  gap = each("o", "os")
+  expect filled_heights(drawn(["9 9 9 9 9", "9 1 {gap} 2 3", "9 9 5 9 9", "9 9 9 9 9"]))
+    == drawn(["9 9 9 9 9", "9 5 . 3 3", "9 9 5 9 9", "9 9 9 9 9"]).heights
+}
+
+test "water goes round a small gap, and diagonally between two of its cells" {
+  terrain = drawn(["9 9 9 9", "9 5 o 9", "9 o 4 3", "9 9 9 9"])
+  expect flow_codes(terrain)[4..12] == [1, 2, 255, 4, 128, 255, 1, 0]
+}
+
+test "a small gap is a wall even beside the highest and the lowest ground" {
+  top = "1000000000"
+  rim = "{top} {top} {top} {top} {top}"
+  terrain = drawn([rim, "{top} -{top} o {top} 0", rim])
+  expect filled_heights(terrain)[6..8] == [Height(1_000_000_000), none]
+  expect flow_codes(terrain)[6..9] == [255, 255, 1]
+}
+
 test "the old filling ignores culverts" {
   expect filled_heights(drawn(["9 9 9 9", "9 1A 5 0A", "9 9 9 9"]))[5] == 5
 }

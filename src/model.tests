@@ -1,18 +1,23 @@
 // Slow, obvious versions of the rules, for the other tests. They call none of the program's code.
 import ./terrain { Terrain }
 
-// Returns the cells around this one that have data.
-pub fn around(terrain: Terrain, cell: Int) -> List<Int> {
+// Returns the cells that touch this one, by a side or a corner.
+fn touching(terrain: Terrain, cell: Int) -> List<Int> {
   columns = terrain.shape.columns
   var cells = List<Int>()
   for row in max(cell / columns - 1, 0)..min(cell / columns + 2, terrain.shape.rows) {
     for column in max(cell % columns - 1, 0)..min(cell % columns + 2, columns) {
       other = row * columns + column
-      if other != cell and terrain.heights[other] is not none { cells.push(other) }
+      if other != cell { cells.push(other) }
     }
   }
 
   cells
+}
+
+// Returns the cells around this one that have data.
+pub fn around(terrain: Terrain, cell: Int) -> List<Int> {
+  touching(terrain, cell).filter(other => terrain.heights[other] is not none)
 }
 
 // Returns those cells, and the other end of any culvert that ends in this one.
@@ -23,7 +28,8 @@ pub fn neighbors(terrain: Terrain, cell: Int) -> List<Int> {
 }
 
 pub fn is_way_out(terrain: Terrain, cell: Int) -> Bool {
-  terrain.is_sink[cell] or around(terrain, cell).size < 8
+  in_small_gaps = touching(terrain, cell).count(other => terrain.small_gaps.has(Size(other)))
+  terrain.is_sink[cell] or around(terrain, cell).size + in_small_gaps < 8
 }
 
 pub fn millimeters(terrain: Terrain) -> List<Int?> {

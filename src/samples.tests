@@ -4,11 +4,12 @@ import ./terrain { Height, Shape, Terrain }
 
 // Reads a picture that has a word for each cell: its height in millimeters, or `.` for no data.
 // A `p` after a height protects the cell, and an `s` makes it a sink. Two cells that end in the
-// same capital letter are the ends of a culvert.
+// same capital letter are the ends of a culvert. An `o` has no data, and is in a small gap.
 pub fn drawn(rows: [Str]) -> Terrain {
   cells = rows.flat_map(row => row.words().list())
-  var other_ends = Map<Size, Size>()
+  var other_ends = Map<Size, Size>(), small_gaps = Map<Size, Size>()
   for end, word in cells {
+    if word.has('o') { small_gaps[end] = end }
     for other, other_word in cells {
       letter = word[word.size - 1]
       if letter is 'A'..='Z' and other != end and other_word.has(letter) { other_ends[end] = other }
@@ -21,13 +22,14 @@ pub fn drawn(rows: [Str]) -> Terrain {
     is_protected: cells.map(cell => cell.has('p')),
     is_sink: cells.map(cell => cell.has('s')),
     other_ends,
+    small_gaps,
   }
 }
 
 const marks = ascii_set_where(c => c is 'p' | 's' | 'A'..='Z')
 
 fn drawn_height(cell: Str) -> Height? {
-  if cell == "." { return none }
+  if cell == "." or cell.has('o') { return none }
   Height(cell.trim_chars(marks).to_int() else panic("not a height: {cell}"))
 }
 

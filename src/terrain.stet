@@ -111,11 +111,13 @@ pub data Terrain {
   is_protected: List<Bool>,
   is_sink: List<Bool>,
   other_ends: Map<Size, Size> = Map(),  // from each end of a culvert to its other end
+  small_gaps: Map<Size, Size> = Map(),  // from each cell of a small gap to that gap's first cell
 }
   where heights.size == shape.size(),
     is_protected.size == heights.size,
     is_sink.size == heights.size,
-    every end, other in other_ends { other < heights.size and other_ends.get(other) == end }
+    every end, other in other_ends { other < heights.size and other_ends.get(other) == end },
+    every cell, _ in small_gaps { cell < heights.size and heights[cell] is none }
 
 // A culvert's two ends are neighbors, as are cells that touch.
 pub spec fn Terrain.are_neighbors(self, a: Int, b: Int) -> Bool {
@@ -135,11 +137,12 @@ pub fn Terrain.neighbor(self, cell: Size, way: Way) -> Size? {
   }
 }
 
-// A cell is on the edge if it's on the grid's border, or touches a cell that has no data.
+// A cell is on the edge if it's on the grid's border, or touches a gap that isn't small.
 pub spec fn Terrain.is_on_edge(self, cell: Int) -> Bool {
   opaque
-  @shape.is_on_border(cell)
-    or any gap in 0..@heights.size { @heights[gap] is none and @shape.are_neighbors(cell, gap) }
+  @shape.is_on_border(cell) or any gap in 0..@heights.size {
+    @heights[gap] is none and @shape.are_neighbors(cell, gap) and not @small_gaps.has(gap)
+  }
 }
 
 // Water may leave the terrain at a declared sink or on the edge.
@@ -153,7 +156,7 @@ pub fn Terrain.is_edge(self, cell: Size) -> Bool {
 
   Direction.all.any(direction => {
     neighbor = @shape.neighbor(cell, direction) else return true
-    @heights[neighbor] is none
+    @heights[neighbor] is none and not @small_gaps.has(neighbor)
   })
 }
 

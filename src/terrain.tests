@@ -23,6 +23,17 @@ test "water may leave at the border, beside a gap and at a sink" {
     == [5, 7, 8, 9, 13, 14, 16]
 }
 
+test "a small gap puts no cell on the edge, and takes none off it" {
+  terrain = drawn([
+    "1 1 1 1 1 1",
+    "1 o 1 o 1 .",
+    "1 1 1 1 1 1",
+    "1 1 1 1 1 1",
+  ])
+  expect List.filled_by(24, cell => cell).filter(cell => not terrain.is_exit(cell))
+    == [7, 8, 9, 11, 13, 14, 15]
+}
+
 test height_of {
   312.45001220703125 => 312_450
   1.005              => 1005
