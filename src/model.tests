@@ -27,6 +27,31 @@ pub fn neighbors(terrain: Terrain, cell: Int) -> List<Int> {
   cells
 }
 
+// Returns this cell, and all that are joined to it by cells that likewise have data or have none.
+fn group(terrain: Terrain, cell: Int) -> List<Int> {
+  var cells: List<Int> = [cell], at = 0
+  while at < cells.size {
+    for next in touching(terrain, cells[at]) {
+      if (terrain.heights[next] is none) == (terrain.heights[cell] is none) {
+        cells.push_unique(next)
+      }
+    }
+
+    at += 1
+  }
+
+  cells
+}
+
+// Returns the cells that are in a small gap.
+pub fn small_gaps(terrain: Terrain, max_gap: Int) -> List<Int> {
+  List.filled_by(terrain.heights.size, cell => cell).filter(cell => {
+    if terrain.heights[cell] is not none { return false }
+    gap = group(terrain, cell)
+    gap.size <= max_gap and gap.all(missing => touching(terrain, missing).size == 8)
+  })
+}
+
 pub fn is_way_out(terrain: Terrain, cell: Int) -> Bool {
   in_small_gaps = touching(terrain, cell).count(other => terrain.small_gaps.has(Size(other)))
   terrain.is_sink[cell] or around(terrain, cell).size + in_small_gaps < 8

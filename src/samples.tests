@@ -63,6 +63,32 @@ pub fn jagged(seed: u64) -> Terrain {
   }
 }
 
+// Returns a rough terrain with scattered gaps, and with moats that may cross or lie in one another.
+pub fn gappy(seed: u64) -> Terrain {
+  var rng = random.new(seed)
+  shape = Shape { rows: 5 + rng.below(9), columns: 5 + rng.below(9) }
+  relief = [3, 10, 40][rng.below(3)]
+  gap_percent = [0, 3, 10][rng.below(3)]
+  var heights = List<Height?>.filled_by(shape.size(), _ => {
+    if rng.below(100) < gap_percent { none } else { Height(rng.below(relief)) }
+  })
+
+  for _ in 0..rng.below(4) {
+    (top, left) = (1 + rng.below(shape.rows - 4), 1 + rng.below(shape.columns - 4))
+    bottom = top + 2 + rng.below(shape.rows - 3 - top)
+    right = left + 2 + rng.below(shape.columns - 3 - left)
+    for row in top..=bottom {
+      for column in left..=right {
+        is_in_moat = row == top or row == bottom or column == left or column == right
+        if is_in_moat { heights[row * shape.columns + column] = none }
+      }
+    }
+  }
+
+  is_protected = heights.map(_ => rng.below(10) == 0)
+  Terrain { shape, heights, is_protected, is_sink: heights.map(_ => rng.below(50) == 0) }
+}
+
 // Returns a terrain of wide flats, which a few overlapping rectangles raise and lower.
 pub fn plains(seed: u64) -> Terrain {
   var rng = random.new(seed)

@@ -66,6 +66,11 @@ pub spec fn Shape.is_on_border(self, cell: Int) -> Bool {
     or cell % @columns == @columns - 1
 }
 
+pub fn Shape.is_border(self, cell: Size) -> Bool {
+  (row, column) = (cell / @columns, cell % @columns)
+  row == 0 or row == @rows - 1 or column == 0 or column == @columns - 1
+}
+
 pub spec fn Shape.are_touching(self, a: Int, b: Int) -> Bool {
   -1 <= a / @columns - b / @columns <= 1 and -1 <= a % @columns - b % @columns <= 1
 }

@@ -1,0 +1,54 @@
+// Decides which gaps in the data are too small to count as an edge.
+import ./terrain { Direction, Shape, Terrain }
+
+// Returns the survey with its small gaps marked, so that water goes round them.
+pub fn mark_small(take survey: Terrain, max_gap: Size) -> Terrain {
+  if max_gap == 0 { return survey }
+
+  small_gaps = find_small(survey, max_gap)
+  Terrain { ..survey, small_gaps }
+}
+
+// Returns a Terrain's `small_gaps`.
+fn find_small(survey: Terrain, max_gap: Size) -> Map<Size, Size> {
+  var small_gaps = Map<Size, Size>()
+  for gap in find_groups(survey, has_data: false) {
+    if gap.size <= max_gap and not gap.any(cell => survey.shape.is_border(cell)) {
+      for cell in gap { small_gaps[cell] = gap[0] }
+    }
+  }
+
+  small_gaps
+}
+
+// Returns the cells that have data, or those that have none, in groups that are joined by their
+// sides or corners. Each group starts with its first cell in the grid's order.
+fn find_groups(survey: Terrain, has_data: Bool) -> List<List<Size>> {
+  var groups = List<List<Size>>()
+  var is_left = survey.heights.map(height => (height is not none) == has_data)
+  for start in 0..is_left.size {
+    if is_left[start] { groups.push(take_group(survey.shape, start, edit is_left)) }
+  }
+
+  groups
+}
+
+// Returns `start` and all the cells that are left and joined to it, which then aren't left.
+fn take_group(shape: Shape, start: Size, edit is_left: [Bool]) -> List<Size> {
+  var group: List<Size> = [start], at = 0
+  is_left[start] = false
+  while at < group.size {
+    cell = group[at]
+    for direction in Direction.all {
+      next = shape.neighbor(cell, direction) else continue
+      if is_left[next] {
+        is_left[next] = false
+        group.push(next)
+      }
+    }
+
+    at += 1
+  }
+
+  group
+}
