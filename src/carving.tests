@@ -2,7 +2,7 @@ import ./drainage { Drainage }
 import ./inlets
 import ./legacy
 import ./model
-import ./samples { drawn, jagged, piped, rough, terraces }
+import ./samples { drawn, gappy, jagged, piped, rough, rounded, terraces }
 
 const wall = "99 99 99 99 99 99 99"
 
@@ -81,13 +81,15 @@ test "the furthest heights and the largest limit don't overflow" {
 
 type SmallDepth = Depth where it <= 12
 
-// Returns terrains with many ties and with few, with and without culverts, and a limit for each.
+// Returns terrains with many ties and with few, with and without culverts or small gaps, and a
+// limit for each.
 fn surveys(seed: u64, max_depth: SmallDepth) -> List<(Terrain, Depth)> {
   [
     (rough(seed), max_depth),
     (jagged(seed), max_depth * 150),
     (piped(rough(seed), seed), max_depth),
     (piped(jagged(seed), seed), max_depth * 150),
+    (rounded(gappy(seed), seed), max_depth),
   ]
 }
 
@@ -95,7 +97,12 @@ test "every drop drains the corrected terrain, within the limits" (
   seed: u64,
   max_depth: SmallDepth,
 ) {
-  survey = each(rough(seed), piped(rough(seed), seed), piped(terraces(seed), seed))
+  survey = each(
+    rough(seed),
+    piped(rough(seed), seed),
+    piped(terraces(seed), seed),
+    rounded(gappy(seed), seed),
+  )
   corrected = correct(survey, max_depth)
   codes = legacy.flow_codes(corrected, inlets.find(corrected))
   expect Drainage(corrected, codes) succeeds

@@ -1,6 +1,6 @@
 import ./legacy
 import ./model
-import ./samples { drawn, piped, rough }
+import ./samples { drawn, gappy, piped, rough, rounded }
 
 // Returns the height that a pit at 1 ends up with, behind this dam.
 fn pit_behind(dam: Str, max_depth: Depth) -> Height? {
@@ -22,7 +22,7 @@ test "a cell is raised to the lowest level that any allowed cut could drain" (
   seed: u64,
   max_depth: SmallDepth,
 ) {
-  survey = each(rough(seed), piped(rough(seed), seed))
+  survey = each(rough(seed), piped(rough(seed), seed), rounded(gappy(seed), seed))
   lowest = model.spill_levels(survey, model.floors(survey, max_depth))
   for cell, height in fill_too_deep(survey, max_depth) {
     expect height.map(known => Int(known))
@@ -31,5 +31,6 @@ test "a cell is raised to the lowest level that any allowed cut could drain" (
 }
 
 test "with no cuts allowed, it's the old module's filling" (seed: u64) {
-  expect fill_too_deep(rough(seed), 0) == legacy.filled_heights(rough(seed))
+  survey = each(rough(seed), rounded(gappy(seed), seed))
+  expect fill_too_deep(survey, 0) == legacy.filled_heights(survey)
 }

@@ -1,4 +1,7 @@
 // Decides which gaps in the data are too small to count as an edge.
+//
+// A small gap may surround an island, whose water would then have nowhere to go. So that island's
+// shore stays on the edge.
 import ./terrain { Direction, Shape, Terrain }
 
 // Returns the survey with its small gaps marked, so that water goes round them.
@@ -6,7 +9,9 @@ pub fn mark_small(take survey: Terrain, max_gap: Size) -> Terrain {
   if max_gap == 0 { return survey }
 
   small_gaps = find_small(survey, max_gap)
-  Terrain { ..survey, small_gaps }
+  marked = Terrain { ..survey, small_gaps }
+  island_shores = find_shores(marked)
+  Terrain { ..marked, island_shores }
 }
 
 // Returns a Terrain's `small_gaps`.
@@ -19,6 +24,25 @@ fn find_small(survey: Terrain, max_gap: Size) -> Map<Size, Size> {
   }
 
   small_gaps
+}
+
+// Returns a Terrain's `island_shores`.
+fn find_shores(survey: Terrain) -> Set<Size> {
+  var shores = Set<Size>()
+  for land in find_groups(survey, has_data: true) {
+    if not land.any(cell => survey.is_exit(cell)) { shores.extend(shore_of(survey, land)) }
+  }
+
+  shores
+}
+
+// Returns the cells that touch the gap around an island, which is just west of its first cell.
+// Any other gap is within the island, and water goes round that as usual.
+fn shore_of(survey: Terrain, island: [Size]) -> List<Size> {
+  moat = survey.small_gaps[Size(island[0] - 1)]
+  island.filter(cell => Direction.all.any(direction => {
+    survey.shape.neighbor(cell, direction) is some(next) and survey.small_gaps.get(next) == moat
+  }))
 }
 
 // Returns the cells that have data, or those that have none, in groups that are joined by their

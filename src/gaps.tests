@@ -1,5 +1,5 @@
 import ./model
-import ./samples { drawn, gappy, rough }
+import ./samples { drawn, gappy, rough, rounded }
 
 // Returns the cells of the small gaps in a picture, whose rows are parted by slashes.
 fn small_cells(picture: Str, max_gap: Size) -> List<Size> {
@@ -29,4 +29,48 @@ test "the small gaps match the model" (seed: u64, max_gap: u8) {
     expect mark_small(survey, limit).small_gaps.keys().map(cell => Int(cell)).sorted()
       == model.small_gaps(survey, limit)
   }
+}
+
+// Returns the shore of a ridge that a small gap surrounds, as columns that count from 0.
+fn shore_columns(ridge: Str) -> List<Int> {
+  width = ridge.words().count()
+  (bank, moat) = ("9 ".repeat(width), "9 {". ".repeat(width - 2)}9")
+  survey = mark_small(drawn([bank, moat, ridge, moat, bank]), 99)
+  survey.island_shores.map(cell => cell - 2 * width).sorted()
+}
+
+test shore_columns {
+  "9 . 5 4 . 9"    => [2, 3]
+  "9 . 5 . 4 . 9"  => [2, 4]
+
+  // Ground that has a sink, or is joined to the bank, needs no shore.
+  "9 . 5 4s . 9"   => []
+  "9 . 5 . 4s . 9" => [2]
+  "9 . 5 4 9 9"    => []
+}
+
+test "on an island, water still goes round a small gap, which may hold an island too" {
+  survey = mark_small(
+    drawn([
+      "9 9 9 9 9 9 9 9 9 9 9",
+      "9 . . . . . . . . . 9",
+      "9 . 1 1 1 1 1 1 1 . 9",
+      "9 . 1 2 2 2 2 2 1 . 9",
+      "9 . 1 2 . . . 2 1 . 9",
+      "9 . 1 2 . 1 . 2 1 . 9",
+      "9 . 1 2 . . . 2 1 . 9",
+      "9 . 1 2 2 2 2 2 1 . 9",
+      "9 . 1 1 1 1 1 1 1 . 9",
+      "9 . . . . . . . . . 9",
+      "9 9 9 9 9 9 9 9 9 9 9",
+    ]),
+    32,
+  )
+  for cell, height in survey.heights { expect survey.island_shores.has(cell) == (height == 1) }
+}
+
+test "the islands' shores match the model" (seed: u64) {
+  survey = rounded(gappy(seed), seed)
+  expect survey.island_shores.map(cell => Int(cell)).sorted()
+    == model.island_shores(Terrain { ..survey, island_shores: Set() })
 }

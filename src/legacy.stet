@@ -1,6 +1,6 @@
 // Calls the researchers' old C module, legacy/hydro.c. The glue in legacy.c answers the port.
 import glue
-import ./terrain { Height, Terrain, Way }
+import ./terrain { Direction, Height, Terrain, Way }
 
 // A terrain in the form that the module reads.
 pub data Grid { rows: i32, columns: i32, heights: List<i32>, is_sink: List<u8> }
@@ -44,7 +44,10 @@ fn grid_of(terrain: Terrain) -> Grid {
 // Returns the heights with every hollow filled to the level where it spills. Ground that could
 // only spill over a wall is left as it is.
 pub fn filled_heights(terrain: Terrain) -> List<Height?> {
-  levels = Hydro.fill(grid_of(terrain))
+  var grid = grid_of(terrain)
+  for cell in terrain.island_shores { grid.is_sink[cell] = 1 }  // Filling treats the two alike.
+
+  levels = Hydro.fill(grid)
   List.filled_by(levels.size, cell => {
     if levels[cell] == no_data or levels[cell] == wall {
       terrain.heights[cell]
@@ -57,13 +60,26 @@ pub fn filled_heights(terrain: Terrain) -> List<Height?> {
 // Returns a code for each cell: its Way's, 0 for an outlet, or 255 if it has no way to flow.
 //
 // The module knows nothing of culverts, so it's told that each inlet is a sink. That makes an inlet
-// a way out of its flat, and changes no other direction.
+// a way out of its flat, and changes no other direction. Nor does it know that an island's shore is
+// on the edge, so it's told that the outlets there are sinks.
 pub fn flow_codes(terrain: Terrain, inlets: [Size] = []) -> List<u16> {
   var grid = grid_of(terrain)
   for inlet in inlets { grid.is_sink[inlet] = 1 }
+  for cell in terrain.island_shores {
+    if not has_lower_neighbor(terrain, cell) { grid.is_sink[cell] = 1 }
+  }
 
   var codes = Hydro.trace(grid).map(code => u16(code))
   for inlet in inlets { codes[inlet] = Way.through_culvert.code() }
   for cell, _ in terrain.small_gaps { codes[cell] = no_direction }
   codes
+}
+
+fn has_lower_neighbor(terrain: Terrain, cell: Size) -> Bool {
+  height = terrain.heights[cell] else return false
+  Direction.all.any(direction => {
+    terrain.shape.neighbor(cell, direction) is some(next)
+      and terrain.heights[next] is some(beside)
+      and beside < height
+  })
 }

@@ -1,7 +1,7 @@
 // These tests call the real C code, in its sandbox.
 import ./inlets
 import ./model
-import ./samples { drawn, jagged, piped, plains, rough }
+import ./samples { drawn, gappy, jagged, piped, plains, rough, rounded }
 
 test "a hollow is filled to the level where it spills" {
   expect filled_heights(drawn(["9 9 9 9 9", "9 1 2 5 3", "9 9 9 9 9"]))
@@ -37,7 +37,7 @@ test "the old filling ignores culverts" {
 }
 
 test "filling matches the model" (seed: u64) {
-  terrain = rough(seed)
+  terrain = each(rough(seed), rounded(gappy(seed), seed))
   expect model.millimeters(Terrain { ..terrain, heights: filled_heights(terrain) })
     == model.spill_levels(terrain, model.millimeters(terrain))
 }
@@ -70,7 +70,7 @@ test "the bottom of a hollow has no direction, and nor has a gap" {
 test "every cell but an inlet takes its steepest way down, or else the fewest steps across its flat" (
   seed: u64,
 ) {
-  bare = [rough(seed), jagged(seed), plains(seed)]
+  bare = [rough(seed), jagged(seed), plains(seed), rounded(gappy(seed), seed)]
   for terrain in bare.flat_map(ground => [ground, piped(ground, seed)]) {
     senders = inlets.find(terrain)
     steps = model.steps_across_flats(terrain, senders)

@@ -54,7 +54,32 @@ pub fn small_gaps(terrain: Terrain, max_gap: Int) -> List<Int> {
 
 pub fn is_way_out(terrain: Terrain, cell: Int) -> Bool {
   in_small_gaps = touching(terrain, cell).count(other => terrain.small_gaps.has(Size(other)))
-  terrain.is_sink[cell] or around(terrain, cell).size + in_small_gaps < 8
+  terrain.is_sink[cell]
+    or around(terrain, cell).size + in_small_gaps < 8
+    or terrain.island_shores.has(Size(cell))
+}
+
+// Returns the cells that have to stay on the edge, in a terrain where only the small gaps are
+// marked.
+pub fn island_shores(terrain: Terrain) -> List<Int> {
+  var shores = List<Int>()
+  for cell, height in terrain.heights {
+    if height is none { continue }
+    land = group(terrain, cell)
+    if land[0] != land.min() or land.any(other => is_way_out(terrain, other)) { continue }
+
+    // The gap around an island is the one that reaches further south.
+    for near in land {
+      is_shore = touching(terrain, near).any(next => {
+        terrain.heights[next] is none
+          and group(terrain, next).any(missing => land.all(other => other < missing))
+      })
+
+      if is_shore { shores.push(near) }
+    }
+  }
+
+  shores.sorted()
 }
 
 pub fn millimeters(terrain: Terrain) -> List<Int?> {

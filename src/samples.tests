@@ -1,5 +1,6 @@
 // Terrains for the other tests.
 import random
+import ./gaps
 import ./terrain { Height, Shape, Terrain }
 
 // Reads a picture that has a word for each cell: its height in millimeters, or `.` for no data.
@@ -136,4 +137,10 @@ pub fn piped(terrain: Terrain, seed: u64) -> Terrain {
   }
 
   Terrain { ..terrain, other_ends }
+}
+
+// Returns the terrain with its small gaps marked. In some, that's every gap that's off the border.
+pub fn rounded(terrain: Terrain, seed: u64) -> Terrain {
+  var rng = random.new(seed)
+  gaps.mark_small(terrain, Size([1, 12, 200, 200][rng.below(4)]))
 }

@@ -117,6 +117,7 @@ pub data Terrain {
   is_sink: List<Bool>,
   other_ends: Map<Size, Size> = Map(),  // from each end of a culvert to its other end
   small_gaps: Map<Size, Size> = Map(),  // from each cell of a small gap to that gap's first cell
+  island_shores: Set<Size> = Set(),     // cells for which even a small gap is an edge
 }
   where heights.size == shape.size(),
     is_protected.size == heights.size,
@@ -142,11 +143,14 @@ pub fn Terrain.neighbor(self, cell: Size, way: Way) -> Size? {
   }
 }
 
-// A cell is on the edge if it's on the grid's border, or touches a gap that isn't small.
+// A cell is on the edge if it's on the grid's border, or touches a gap that isn't small. On an
+// island's shore, any gap will do.
 pub spec fn Terrain.is_on_edge(self, cell: Int) -> Bool {
   opaque
   @shape.is_on_border(cell) or any gap in 0..@heights.size {
-    @heights[gap] is none and @shape.are_neighbors(cell, gap) and not @small_gaps.has(gap)
+    @heights[gap] is none
+      and @shape.are_neighbors(cell, gap)
+      and (not @small_gaps.has(gap) or @island_shores.has(cell))
   }
 }
 
@@ -161,7 +165,7 @@ pub fn Terrain.is_edge(self, cell: Size) -> Bool {
 
   Direction.all.any(direction => {
     neighbor = @shape.neighbor(cell, direction) else return true
-    @heights[neighbor] is none and not @small_gaps.has(neighbor)
+    @heights[neighbor] is none and (not @small_gaps.has(neighbor) or @island_shores.has(cell))
   })
 }
 
