@@ -21,7 +21,8 @@ pub spec fn only_raises(before: [Height?], after: [Height?]) -> Bool {
   }
 }
 
-// Raises each cell just enough that a channel within the limits can drain it.
+// Raises each cell just enough that a channel within the limits can drain it. A cell that has no
+// way out at any level gets no height.
 //
 // Imagine every cell cut down to its floor, and flood that ground from the exits. No channel can
 // lead out of a cell below the level at which the flood reaches it, and one can at that level. So
@@ -80,5 +81,9 @@ pub fn fill_too_deep(survey: Terrain, max_depth: Depth) -> List<Height?> {
   }
 
   proof settled_flood_is_right(flood, heights)
+  for cell, has_way_out in is_reached {
+    if not has_way_out { heights[cell] = none }
+  }
+
   heights
 }

@@ -1,16 +1,17 @@
 // Decides which gaps in the data are too small to count as an edge.
 //
 // A small gap may surround an island, whose water would then have nowhere to go. So that island's
-// shore stays on the edge.
-import ./terrain { Direction, Shape, Terrain }
+// shore stays on the edge, unless culverts drain it.
+import ./fallback
+import ./terrain { Depth, Direction, Shape, Terrain }
 
 // Returns the survey with its small gaps marked, so that water goes round them.
-pub fn mark_small(take survey: Terrain, max_gap: Size) -> Terrain {
+pub fn mark_small(take survey: Terrain, max_gap: Size, max_depth: Depth) -> Terrain {
   if max_gap == 0 { return survey }
 
   small_gaps = find_small(survey, max_gap)
   marked = Terrain { ..survey, small_gaps }
-  island_shores = find_shores(marked)
+  island_shores = find_shores(marked, max_depth)
   Terrain { ..marked, island_shores }
 }
 
@@ -27,13 +28,23 @@ fn find_small(survey: Terrain, max_gap: Size) -> Map<Size, Size> {
 }
 
 // Returns a Terrain's `island_shores`.
-fn find_shores(survey: Terrain) -> Set<Size> {
+fn find_shores(survey: Terrain, max_depth: Depth) -> Set<Size> {
   var shores = Set<Size>()
-  for land in find_groups(survey, has_data: true) {
-    if not land.any(cell => survey.is_exit(cell)) { shores.extend(shore_of(survey, land)) }
+  for island in find_stranded(survey, max_depth) { shores.extend(shore_of(survey, island)) }
+  shores
+}
+
+// Returns the islands that culverts can't drain, or only with filling. The old module ignores
+// culverts, so it fills nothing on an island that has no shore, and no cell may be filled higher.
+fn find_stranded(survey: Terrain, max_depth: Depth) -> List<List<Size>> {
+  var islands = find_groups(survey, has_data: true)
+  islands.retain(land => not land.any(cell => survey.is_exit(cell)))
+  if islands.any(island => island.any(cell => survey.other_ends.has(cell))) {
+    filled = fallback.fill_too_deep(survey, max_depth)
+    islands.retain(island => island.any(cell => filled[cell] != survey.heights[cell]))
   }
 
-  shores
+  islands
 }
 
 // Returns the cells that touch the gap around an island, which is just west of its first cell.

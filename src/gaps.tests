@@ -1,9 +1,9 @@
 import ./model
-import ./samples { drawn, gappy, rough, rounded }
+import ./samples { drawn, gappy, piped, rough, rounded }
 
 // Returns the cells of the small gaps in a picture, whose rows are parted by slashes.
 fn small_cells(picture: Str, max_gap: Size) -> List<Size> {
-  mark_small(drawn(picture.split('/').list()), max_gap).small_gaps.keys().sorted()
+  mark_small(drawn(picture.split('/').list()), max_gap, 0).small_gaps.keys().sorted()
 }
 
 test small_cells {
@@ -26,27 +26,40 @@ test small_cells {
 test "the small gaps match the model" (seed: u64, max_gap: u8) {
   survey = each(rough(seed), gappy(seed))
   for limit in [1, 2, 8, max_gap] {
-    expect mark_small(survey, limit).small_gaps.keys().map(cell => Int(cell)).sorted()
+    expect mark_small(survey, limit, 0).small_gaps.keys().map(cell => Int(cell)).sorted()
       == model.small_gaps(survey, limit)
   }
 }
 
-// Returns the shore of a ridge that a small gap surrounds, as columns that count from 0.
+// Returns the shore of a ridge that a small gap surrounds, as columns that count from 0. Cuts may
+// be 2 deep.
 fn shore_columns(ridge: Str) -> List<Int> {
   width = ridge.words().count()
   (bank, moat) = ("9 ".repeat(width), "9 {". ".repeat(width - 2)}9")
-  survey = mark_small(drawn([bank, moat, ridge, moat, bank]), 99)
+  survey = mark_small(drawn([bank, moat, ridge, moat, bank]), 99, 2)
   survey.island_shores.map(cell => cell - 2 * width).sorted()
 }
 
 test shore_columns {
-  "9 . 5 4 . 9"    => [2, 3]
-  "9 . 5 . 4 . 9"  => [2, 4]
+  "9 . 5 4 . 9"         => [2, 3]
+  "9 . 5 . 4 . 9"       => [2, 4]
 
   // Ground that has a sink, or is joined to the bank, needs no shore.
-  "9 . 5 4s . 9"   => []
-  "9 . 5 . 4s . 9" => [2]
-  "9 . 5 4 9 9"    => []
+  "9 . 5 4s . 9"        => []
+  "9 . 5 . 4s . 9"      => [2]
+  "9 . 5 4 9 9"         => []
+
+  // Nor does an island that culverts drain, even by a cut or by way of another island.
+  "9 . 5 4A . 3A"       => []
+  "9 . 4 6A . 6A"       => []
+  "9 . 5A . 4A 4B . 3B" => []
+  "9 . 5A . 4sA . 9"    => []
+
+  // It does if that would take filling, or if the culverts lead nowhere.
+  "9 . 5 4A . 7A"       => [2, 3]
+  "9 . 5 4A . 5pA"      => [2, 3]
+  "9 . 5A 4A . 3"       => [2, 3]
+  "9 . 5A . 4A . 3"     => [2, 4]
 }
 
 test "on an island, water still goes round a small gap, which may hold an island too" {
@@ -65,12 +78,15 @@ test "on an island, water still goes round a small gap, which may hold an island
       "9 9 9 9 9 9 9 9 9 9 9",
     ]),
     32,
+    0,
   )
   for cell, height in survey.heights { expect survey.island_shores.has(cell) == (height == 1) }
 }
 
-test "the islands' shores match the model" (seed: u64) {
-  survey = rounded(gappy(seed), seed)
+type SmallDepth = Depth where it <= 12
+
+test "the islands' shores match the model" (seed: u64, max_depth: SmallDepth) {
+  survey = rounded(each(gappy(seed), piped(gappy(seed), seed)), seed, max_depth)
   expect survey.island_shores.map(cell => Int(cell)).sorted()
-    == model.island_shores(Terrain { ..survey, island_shores: Set() })
+    == model.island_shores(Terrain { ..survey, island_shores: Set() }, max_depth)
 }

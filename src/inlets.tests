@@ -1,6 +1,6 @@
 import ./carving
 import ./model
-import ./samples { drawn, jagged, piped, rough, terraces }
+import ./samples { drawn, gappy, jagged, piped, rough, rounded, terraces }
 
 // Returns the columns of the inlets in a valley that's one cell wide, counting from 0.
 fn inlet_columns(row: Str) -> List<Int> {
@@ -35,8 +35,9 @@ test inlet_columns {
 type SmallDepth = Int where 0 <= it <= 3
 
 test "the inlets match the model" (seed: u64, max_depth: SmallDepth) {
-  for survey in [rough(seed), jagged(seed), terraces(seed)] {
-    terrain = carving.correct(piped(survey, seed), max_depth)
+  surveys = [rough(seed), jagged(seed), terraces(seed)].map(bare => piped(bare, seed))
+  for survey in surveys + [rounded(piped(gappy(seed), seed), seed, max_depth)] {
+    terrain = carving.correct(survey, max_depth)
     expect find(terrain).map(cell => Int(cell)).sorted() == model.inlets(terrain)
   }
 }

@@ -36,6 +36,12 @@ test "the old filling ignores culverts" {
   expect filled_heights(drawn(["9 9 9 9", "9 1A 5 0A", "9 9 9 9"]))[5] == 5
 }
 
+test "an island that only a culvert drains is left as it is" {
+  (bank, moat) = ("9 9 9 9 9 9 9", "9 o o o o o 9")
+  terrain = drawn([bank, moat, "9 o 2 5 3A o 1A", moat, bank])
+  expect filled_heights(terrain) == terrain.heights
+}
+
 test "filling matches the model" (seed: u64) {
   terrain = each(rough(seed), rounded(gappy(seed), seed))
   expect model.millimeters(Terrain { ..terrain, heights: filled_heights(terrain) })

@@ -61,12 +61,14 @@ pub fn is_way_out(terrain: Terrain, cell: Int) -> Bool {
 
 // Returns the cells that have to stay on the edge, in a terrain where only the small gaps are
 // marked.
-pub fn island_shores(terrain: Terrain) -> List<Int> {
+pub fn island_shores(terrain: Terrain, max_depth: Int) -> List<Int> {
+  (surveyed, filled) = (millimeters(terrain), least_filling(terrain, max_depth))
   var shores = List<Int>()
   for cell, height in terrain.heights {
     if height is none { continue }
     land = group(terrain, cell)
     if land[0] != land.min() or land.any(other => is_way_out(terrain, other)) { continue }
+    if land.all(other => filled[other] == surveyed[other]) { continue }  // Culverts drain it.
 
     // The gap around an island is the one that reaches further south.
     for near in land {
