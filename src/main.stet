@@ -1,5 +1,5 @@
 // drain TERRAIN --out FOLDER [--max-depth METERS] [--protected GRID] [--sinks GRID]
-//   [--culverts FILE]
+//   [--culverts FILE] [--max-gap CELLS]
 //
 // Removes the false hollows from an elevation grid, and saves it with its flow and catchments.
 import cli
@@ -11,6 +11,7 @@ import ./carving
 import ./crossings
 import ./culverts { Culvert }
 import ./drainage { BadFlow, Drainage }
+import ./gaps
 import ./inlets
 import ./legacy
 import ./results { Output, Results }
@@ -20,14 +21,31 @@ import ./terrain { Depth, Height, Meters, Terrain, height_of }
 
 type DepthInMeters = Meters where 0 <= it <= 2_000_000
 
+// A whole number from 0 up. One that's more than any grid can hold is as good as the largest Size.
+data CellLimit { cells: Size }
+
+CellLimit is Shown {
+  fn text(self) -> Text { "{@cells}" }
+}
+
+CellLimit is FromText {
+  misfit = "must be a whole number from 0 up"
+
+  fn read(text: Str) -> CellLimit? {
+    if text.is_empty() or not text.bytes.all(byte => byte.is_digit()) { return none }
+    CellLimit { cells: if text.to_int() is some(count) { min(count, 1 << 56) } else { 1 << 56 } }
+  }
+}
+
 // Removes the false hollows from an ESRI ASCII elevation grid, and finds its catchments.
 data Options {
   terrain: cli.File,
-  out: cli.File,                 // the folder for the results
+  out: cli.File,  // the folder for the results
   max_depth: DepthInMeters = 2,  // how far carving may lower a cell
-  protected: cli.File?,          // a grid that's nonzero where carving may not cut
-  sinks: cli.File?,              // a grid that's nonzero where water really goes underground
-  culverts: cli.File?,           // a CSV of culverts, with the columns name, x1, y1, x2 and y2
+  protected: cli.File?,  // a grid that's nonzero where carving may not cut
+  sinks: cli.File?,  // a grid that's nonzero where water really goes underground
+  culverts: cli.File?,  // a CSV of culverts, with the columns name, x1, y1, x2 and y2
+  max_gap: CellLimit = CellLimit { cells: 0 },  // the largest gap in the data that water goes round
 }
 
 Options is cli.Cli {
@@ -36,7 +54,8 @@ Options is cli.Cli {
   max_depth as "--max-depth METERS",
   protected as "--protected GRID",
   sinks as "--sinks GRID",
-  culverts as "--culverts FILE"
+  culverts as "--culverts FILE",
+  max_gap as "--max-gap CELLS"
 }
 
 // The ways that a run can fail. Each one holds the message for the user.
@@ -107,7 +126,7 @@ fn read_survey(options: Options) -> (Layout, Terrain, List<Culvert>?) {
     other_ends: culverts.other_ends(listed else []),
   }
 
-  (layout, survey, listed)
+  (layout, gaps.mark_small(survey, options.max_gap.cells, options.max_depth.units), listed)
 }
 
 fn result_path(folder: Path, output: Output) -> Path { "{folder}/{output.file_name}" }

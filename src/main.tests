@@ -105,6 +105,7 @@ test "an option that's given twice is refused, so that no mask or limit is dropp
       ("--sinks", "flow.asc", "blank.asc"),
       ("--culverts", "flow.asc", "pipe.csv"),
       ("--max-depth", "1", "2"),
+      ("--max-gap", "1", "2"),
       ("--out", "here", "there"),
     )
     expect run_command("road.asc --out . {option} {first} {option} {second}")
@@ -470,5 +471,156 @@ test "the crossings never overwrite the culverts" with scenarios {
     expect run_command("t.asc --out out --culverts out/crossings.csv")
       == refused("out/crossings.csv: the results would overwrite this input")
     expect read_file("out/crossings.csv") == silted_culvert
+  })
+}
+
+// Returns a grid of 1 m cells, in which a stream meets a gap in row 3, column 5. `changes` replace
+// some of its text.
+fn gapped_stream(changes: [(Str, Str)] = []) -> Text {
+  var grid = """
+    ncols 9
+    nrows 5
+    xllcorner 0
+    yllcorner 0
+    cellsize 1
+    NODATA_value -9999
+    108 107 106 105 104.5 104.4 104 103 102
+    107 104.5 103.5 103 102.9 102.4 102 101.5 101.2
+    106 104 102.7 102.5 -9999 101.6 101.2 100.8 100
+    107 104.6 103.6 103.1 103 102.3 102.1 101.6 101.3
+    108 107 106 105 104.6 104.5 104 103 102
+
+    """
+  for (from, to) in changes { grid = grid.replace(from, to) }
+  grid
+}
+
+fn run_on(grid: Str, options: Str) -> CommandResult {
+  write_file("t.asc", grid)
+  run_command("t.asc --out out {options}")
+}
+
+fn printed(cells: Int, outlets: Int, table: Str) -> CommandResult {
+  CommandResult { stdout: "cells with data: {cells}\noutlets: {outlets}\n\n{table}" }
+}
+
+const unaltered = """
+  height altered by       cells        total (m)  largest (m)
+  old filling                 0            0.000        0.000
+  new method                  0            0.000        0.000
+    carving                   0            0.000        0.000
+    fallback filling          0            0.000        0.000
+
+  """
+
+const cut_round_gap = """
+  height altered by       cells        total (m)  largest (m)
+  old filling                 2            0.600        0.400
+  new method                  1            0.400        0.400
+    carving                   1            0.400        0.400
+    fallback filling          0            0.000        0.000
+
+  """
+
+test "a stream is cut round a small gap, which has no data in any result" with scenarios {
+  with_tool(() => {
+    expect run_on(gapped_stream(), "--max-gap 1") == printed(44, 1, cut_round_gap)
+    expect stream_row("out/corrected.asc")
+      == "107.000 104.500 103.500 103.000 102.500 102.400 102.000 101.500 101.200"
+    expect read_file("out/outlets.csv")
+      == "outlet,kind,row,column,x,y,cells,area\n1,edge,3,9,8.500,2.500,44,44.000\n"
+    for name in ["corrected", "flow", "upstream", "catchments"] {
+      expect read_file("out/{name}.asc") is some(grid) and grid.lines()[8].words().get(4) == "-9999"
+    }
+  })
+}
+
+test "a limit of 0 changes nothing" with scenarios {
+  with_tool(() => {
+    expect run_on(gapped_stream(), "--max-gap 0") == printed(44, 2, unaltered)
+    expect run_command("t.asc --out plain").exit_code == 0
+    expect saved("out") == saved("plain")
+  })
+}
+
+test "a gap is small only if it has at most that many cells" with scenarios {
+  with_tool(() => {
+    grid = gapped_stream([("102.9 102.4", "102.9 -9999")])
+    expect run_on(grid, "--max-gap 1") == printed(43, 2, unaltered)
+    expect run_command("t.asc --out plain").exit_code == 0
+    expect saved("out") == saved("plain")
+    expect run_on(grid, "--max-gap 2") == printed(43, 1, cut_round_gap)
+  })
+}
+
+test "a cell that also touches a gap on the border is on the edge" with scenarios {
+  with_tool(() => {
+    grid = gapped_stream([("106 105 104.5", "-9999 105 104.5"), ("104.5 103.5", "104.5 -9999")])
+    expect run_on(grid, "--max-gap 9") == printed(42, 2, unaltered)
+  })
+}
+
+test "a hollow beside a small gap is filled where the cut would be too deep" with scenarios {
+  with_tool(() => {
+    expect run_on(gapped_stream(), "--max-gap 4 --max-depth 0.1") == printed(44, 1, """
+      height altered by       cells        total (m)  largest (m)
+      old filling                 2            0.600        0.400
+      new method                  3            0.500        0.300
+        carving                   1            0.100        0.100
+        fallback filling          2            0.400        0.300
+
+      """)
+  })
+}
+
+test "a culvert may pass under a small gap, but is outside if it ends in one" with scenarios {
+  with_tool(() => {
+    listed = "{culverts_header}ford,3.5,2.5,5.5,2.5\npool,4.5,2.5,7.5,2.5\n"
+    report = """
+      cells with data: 44
+      outlets: 1
+      culverts: 1 flowing, 0 idle, 1 outside
+
+      height altered by       cells        total (m)  largest (m)
+      old filling                 2            0.600        0.400
+      new method                  0            0.000        0.000
+        carving                   0            0.000        0.000
+        fallback filling          0            0.000        0.000
+
+      """
+    expect run_with_culverts(gapped_stream(), listed, "--max-gap 1")
+      == CommandResult { stdout: report }
+  })
+}
+
+test "the limit on gaps is a whole number from 0 up, however large" with scenarios {
+  with_tool(() => {
+    for limit in ["1.5", "-1", "1e3", "wide"] {
+      result = run_on(gapped_stream(), "--max-gap {limit}")
+      expect result.exit_code == 2 and result.stdout == "" and result.stderr.contains("--max-gap")
+    }
+
+    expect run_on(gapped_stream(), "--max-gap=").exit_code == 2
+    expect read_file("out/corrected.asc") is none
+    for limit in ["01", "9223372036854775807", "9".repeat(30)] {
+      expect run_on(gapped_stream(), "--max-gap {limit}") == printed(44, 1, cut_round_gap)
+    }
+  })
+}
+
+test "an island in a small gap has an outlet of its own, and the stream goes round" with scenarios {
+  with_tool(() => {
+    grid = gapped_stream([
+      ("103 102.9 102.4", "-9999 -9999 -9999"),
+      ("102.5 -9999 101.6", "-9999 102 -9999"),
+      ("103.1 103 102.3", "-9999 -9999 -9999"),
+    ])
+    expect run_on(grid, "--max-gap 8 --max-depth 0").exit_code == 0
+    expect read_file("out/outlets.csv") == """
+      outlet,kind,row,column,x,y,cells,area
+      1,edge,3,5,4.500,2.500,1,1.000
+      2,edge,3,9,8.500,2.500,36,36.000
+
+      """
   })
 }
