@@ -88,9 +88,48 @@ def neighbor(heights, cell, code):
     return row * SIDE + column if has_data else None
 
 
-def find_exits(heights, sinks):
-    return {cell for cell, height in enumerate(heights) if height is not None
-            and (sinks[cell] or any(neighbor(heights, cell, code) is None for code in STEPS))}
+def touching(cell):
+    row, column = divmod(cell, SIDE)
+    return [(row + rows) * SIDE + column + columns for rows, columns in STEPS.values()
+            if 0 <= row + rows < SIDE and 0 <= column + columns < SIDE]
+
+
+def groups(cells):
+    """Yields the cells in groups that are joined by their sides or corners."""
+    left = set(cells)
+    while left:
+        group = [left.pop()]
+        for cell in group:
+            joined = left.intersection(touching(cell))
+            left -= joined
+            group += joined
+        yield group
+
+
+def find_exits(survey, protected, sinks, other_ends, max_gap):
+    gaps = list(groups(cell for cell, height in enumerate(survey) if height is None))
+    small = {cell: gap for gap in gaps
+             if len(gap) <= max_gap and all(len(touching(cell)) == 8 for cell in gap)
+             for cell in gap}
+    solid = [0 if cell in small else height for cell, height in enumerate(survey)]
+    land = [cell for cell, height in enumerate(survey) if height is not None]
+    exits = {cell for cell in land
+             if sinks[cell] or any(neighbor(solid, cell, code) is None for code in STEPS)}
+    if not small:
+        return exits
+
+    # An island's shore stays on the edge, unless culverts drain the island with no filling.
+    spills = spill_levels(floors_of(survey, protected), exits, other_ends)
+    for island in [group for group in groups(land) if exits.isdisjoint(group)]:
+        if any(spills[cell] is None or spills[cell] > survey[cell] for cell in island):
+            moat = set(small[max(island) + SIDE])
+            exits |= {cell for cell in island if not moat.isdisjoint(touching(cell))}
+    return exits
+
+
+def floors_of(survey, protected):
+    return [height if height is None or is_protected else height - MAX_DEPTH
+            for height, is_protected in zip(survey, protected)]
 
 
 def spill_levels(ground, exits, other_ends):
@@ -154,8 +193,7 @@ def check_crossings(heights, sinks, culverts, grids):
 
 def check_heights(survey, corrected, protected, exits, other_ends):
     assert [height is None for height in corrected] == [height is None for height in survey]
-    floors = [height if height is None or is_protected else height - MAX_DEPTH
-              for height, is_protected in zip(survey, protected)]
+    floors = floors_of(survey, protected)
     spills = spill_levels(floors, exits, other_ends)
     for before, after, floor, lowest in zip(survey, corrected, floors, spills):
         if before is not None:
@@ -163,7 +201,7 @@ def check_heights(survey, corrected, protected, exits, other_ends):
 
 
 def rises(lower, upper):
-    return [high - low for low, high in zip(lower, upper) if low is not None and high > low]
+    return [high - low for low, high in zip(lower, upper) if None not in (low, high) and high > low]
 
 
 def check_summary(printed, survey, corrected, exits, outlets, culvert_lines):
@@ -182,12 +220,13 @@ def check_summary(printed, survey, corrected, exits, outlets, culvert_lines):
         for method, changes in methods.items()]
 
 
-def run_and_check(title, survey, protected, sinks, culverts):
+def run_and_check(title, survey, protected, sinks, culverts, max_gap):
     start = time.monotonic()
     printed = subprocess.run(
         [os.environ["PROGRAM"], "terrain.asc", "--out", "out", "--max-depth", str(MAX_DEPTH / 1000),
          "--protected", "protected.asc", "--sinks", "sinks.asc"]
-        + (["--culverts", "culverts.csv"] if culverts else []),
+        + (["--culverts", "culverts.csv"] if culverts else [])
+        + (["--max-gap", str(max_gap)] if max_gap else []),
         check=True, timeout=300, stdout=subprocess.PIPE, text=True).stdout
     print(f"{printed}{title} took {time.monotonic() - start:.1f} s\n", flush=True)
 
@@ -195,9 +234,9 @@ def run_and_check(title, survey, protected, sinks, culverts):
     grids = [read_grid(f"out/{name}.asc") for name in ("flow", "upstream", "catchments")]
     with open("out/outlets.csv") as file:
         outlets = list(csv.DictReader(file))
-    exits = find_exits(survey, sinks)
     other_ends = {end: other for ends in culverts for end, other in (ends, reversed(ends))
                   if survey[end] is not None and survey[other] is not None}
+    exits = find_exits(survey, protected, sinks, other_ends, max_gap)
     check_heights(survey, corrected, protected, exits, other_ends)
     check_flow(corrected, sinks, exits, other_ends, outlets, grids)
     assert os.path.exists("out/crossings.csv") == bool(culverts)
@@ -205,7 +244,7 @@ def run_and_check(title, survey, protected, sinks, culverts):
     check_summary(printed, survey, corrected, exits, outlets, culvert_lines)
 
 
-for landscape in (forest, noise, pitted_lake, clipped_forest):
+def try_landscape(landscape, max_gap=0):
     survey = [landscape(row, column) for row in range(SIDE) for column in range(SIDE)]
     protected = [int(rng.random() < 0.05) for _ in survey]
     sinks = [int(rng.random() < 0.00001) for _ in survey]
@@ -213,6 +252,12 @@ for landscape in (forest, noise, pitted_lake, clipped_forest):
     write_grid("protected.asc", protected)
     write_grid("sinks.asc", sinks)
 
-    run_and_check(landscape.__name__, survey, protected, sinks, [])
+    run_and_check(landscape.__name__, survey, protected, sinks, [], max_gap)
     culverts = write_culverts("culverts.csv")
-    run_and_check(f"{landscape.__name__} with culverts", survey, protected, sinks, culverts)
+    run_and_check(f"{landscape.__name__} with culverts", survey, protected, sinks, culverts,
+                  max_gap)
+
+
+if __name__ == "__main__":
+    for landscape in (forest, noise, pitted_lake, clipped_forest):
+        try_landscape(landscape)
