@@ -13,6 +13,7 @@ part carving_proof, search_proof
 
 // Returns the terrain with a way out from every cell that never goes uphill.
 pub fn correct(survey: Terrain, max_depth: Depth) -> Terrain {
+  proved require rules.none_is_shut_in(survey)
   claim keeps_limits(survey, max_depth, result.heights)
   claim rules.drains_everywhere(survey, result.heights)
   claim rules.fills_least(survey, max_depth, result.heights)
@@ -20,6 +21,8 @@ pub fn correct(survey: Terrain, max_depth: Depth) -> Terrain {
   claim if rules.drains_everywhere(survey, survey.heights) { result.heights == survey.heights }
   claim result.shape == survey.shape and result.is_sink == survey.is_sink
   claim identical(result.other_ends, survey.other_ends)
+  claim identical(result.small_gaps, survey.small_gaps)
+  claim identical(result.island_shores, survey.island_shores)
   claim never panics except [cost_overflows]
   claim before cost_overflows() { survey.heights.size > 1 << 32 }
   claim terminates

@@ -29,7 +29,7 @@ pub spec fn only_raises(before: [Height?], after: [Height?]) -> Bool {
 // the search for a channel never has to fail, which would mean visiting a whole hollow for each
 // pit.
 pub fn fill_too_deep(survey: Terrain, max_depth: Depth) -> List<Height?> {
-  claim only_raises(survey.heights, result)
+  claim if rules.none_is_shut_in(survey) { only_raises(survey.heights, result) }
   claim fills_least(survey, max_depth, result)
   claim all_can_drain(survey, max_depth, result)
   claim never panics
@@ -80,10 +80,15 @@ pub fn fill_too_deep(survey: Terrain, max_depth: Depth) -> List<Height?> {
     proof full_turn_spreads(flood, lowest)
   }
 
-  proof settled_flood_is_right(flood, heights)
+  spec flooded = heights
   for cell, has_way_out in is_reached {
+    invariant heights.size == flooded.size and every at in 0..heights.size {
+      heights[at] == if at < cell and not is_reached[at] { none } else { flooded[at] }
+    }
+
     if not has_way_out { heights[cell] = none }
   }
 
+  proof settled_flood_is_right(flood, flooded)
   heights
 }

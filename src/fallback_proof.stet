@@ -1,4 +1,4 @@
-// Why the flood reaches every cell, and at the lowest level that any way could.
+// Why the flood reaches every cell that has a way out, and at the lowest level that any way could.
 part of fallback
 
 const lowest_floor = -3_000_000_000
@@ -103,18 +103,6 @@ proof fn full_turn_spreads(flood: Flood, from: Shore) {
   claim flood.has_spread(from.cell, from.level)
 }
 
-// Going west from any cell leads to the edge.
-proof fn reaches_every_cell(flood: Flood, cell: Int) {
-  require flood.is_settled(), 0 <= cell < flood.levels.size
-  decreases cell
-  claim flood.survey.heights[cell] is none or flood.levels[cell] is not none
-
-  if cell % flood.survey.shape.columns > 0 {
-    prove flood.survey.shape.neighbor(cell, :west) == cell - 1
-    reaches_every_cell(flood, cell - 1)
-  }
-}
-
 proof fn no_way_is_lower(flood: Flood, cell: Int, level: Int, steps: Int) {
   require flood.is_settled(), 0 <= cell < flood.levels.size
   decreases steps
@@ -136,13 +124,31 @@ proof fn no_way_is_lower(flood: Flood, cell: Int, level: Int, steps: Int) {
 proof fn settled_flood_is_right(flood: Flood, heights: [Height?]) {
   require flood.is_settled(), flood.has_filled(heights)
   claim fills_least(flood.survey, flood.max_depth, heights)
-  claim all_can_drain(flood.survey, flood.max_depth, heights)
+  claim every cell, height in heights {
+    if height is some(level) and flood.levels[cell] is not none {
+      can_drain(flood.survey, flood.max_depth, cell, level)
+    }
+  }
+
+  claim every cell in 0..heights.size {
+    if can_drain(flood.survey, 0, cell, rules.top_level) { flood.levels[cell] is not none }
+  } by {
+    rules.can_drain_higher(flood.survey, 0, flood.max_depth, cell, rules.top_level, rules.top_level)
+    prove every steps: rules.Steps {
+      if rules.can_drain_within(flood.survey, flood.max_depth, cell, rules.top_level, steps.count) {
+        flood.levels[cell] is not none
+      }
+    } by {
+      no_way_is_lower(flood, cell, rules.top_level, steps.count)
+    }
+  }
 
   Flood { survey, max_depth, levels, .. } = flood
   prove every cell in 0..heights.size {
-    if heights[cell] is some(height) { can_drain(survey, max_depth, cell, height) }
+    if heights[cell] is some(height) and levels[cell] is not none {
+      can_drain(survey, max_depth, cell, height)
+    }
   } by {
-    reaches_every_cell(flood, cell)  // So each cell that has data has a level.
     if levels[cell] is some(level) and heights[cell] is some(height) {
       rules.can_drain_higher(survey, max_depth, max_depth, cell, level, height)
     }

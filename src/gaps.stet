@@ -3,11 +3,21 @@
 // A small gap may surround an island, whose water would then have nowhere to go. So that island's
 // shore stays on the edge, unless culverts drain it.
 import ./fallback
-import ./terrain { Depth, Direction, Shape, Terrain }
+import ./rules { can_drain, none_is_shut_in, top_level }
+import ./terrain { Depth, Direction, Height, Shape, Terrain }
+
+part gaps_rules, gaps_proof
 
 // Returns the survey with its small gaps marked, so that water goes round them.
 pub fn mark_small(take survey: Terrain, max_gap: Size, max_depth: Depth) -> Terrain {
-  if max_gap == 0 { return survey }
+  require survey.small_gaps.is_empty(), survey.island_shores.is_empty()
+  claim none_is_shut_in(result)
+  claim is_same_ground(old survey, result)
+
+  if max_gap == 0 {
+    proof open_survey_has_ways_out(survey)
+    return survey
+  }
 
   small_gaps = find_small(survey, max_gap)
   marked = Terrain { ..survey, small_gaps }
@@ -29,19 +39,36 @@ fn find_small(survey: Terrain, max_gap: Size) -> Map<Size, Size> {
 
 // Returns a Terrain's `island_shores`.
 fn find_shores(survey: Terrain, max_depth: Depth) -> Set<Size> {
+  proved require survey.island_shores.is_empty()
+  claim none_is_shut_in(Terrain { ..survey, island_shores: result })
+
   var shores = Set<Size>()
-  for island in find_stranded(survey, max_depth) { shores.extend(shore_of(survey, island)) }
+  stranded = find_stranded(survey, max_depth)
+  for done, island in stranded {
+    invariant every earlier in stranded[..done] { shores.has(earlier[0]) }
+
+    shores.extend(shore_of(survey, island))
+  }
+
+  proof shores_are_ways_out(survey, Terrain { ..survey, island_shores: shores }, stranded)
   shores
 }
 
 // Returns the islands that culverts can't drain, or only with filling. The old module ignores
 // culverts, so it fills nothing on an island that has no shore, and no cell may be filled higher.
 fn find_stranded(survey: Terrain, max_depth: Depth) -> List<List<Size>> {
+  claim every island in result { is_island(survey, island) }
+  claim leaves_out_only_drained(survey, result)
+
   var islands = find_groups(survey, has_data: true)
+  spec lands = islands
   islands.retain(land => not land.any(cell => survey.is_exit(cell)))
+  proof other_lands_have_ways_out(survey, lands, islands)
   if islands.any(island => island.any(cell => survey.other_ends.has(cell))) {
     filled = fallback.fill_too_deep(survey, max_depth)
+    spec all_islands = islands
     islands.retain(island => island.any(cell => filled[cell] != survey.heights[cell]))
+    proof unfilled_islands_have_ways_out(survey, max_depth, filled, all_islands, islands)
   }
 
   islands
@@ -50,6 +77,10 @@ fn find_stranded(survey: Terrain, max_depth: Depth) -> List<List<Size>> {
 // Returns the cells that touch the gap around an island, which is just west of its first cell.
 // Any other gap is within the island, and water goes round that as usual.
 fn shore_of(survey: Terrain, island: [Size]) -> List<Size> {
+  proved require is_island(survey, island)
+  claim result.has(island[0]) and every cell in result { island.has(cell) }
+
+  proof moat_is_to_the_west(survey, island)
   moat = survey.small_gaps[Size(island[0] - 1)]
   island.filter(cell => Direction.all.any(direction => {
     survey.shape.neighbor(cell, direction) is some(next) and survey.small_gaps.get(next) == moat
@@ -59,9 +90,18 @@ fn shore_of(survey: Terrain, island: [Size]) -> List<Size> {
 // Returns the cells that have data, or those that have none, in groups that are joined by their
 // sides or corners. Each group starts with its first cell in the grid's order.
 fn find_groups(survey: Terrain, has_data: Bool) -> List<List<Size>> {
+  claim are_the_groups(survey, has_data, result)
+
   var groups = List<List<Size>>()
   var is_left = survey.heights.map(height => (height is not none) == has_data)
   for start in 0..is_left.size {
+    invariant are_whole_groups(survey, has_data, is_left)
+    invariant every cell in 0..start { not is_left[cell] }
+    invariant every group in groups { is_group(survey, has_data, group) }
+    invariant every cell in 0..is_left.size {
+      if is_kind(survey, has_data, cell) { is_left[cell] or is_in_any(groups, cell) }
+    }
+
     if is_left[start] { groups.push(take_group(survey.shape, start, edit is_left)) }
   }
 
@@ -70,11 +110,23 @@ fn find_groups(survey: Terrain, has_data: Bool) -> List<List<Size>> {
 
 // Returns `start` and all the cells that are left and joined to it, which then aren't left.
 fn take_group(shape: Shape, start: Size, edit is_left: [Bool]) -> List<Size> {
+  proved require is_left.size == shape.size(), start < is_left.size, is_left[start]
+  claim result.size > 0 and result[0] == start and is_joined(shape, result)
+  claim is_taken(old is_left, is_left, result) and has_spread(shape, is_left, result, result.size)
+
   var group: List<Size> = [start], at = 0
   is_left[start] = false
   while at < group.size {
+    invariant 0 <= at <= group.size and group.size > 0 and group[0] == start
+    invariant is_joined(shape, group) and is_taken(old is_left, is_left, group)
+    invariant has_spread(shape, is_left, group, at)
+
     cell = group[at]
-    for direction in Direction.all {
+    for turn, direction in Direction.all {
+      invariant at < group.size and group[0] == start and group[at] == cell
+      invariant is_joined(shape, group) and is_taken(old is_left, is_left, group)
+      invariant has_spread(shape, is_left, group, at) and has_turned(shape, is_left, cell, turn)
+
       next = shape.neighbor(cell, direction) else continue
       if is_left[next] {
         is_left[next] = false
@@ -82,6 +134,7 @@ fn take_group(shape: Shape, start: Size, edit is_left: [Bool]) -> List<Size> {
       }
     }
 
+    proof full_turn_spreads(shape, is_left, cell)
     at += 1
   }
 

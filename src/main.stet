@@ -114,6 +114,7 @@ fn read_survey(options: Options) -> (Layout, Terrain, List<Culvert>?) {
   }
 
   claim if succeeds { culverts.are_joined(result.2 else [], result.1.other_ends) }
+  claim if succeeds { rules.none_is_shut_in(result.1) }
 
   ground = read_grid(options.terrain, height_of)
   listed = read_culverts(options.culverts, ground)
@@ -148,6 +149,7 @@ fn refuse_to_overwrite(input: cli.File, folder: Path) {
 }
 
 fn drain(layout: Layout, survey: Terrain, listed: List<Culvert>?, max_depth: Depth) -> Results {
+  proved require rules.none_is_shut_in(survey)
   claim if succeeds {
     rules.keeps_limits(survey, max_depth, result.drainage.terrain.heights)
       and rules.fills_least(survey, max_depth, result.drainage.terrain.heights)
@@ -159,6 +161,8 @@ fn drain(layout: Layout, survey: Terrain, listed: List<Culvert>?, max_depth: Dep
   claim if succeeds { result.drainage.terrain.is_sink == survey.is_sink }
   claim if succeeds {
     identical(result.drainage.terrain.other_ends, survey.other_ends)
+      and identical(result.drainage.terrain.small_gaps, survey.small_gaps)
+      and identical(result.drainage.terrain.island_shores, survey.island_shores)
   }
 
   claim if succeeds and listed is some(known) {

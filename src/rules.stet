@@ -52,6 +52,14 @@ pub spec fn can_drain_within(
     })
 }
 
+// No cell is higher, so water at this level passes over any ground.
+pub const top_level = 1_000_000_000
+
+// From each cell that has data, neighbors that have data lead to a way out, however steeply.
+pub spec fn none_is_shut_in(survey: Terrain) -> Bool {
+  every cell, height in survey.heights { height is none or can_drain(survey, 0, cell, top_level) }
+}
+
 // Allowed cuts could drain any cell at the height that it has.
 pub spec fn all_can_drain(survey: Terrain, max_depth: Int, heights: [Height?]) -> Bool {
   every cell, height in heights {

@@ -1,0 +1,247 @@
+// Why the groups are whole, and why the shores leave no cell shut in.
+part of gaps
+
+spec fn is_in_any(groups: [List<Size>], cell: Int) -> Bool {
+  any group in groups {
+    any member in group { member == cell }
+  }
+}
+
+spec fn are_the_groups(survey: Terrain, has_data: Bool, groups: [List<Size>]) -> Bool {
+  (every group in groups { is_group(survey, has_data, group) })
+    and every cell in 0..survey.heights.size {
+      if is_kind(survey, has_data, cell) { is_in_any(groups, cell) }
+    }
+}
+
+// The cells that are left are of one kind, and so are left with all of that kind that they touch.
+spec fn are_whole_groups(survey: Terrain, has_data: Bool, is_left: [Bool]) -> Bool {
+  is_left.size == survey.heights.size and every cell in 0..is_left.size {
+    if is_left[cell] {
+      is_kind(survey, has_data, cell) and every next in 0..is_left.size {
+        if survey.shape.are_neighbors(cell, next) and is_kind(survey, has_data, next) {
+          is_left[next]
+        }
+      }
+    }
+  }
+}
+
+// Just the group's cells were left before, and aren't now.
+spec fn is_taken(before: [Bool], after: [Bool], group: [Size]) -> Bool {
+  after.size == before.size
+    and (every cell in group { cell < before.size and before[cell] and not after[cell] })
+    and every cell in 0..before.size {
+      after[cell] == before[cell] or any member in group { member == cell }
+    }
+}
+
+// No cell is left that touches one of the group's first few.
+spec fn has_spread(shape: Shape, is_left: [Bool], group: [Size], count: Int) -> Bool {
+  every at, cell in group {
+    every next in 0..is_left.size {
+      if at < count and shape.are_neighbors(cell, next) { not is_left[next] }
+    }
+  }
+}
+
+// No cell is left beside this one in the first few directions.
+spec fn has_turned(shape: Shape, is_left: [Bool], cell: Size, turns: Int) -> Bool {
+  is_left.size == shape.size()
+    and is_left.size <= 1 << 56
+    and every turn, direction in Direction.all {
+      if turn < turns and shape.neighbor(cell, direction) is some(next) { not is_left[next] }
+    }
+}
+
+proof fn full_turn_spreads(shape: Shape, is_left: [Bool], cell: Size) {
+  require has_turned(shape, is_left, cell, Direction.all.size)
+  claim every next in 0..is_left.size {
+    if shape.are_neighbors(cell, next) { not is_left[next] }
+  }
+}
+
+// With no small gaps, going west from any cell leads to the edge.
+proof fn open_survey_has_ways_out(survey: Terrain) {
+  require survey.small_gaps.is_empty()
+  claim every cell, height in survey.heights {
+    height is none or can_drain(survey, 0, cell, top_level)
+  } by {
+    west_leads_out(survey, cell)
+  }
+}
+
+proof fn west_leads_out(survey: Terrain, cell: Int) {
+  require survey.small_gaps.is_empty(), 0 <= cell < survey.heights.size
+  decreases cell
+  claim survey.heights[cell] is none or can_drain(survey, 0, cell, top_level)
+
+  if survey.is_way_out(cell) {
+    rules.can_drain_at_way_out(survey, 0, cell, top_level)
+  } else if survey.heights[cell] is not none {
+    prove survey.shape.neighbor(cell, :west) == cell - 1
+    west_leads_out(survey, cell - 1)
+    rules.can_drain_through(survey, 0, cell, cell - 1, top_level)
+  }
+}
+
+// If any cell of a piece of land has a way out, they all have.
+proof fn land_drains_as_one(survey: Terrain, land: [Size]) {
+  require is_joined(survey.shape, land), every cell in land { is_kind(survey, true, cell) }
+  claim every at, cell in land {
+    can_drain(survey, 0, cell, top_level) == can_drain(survey, 0, land[0], top_level)
+  } by {
+    drains_as_first(survey, land, at)
+  }
+}
+
+proof fn drains_as_first(survey: Terrain, land: [Size], at: Int) {
+  require is_joined(survey.shape, land), every cell in land { is_kind(survey, true, cell) }
+  require 0 <= at < land.size
+  decreases at
+  claim can_drain(survey, 0, land[at], top_level) == can_drain(survey, 0, land[0], top_level)
+
+  prove every earlier in 0..at {
+    if survey.shape.are_neighbors(land[earlier], land[at]) {
+      can_drain(survey, 0, land[at], top_level) == can_drain(survey, 0, land[0], top_level)
+    }
+  } by {
+    drains_as_first(survey, land, earlier)
+    if survey.shape.are_neighbors(land[earlier], land[at]) {
+      if can_drain(survey, 0, land[earlier], top_level) {
+        rules.can_drain_through(survey, 0, land[at], land[earlier], top_level)
+      }
+
+      if can_drain(survey, 0, land[at], top_level) {
+        rules.can_drain_through(survey, 0, land[earlier], land[at], top_level)
+      }
+    }
+  }
+}
+
+// Each cell that has data has a way out, or is on one of these islands.
+spec fn leaves_out_only_drained(survey: Terrain, islands: [List<Size>]) -> Bool {
+  every cell, height in survey.heights {
+    height is none or can_drain(survey, 0, cell, top_level) or is_in_any(islands, cell)
+  }
+}
+
+proof fn other_lands_have_ways_out(survey: Terrain, lands: [List<Size>], islands: [List<Size>]) {
+  require are_the_groups(survey, true, lands)
+  require every land in lands {
+    islands.has(land) or any cell in land { survey.is_way_out(cell) }
+  }
+
+  claim leaves_out_only_drained(survey, islands)
+
+  prove every land in lands {
+    islands.has(land) or every cell in land { can_drain(survey, 0, cell, top_level) }
+  } by {
+    land_drains_as_one(survey, land)
+    prove every cell in land {
+      if survey.is_way_out(cell) { can_drain(survey, 0, cell, top_level) }
+    } by {
+      rules.can_drain_at_way_out(survey, 0, cell, top_level)
+    }
+  }
+}
+
+proof fn unfilled_islands_have_ways_out(
+  survey: Terrain,
+  max_depth: Int,
+  filled: [Height?],
+  islands: [List<Size>],
+  stranded: [List<Size>],
+) {
+  require leaves_out_only_drained(survey, islands)
+  require filled.size == survey.heights.size, rules.all_can_drain(survey, max_depth, filled)
+  require every island in islands {
+    stranded.has(island)
+      or every cell in island { cell < filled.size and filled[cell] == survey.heights[cell] }
+  }
+
+  claim leaves_out_only_drained(survey, stranded)
+
+  prove every cell, height in filled {
+    height is none or can_drain(survey, 0, cell, top_level)
+  } by {
+    if height is some(level) { way_stays_open(survey, survey, max_depth, cell, level) }
+  }
+}
+
+// The second is the same ground, with every way out that the first has.
+spec fn is_as_open(before: Terrain, after: Terrain) -> Bool {
+  is_same_ground(before, after) and every cell in 0..before.heights.size {
+    if before.is_way_out(cell) { after.is_way_out(cell) }
+  }
+}
+
+proof fn way_stays_open(before: Terrain, after: Terrain, max_depth: Int, cell: Int, level: Int) {
+  require is_as_open(before, after)
+  claim if can_drain(before, max_depth, cell, level) { can_drain(after, 0, cell, top_level) }
+
+  prove every steps: rules.Steps {
+    if rules.can_drain_within(before, max_depth, cell, level, steps.count) {
+      rules.can_drain_within(after, 0, cell, top_level, steps.count)
+    }
+  } by {
+    way_stays_open_within(before, after, max_depth, cell, level, steps.count)
+  }
+}
+
+proof fn way_stays_open_within(
+  before: Terrain,
+  after: Terrain,
+  max_depth: Int,
+  cell: Int,
+  level: Int,
+  steps: Int,
+) {
+  require is_as_open(before, after)
+  decreases steps
+  claim if rules.can_drain_within(before, max_depth, cell, level, steps) {
+    rules.can_drain_within(after, 0, cell, top_level, steps)
+  }
+
+  if steps > 0 {
+    prove every next in 0..before.heights.size {
+      if rules.can_drain_within(before, max_depth, next, level, steps - 1) {
+        rules.can_drain_within(after, 0, next, top_level, steps - 1)
+      }
+    } by {
+      way_stays_open_within(before, after, max_depth, next, level, steps - 1)
+    }
+  }
+}
+
+proof fn moat_is_to_the_west(survey: Terrain, island: [Size]) {
+  require is_island(survey, island)
+  claim island.size > 0 and island[0] < survey.heights.size
+  claim survey.shape.neighbor(island[0], :west) == island[0] - 1
+  claim survey.heights[island[0] - 1] is none
+}
+
+proof fn shores_are_ways_out(before: Terrain, after: Terrain, islands: [List<Size>]) {
+  require is_same_ground(before, after), identical(before.small_gaps, after.small_gaps)
+  require before.island_shores.is_empty(), leaves_out_only_drained(before, islands)
+  require every island in islands {
+    is_island(before, island) and after.island_shores.has(island[0])
+  }
+
+  claim none_is_shut_in(after)
+
+  prove is_as_open(before, after)
+  prove every cell in 0..before.heights.size {
+    if can_drain(before, 0, cell, top_level) { can_drain(after, 0, cell, top_level) }
+  } by {
+    way_stays_open(before, after, 0, cell, top_level)
+  }
+
+  prove every island in islands {
+    every cell in island { can_drain(after, 0, cell, top_level) }
+  } by {
+    moat_is_to_the_west(before, island)
+    rules.can_drain_at_way_out(after, 0, island[0], top_level)
+    land_drains_as_one(after, island)
+  }
+}
