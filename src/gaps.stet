@@ -13,6 +13,8 @@ pub fn mark_small(take survey: Terrain, max_gap: Size, max_depth: Depth) -> Terr
   require survey.small_gaps.is_empty(), survey.island_shores.is_empty()
   claim none_is_shut_in(result)
   claim is_same_ground(old survey, result)
+  claim are_marked(result, max_gap, result.small_gaps)
+  claim are_on_islands(result, result.island_shores)
 
   if max_gap == 0 {
     proof open_survey_has_ways_out(survey)
@@ -27,13 +29,32 @@ pub fn mark_small(take survey: Terrain, max_gap: Size, max_depth: Depth) -> Terr
 
 // Returns a Terrain's `small_gaps`.
 fn find_small(survey: Terrain, max_gap: Size) -> Map<Size, Size> {
+  proved require max_gap > 0
+  claim are_marked(survey, max_gap, result)
+
   var small_gaps = Map<Size, Size>()
-  for gap in find_groups(survey, has_data: false) {
+  gaps = find_groups(survey, has_data: false)
+  for done, gap in gaps {
+    invariant every cell, _ in small_gaps { is_kind(survey.heights, false, cell) }
+    invariant every at, group in gaps {
+      every cell in group {
+        small_gaps.has(cell) == (at < done and is_small(survey.shape, max_gap, group))
+      }
+    }
+
     if gap.size <= max_gap and not gap.any(cell => survey.shape.is_border(cell)) {
-      for cell in gap { small_gaps[cell] = gap[0] }
+      spec before = small_gaps
+      for at, cell in gap {
+        invariant every other: Size {
+          small_gaps.has(other) == (before.has(other) or gap[..at].has(other))
+        }
+
+        small_gaps[cell] = gap[0]
+      }
     }
   }
 
+  proof each_gap_is_marked(survey, max_gap, gaps, small_gaps)
   small_gaps
 }
 
@@ -41,16 +62,19 @@ fn find_small(survey: Terrain, max_gap: Size) -> Map<Size, Size> {
 fn find_shores(survey: Terrain, max_depth: Depth) -> Set<Size> {
   proved require survey.island_shores.is_empty()
   claim none_is_shut_in(Terrain { ..survey, island_shores: result })
+  claim are_on_islands(survey, result)
 
   var shores = Set<Size>()
   stranded = find_stranded(survey, max_depth)
   for done, island in stranded {
     invariant every earlier in stranded[..done] { shores.has(earlier[0]) }
+    invariant every cell in shores { is_in_any(stranded, cell) }
 
     shores.extend(shore_of(survey, island))
   }
 
   proof shores_are_ways_out(survey, Terrain { ..survey, island_shores: shores }, stranded)
+  proof shores_are_on_islands(survey, stranded, shores)
   shores
 }
 
@@ -64,6 +88,10 @@ fn find_stranded(survey: Terrain, max_depth: Depth) -> List<List<Size>> {
   spec lands = islands
   islands.retain(land => not land.any(cell => survey.is_exit(cell)))
   proof other_lands_have_ways_out(survey, lands, islands)
+  prove every island in islands { is_island(survey, island) } by {
+    shut_land_is_island(survey, island)
+  }
+
   if islands.any(island => island.any(cell => survey.other_ends.has(cell))) {
     filled = fallback.fill_too_deep(survey, max_depth)
     spec all_islands = islands
@@ -90,16 +118,20 @@ fn shore_of(survey: Terrain, island: [Size]) -> List<Size> {
 // Returns the cells that have data, or those that have none, in groups that are joined by their
 // sides or corners. Each group starts with its first cell in the grid's order.
 fn find_groups(survey: Terrain, has_data: Bool) -> List<List<Size>> {
-  claim are_the_groups(survey, has_data, result)
+  claim are_the_groups(survey, has_data, result) and share_no_cell(result)
 
   var groups = List<List<Size>>()
   var is_left = survey.heights.map(height => (height is not none) == has_data)
   for start in 0..is_left.size {
     invariant are_whole_groups(survey, has_data, is_left)
     invariant every cell in 0..start { not is_left[cell] }
-    invariant every group in groups { is_group(survey, has_data, group) }
+    invariant every group in groups { is_group(survey.shape, survey.heights, has_data, group) }
+    invariant share_no_cell(groups) and every group in groups {
+      every cell in group { cell < is_left.size and not is_left[cell] }
+    }
+
     invariant every cell in 0..is_left.size {
-      if is_kind(survey, has_data, cell) { is_left[cell] or is_in_any(groups, cell) }
+      if is_kind(survey.heights, has_data, cell) { is_left[cell] or is_in_any(groups, cell) }
     }
 
     if is_left[start] { groups.push(take_group(survey.shape, start, edit is_left)) }

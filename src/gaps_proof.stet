@@ -8,18 +8,26 @@ spec fn is_in_any(groups: [List<Size>], cell: Int) -> Bool {
 }
 
 spec fn are_the_groups(survey: Terrain, has_data: Bool, groups: [List<Size>]) -> Bool {
-  (every group in groups { is_group(survey, has_data, group) })
+  (every group in groups { is_group(survey.shape, survey.heights, has_data, group) })
     and every cell in 0..survey.heights.size {
-      if is_kind(survey, has_data, cell) { is_in_any(groups, cell) }
+      if is_kind(survey.heights, has_data, cell) { is_in_any(groups, cell) }
     }
+}
+
+spec fn share_no_cell(groups: [List<Size>]) -> Bool {
+  every later, group in groups {
+    every earlier in 0..later {
+      every cell in group { not groups[earlier].has(cell) }
+    }
+  }
 }
 
 // The cells that are left are of one kind, and so are left with all of that kind that they touch.
 spec fn are_whole_groups(survey: Terrain, has_data: Bool, is_left: [Bool]) -> Bool {
   is_left.size == survey.heights.size and every cell in 0..is_left.size {
     if is_left[cell] {
-      is_kind(survey, has_data, cell) and every next in 0..is_left.size {
-        if survey.shape.are_neighbors(cell, next) and is_kind(survey, has_data, next) {
+      is_kind(survey.heights, has_data, cell) and every next in 0..is_left.size {
+        if survey.shape.are_neighbors(cell, next) and is_kind(survey.heights, has_data, next) {
           is_left[next]
         }
       }
@@ -61,6 +69,38 @@ proof fn full_turn_spreads(shape: Shape, is_left: [Bool], cell: Size) {
   }
 }
 
+proof fn each_gap_is_marked(
+  survey: Terrain,
+  max_gap: Int,
+  gaps: [List<Size>],
+  marks: Map<Size, Size>,
+) {
+  require max_gap > 0, are_the_groups(survey, false, gaps)
+  require every gap in gaps {
+    every cell in gap { marks.has(cell) == is_small(survey.shape, max_gap, gap) }
+  }
+
+  claim are_marked(survey, max_gap, marks)
+
+  prove every gap in gaps {
+    is_group(survey.shape, survey.heights, false, Group { cells: gap }.cells)
+  }
+}
+
+proof fn shut_land_is_island(survey: Terrain, land: [Size]) {
+  require is_group(survey.shape, survey.heights, true, land)
+  require every cell in land { not survey.is_way_out(cell) }
+  claim is_island(survey, land)
+}
+
+proof fn shores_are_on_islands(survey: Terrain, islands: [List<Size>], shores: Set<Size>) {
+  require every island in islands { is_island(survey, island) }
+  require every cell in shores { is_in_any(islands, cell) }
+  claim are_on_islands(survey, shores)
+
+  prove every island in islands { is_island(survey, Group { cells: island }.cells) }
+}
+
 // With no small gaps, going west from any cell leads to the edge.
 proof fn open_survey_has_ways_out(survey: Terrain) {
   require survey.small_gaps.is_empty()
@@ -87,7 +127,7 @@ proof fn west_leads_out(survey: Terrain, cell: Int) {
 
 // If any cell of a piece of land has a way out, they all have.
 proof fn land_drains_as_one(survey: Terrain, land: [Size]) {
-  require is_joined(survey.shape, land), every cell in land { is_kind(survey, true, cell) }
+  require is_joined(survey.shape, land), every cell in land { is_kind(survey.heights, true, cell) }
   claim every at, cell in land {
     can_drain(survey, 0, cell, top_level) == can_drain(survey, 0, land[0], top_level)
   } by {
@@ -96,7 +136,7 @@ proof fn land_drains_as_one(survey: Terrain, land: [Size]) {
 }
 
 proof fn drains_as_first(survey: Terrain, land: [Size], at: Int) {
-  require is_joined(survey.shape, land), every cell in land { is_kind(survey, true, cell) }
+  require is_joined(survey.shape, land), every cell in land { is_kind(survey.heights, true, cell) }
   require 0 <= at < land.size
   decreases at
   claim can_drain(survey, 0, land[at], top_level) == can_drain(survey, 0, land[0], top_level)

@@ -10,8 +10,8 @@ pub spec fn is_same_ground(a: Terrain, b: Terrain) -> Bool {
     and identical(a.other_ends, b.other_ends)
 }
 
-spec fn is_kind(survey: Terrain, has_data: Bool, cell: Int) -> Bool {
-  0 <= cell < survey.heights.size and (survey.heights[cell] is not none) == has_data
+spec fn is_kind(heights: [Height?], has_data: Bool, cell: Int) -> Bool {
+  0 <= cell < heights.size and (heights[cell] is not none) == has_data
 }
 
 // No cell is listed twice, and each but the first touches an earlier one.
@@ -25,17 +25,52 @@ spec fn is_joined(shape: Shape, cells: [Size]) -> Bool {
 }
 
 // The cells are joined and of one kind, and no other cell of that kind touches them.
-spec fn is_group(survey: Terrain, has_data: Bool, cells: [Size]) -> Bool {
+spec fn is_group(shape: Shape, heights: [Height?], has_data: Bool, cells: [Size]) -> Bool {
   opaque
-  cells.size > 0 and is_joined(survey.shape, cells) and every cell in cells {
-    is_kind(survey, has_data, cell) and cells[0] <= cell and every next in 0..survey.heights.size {
-      if survey.shape.are_neighbors(cell, next) and is_kind(survey, has_data, next) {
+  cells.size > 0 and is_joined(shape, cells) and every cell in cells {
+    is_kind(heights, has_data, cell) and cells[0] <= cell and every next in 0..heights.size {
+      if shape.are_neighbors(cell, next) and is_kind(heights, has_data, next) {
         any other in cells { other == next }
       }
     }
   }
 }
 
-spec fn is_island(survey: Terrain, cells: [Size]) -> Bool {
-  is_group(survey, true, cells) and every cell in cells { not survey.is_way_out(cell) }
+spec data Group { cells: List<Size> }
+
+spec fn is_small(shape: Shape, max_gap: Int, gap: [Size]) -> Bool {
+  gap.size <= max_gap and every cell in gap { not shape.is_on_border(cell) }
+}
+
+// A cell without data is marked just if its gap is small. Every gap has at least one cell.
+pub spec fn are_marked(survey: Terrain, max_gap: Int, marks: Map<Size, Size>) -> Bool {
+  if max_gap == 0 { return marks.is_empty() }
+  every cell, height in survey.heights {
+    height is not none or any gap: Group {
+      is_group(survey.shape, survey.heights, false, gap.cells)
+        and gap.cells.has(cell)
+        and marks.has(cell) == is_small(survey.shape, max_gap, gap.cells)
+    }
+  }
+}
+
+// The land has no sink, isn't on the border, and touches no gap but small ones.
+spec fn is_island(survey: Terrain, land: [Size]) -> Bool {
+  is_group(survey.shape, survey.heights, true, land) and every cell in land {
+    cell < survey.heights.size
+      and not survey.is_sink[cell]
+      and not survey.shape.is_on_border(cell)
+      and every gap in 0..survey.heights.size {
+        if survey.heights[gap] is none and survey.shape.are_neighbors(cell, gap) {
+          survey.small_gaps.has(gap)
+        }
+      }
+  }
+}
+
+// So no stream ends at a small gap, if the ground that it's on has any other way out.
+pub spec fn are_on_islands(survey: Terrain, shores: Set<Size>) -> Bool {
+  every cell in shores {
+    any land: Group { is_island(survey, land.cells) and land.cells.has(cell) }
+  }
 }

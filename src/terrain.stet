@@ -67,6 +67,8 @@ pub spec fn Shape.is_on_border(self, cell: Int) -> Bool {
 }
 
 pub fn Shape.is_border(self, cell: Size) -> Bool {
+  claim result == @is_on_border(cell)
+
   (row, column) = (cell / @columns, cell % @columns)
   row == 0 or row == @rows - 1 or column == 0 or column == @columns - 1
 }
