@@ -134,13 +134,6 @@ proof fn settled_flood_is_right(flood: Flood, heights: [Height?]) {
     if can_drain(flood.survey, 0, cell, rules.top_level) { flood.levels[cell] is not none }
   } by {
     rules.can_drain_higher(flood.survey, 0, flood.max_depth, cell, rules.top_level, rules.top_level)
-    prove every steps: rules.Steps {
-      if rules.can_drain_within(flood.survey, flood.max_depth, cell, rules.top_level, steps.count) {
-        flood.levels[cell] is not none
-      }
-    } by {
-      no_way_is_lower(flood, cell, rules.top_level, steps.count)
-    }
   }
 
   Flood { survey, max_depth, levels, .. } = flood

@@ -35,7 +35,6 @@ fn find_small(survey: Terrain, max_gap: Size) -> Map<Size, Size> {
   var small_gaps = Map<Size, Size>()
   gaps = find_groups(survey, has_data: false)
   for done, gap in gaps {
-    invariant every cell, _ in small_gaps { is_kind(survey.heights, false, cell) }
     invariant every at, group in gaps {
       every cell in group {
         small_gaps.has(cell) == (at < done and is_small(survey.shape, max_gap, group))
@@ -54,7 +53,6 @@ fn find_small(survey: Terrain, max_gap: Size) -> Map<Size, Size> {
     }
   }
 
-  proof each_gap_is_marked(survey, max_gap, gaps, small_gaps)
   small_gaps
 }
 
@@ -66,15 +64,9 @@ fn find_shores(survey: Terrain, max_depth: Depth) -> Set<Size> {
 
   var shores = Set<Size>()
   stranded = find_stranded(survey, max_depth)
-  for done, island in stranded {
-    invariant every earlier in stranded[..done] { shores.has(earlier[0]) }
-    invariant every cell in shores { is_in_any(stranded, cell) }
-
-    shores.extend(shore_of(survey, island))
-  }
+  for island in stranded { shores.extend(shore_of(survey, island)) }
 
   proof shores_are_ways_out(survey, Terrain { ..survey, island_shores: shores }, stranded)
-  proof shores_are_on_islands(survey, stranded, shores)
   shores
 }
 
@@ -88,9 +80,7 @@ fn find_stranded(survey: Terrain, max_depth: Depth) -> List<List<Size>> {
   spec lands = islands
   islands.retain(land => not land.any(cell => survey.is_exit(cell)))
   proof other_lands_have_ways_out(survey, lands, islands)
-  prove every island in islands { is_island(survey, island) } by {
-    shut_land_is_island(survey, island)
-  }
+  prove every island in islands { is_island(survey, island) }
 
   if islands.any(island => island.any(cell => survey.other_ends.has(cell))) {
     filled = fallback.fill_too_deep(survey, max_depth)
@@ -108,7 +98,6 @@ fn shore_of(survey: Terrain, island: [Size]) -> List<Size> {
   proved require is_island(survey, island)
   claim result.has(island[0]) and every cell in result { island.has(cell) }
 
-  proof moat_is_to_the_west(survey, island)
   moat = survey.small_gaps[Size(island[0] - 1)]
   island.filter(cell => Direction.all.any(direction => {
     survey.shape.neighbor(cell, direction) is some(next) and survey.small_gaps.get(next) == moat
@@ -149,16 +138,13 @@ fn take_group(shape: Shape, start: Size, edit is_left: [Bool]) -> List<Size> {
   var group: List<Size> = [start], at = 0
   is_left[start] = false
   while at < group.size {
-    invariant 0 <= at <= group.size and group.size > 0 and group[0] == start
     invariant is_joined(shape, group) and is_taken(old is_left, is_left, group)
+
+    // So in the end, none is left beside the group.
     invariant has_spread(shape, is_left, group, at)
 
     cell = group[at]
-    for turn, direction in Direction.all {
-      invariant at < group.size and group[0] == start and group[at] == cell
-      invariant is_joined(shape, group) and is_taken(old is_left, is_left, group)
-      invariant has_spread(shape, is_left, group, at) and has_turned(shape, is_left, cell, turn)
-
+    for direction in Direction.all {
       next = shape.neighbor(cell, direction) else continue
       if is_left[next] {
         is_left[next] = false

@@ -69,38 +69,6 @@ proof fn full_turn_spreads(shape: Shape, is_left: [Bool], cell: Size) {
   }
 }
 
-proof fn each_gap_is_marked(
-  survey: Terrain,
-  max_gap: Int,
-  gaps: [List<Size>],
-  marks: Map<Size, Size>,
-) {
-  require max_gap > 0, are_the_groups(survey, false, gaps)
-  require every gap in gaps {
-    every cell in gap { marks.has(cell) == is_small(survey.shape, max_gap, gap) }
-  }
-
-  claim are_marked(survey, max_gap, marks)
-
-  prove every gap in gaps {
-    is_group(survey.shape, survey.heights, false, Group { cells: gap }.cells)
-  }
-}
-
-proof fn shut_land_is_island(survey: Terrain, land: [Size]) {
-  require is_group(survey.shape, survey.heights, true, land)
-  require every cell in land { not survey.is_way_out(cell) }
-  claim is_island(survey, land)
-}
-
-proof fn shores_are_on_islands(survey: Terrain, islands: [List<Size>], shores: Set<Size>) {
-  require every island in islands { is_island(survey, island) }
-  require every cell in shores { is_in_any(islands, cell) }
-  claim are_on_islands(survey, shores)
-
-  prove every island in islands { is_island(survey, Group { cells: island }.cells) }
-}
-
 // With no small gaps, going west from any cell leads to the edge.
 proof fn open_survey_has_ways_out(survey: Terrain) {
   require survey.small_gaps.is_empty()
@@ -116,10 +84,7 @@ proof fn west_leads_out(survey: Terrain, cell: Int) {
   decreases cell
   claim survey.heights[cell] is none or can_drain(survey, 0, cell, top_level)
 
-  if survey.is_way_out(cell) {
-    rules.can_drain_at_way_out(survey, 0, cell, top_level)
-  } else if survey.heights[cell] is not none {
-    prove survey.shape.neighbor(cell, :west) == cell - 1
+  if not survey.is_way_out(cell) and survey.heights[cell] is not none {
     west_leads_out(survey, cell - 1)
     rules.can_drain_through(survey, 0, cell, cell - 1, top_level)
   }
@@ -148,6 +113,7 @@ proof fn drains_as_first(survey: Terrain, land: [Size], at: Int) {
   } by {
     drains_as_first(survey, land, earlier)
     if survey.shape.are_neighbors(land[earlier], land[at]) {
+      // Water at the top level passes between neighbors in both directions.
       if can_drain(survey, 0, land[earlier], top_level) {
         rules.can_drain_through(survey, 0, land[at], land[earlier], top_level)
       }
@@ -270,7 +236,6 @@ proof fn shores_are_ways_out(before: Terrain, after: Terrain, islands: [List<Siz
 
   claim none_is_shut_in(after)
 
-  prove is_as_open(before, after)
   prove every cell in 0..before.heights.size {
     if can_drain(before, 0, cell, top_level) { can_drain(after, 0, cell, top_level) }
   } by {
