@@ -31,6 +31,12 @@ is a grid of the same cells, where any value but 0 or no data marks a cell.
 | `--protected GRID` | A mask of the cells that may not be lowered |
 | `--sinks GRID` | A mask of the real sinks, where water goes underground |
 | `--culverts FILE` | The culverts that you know, as CSV. examples/culverts.csv has one for the road above |
+| `--max-gap CELLS` | The largest gap in the data that water goes round, 0 by default |
+
+A gap is a group of cells without data, joined by their sides or corners. A stream may end at one,
+as at the grid's border. But water goes round a small gap, which has at most `--max-gap` cells and
+none in the first or last row or column. No height is made up for it. If a small gap surrounds an
+island whose water couldn't otherwise leave, the island's shore still counts as the edge.
 
 The file of culverts is UTF-8, and has the columns `name`, `x1`, `y1`, `x2` and `y2`, in any order
 and among any others. Each row gives a culvert's two ends in map coordinates, either end first. The
@@ -55,25 +61,33 @@ A made-up forest of 7,000 by 7,000 cells took about 40 seconds and over 2 GB. Bu
 the square of the number of cells, if many diked pits lie a few millimeters below one wide flat,
 since each pit's search then crosses that flat. A grid of 400 by 400, built that way, took as long.
 Ten thousand culverts add a few percent to a forest's time, and about a fifth if the grid is one flat.
+`--max-gap` cost little on a forest that lacked 2% of its cells. With 70% missing, and all of that
+counted as small, it took nearly twice as long and 5.6 GB.
 
 ## How it works
-1. src/fallback.stet raises each cell that no allowed cut could drain, just until one can.
-2. src/carving.stet takes the pits from the lowest up, and cuts for each the level channel that
+1. src/gaps.stet finds the small gaps, and the shores of any islands in them.
+2. src/fallback.stet raises each cell that no allowed cut could drain, just until one can.
+3. src/carving.stet takes the pits from the lowest up, and cuts for each the level channel that
    removes the least height in all.
-3. src/inlets.stet decides which end of each culvert sends its water.
-4. legacy/hydro.c traces the rest of the flow, taking the inlets for sinks. It also does its own
-   filling, without culverts, only for the comparison.
-5. src/drainage.stet checks that flow, and measures the catchments.
-6. src/crossings.stet reports on each culvert.
+4. src/inlets.stet decides which end of each culvert sends its water.
+5. legacy/hydro.c traces the rest of the flow, taking the inlets for sinks and the small gaps for
+   walls. It also does its own filling, without culverts, only for the comparison.
+6. src/drainage.stet checks that flow, and measures the catchments.
+7. src/crossings.stet reports on each culvert.
 
 ## What's proved, and what's tested
 **Proved,** of the heights in memory, after rounding. src/rules.stet defines the terms. A culvert's
 two ends count as neighbors throughout.
+- A gap is taken for small just if it's within `--max-gap` and off the border. A cell is on the edge
+  if it's on the border or touches any other gap. A small gap puts a cell there only on an island
+  that has no such cell and no sink. Which of its cells, and whether culverts drain it instead, is
+  only tested.
 - Every cell of the corrected terrain has a way to the edge or a declared sink that never goes
   uphill. That the C code then traces such a way is checked on every run, as below.
 - No protected cell is lowered, and no cell is lowered by more than the limit.
 - A cell is filled only if no allowed cut could drain it any lower. So it's no higher than in any
-  other terrain that keeps the limits and drains. That the old filling is one is only tested.
+  other terrain that keeps the limits and drains. That it's no higher than the old filling is only
+  tested.
 - A cell is lowered only if it ends level with a pit in one of the survey's hollows, and joined to
   it at that level. A terrain that already drains everywhere is left as it is.
 - Pits are taken from the lowest up, and each search finds a channel that no allowed one beats, on
@@ -82,7 +96,7 @@ two ends count as neighbors throughout.
 - Filling and carving always end. They never panic on a grid of up to 2^32 cells, and on a larger
   one only if a channel's cost passes 64 bits. Running out of memory isn't covered, and nor are
   panics in the rest of the program.
-- The result has the survey's shape, sinks and culverts, and the same cells have data.
+- The result has the survey's shape, sinks, culverts and edge, and the same cells have data.
 - Each cell that has data is in one catchment, and the catchments' sizes add up to the number of
   those cells.
 - Each upstream count is the number of cells whose water passes there, by the traced flow.
@@ -99,15 +113,19 @@ file but the seven results. Their names, and that the check recognizes an input,
 
 **Checked on every run,** before anything is saved: by the traced flow, every cell drains to its
 catchment's outlet, on the edge or at a declared sink, without looping or going uphill, even through
-culverts. It's proved that this check lets no other flow through, whatever the C code returns.
+culverts, and without entering a cell that has no data. It's proved that this check lets no other
+flow through, whatever the C code returns.
 
 **Only tested:**
 - The C module: its filling, the steepest way down, the fewest steps across a flat, that water
   stops at every sink, and that its flow always passes the check. These use generated terrains and
   the slow models in src/model.tests.
 - Which end of a culvert sends, against a slow model, and that the flow then passes the check.
+- An island's shore, against a slow model, and that the C module goes round small gaps and stops at
+  that shore. That finding gaps and islands ends, and doesn't panic, is only tested too.
 - The compass directions of the flow codes, and the summary. test/large.py sets them and the
   crossings against the saved files, on large grids with and without missing data and culverts.
+  test/large_gaps.py does so with small gaps and islands.
 - Reading the options and the files, rounding, finding the cells of a culvert's ends, the outlets'
   places, the areas, and writing the files.
 - Never mixing two runs' results, even after a kill, a power cut or a full disk, or with two runs at
