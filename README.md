@@ -78,24 +78,22 @@ counted as small, it took nearly twice as long and 5.6 GB.
 ## What's proved, and what's tested
 **Proved,** of the heights in memory, after rounding. src/rules.stet defines the terms. A culvert's
 two ends count as neighbors throughout.
-- A gap is taken for small just if it's within `--max-gap` and off the border. A cell is on the edge
-  if it's on the border or touches any other gap. A small gap puts a cell there only on an island
-  that has no such cell and no sink. Which of its cells, and whether culverts drain it instead, is
-  only tested.
+- A gap counts as small exactly when it has at most `--max-gap` cells, and none on the grid's border.
+- A cell is on the edge if it's on the border, or touches a gap that isn't small. Any other cell on
+  the edge is on an island: ground that has no sink, and that small gaps alone cut off.
 - Every cell of the corrected terrain has a way to the edge or a declared sink that never goes
   uphill. That the C code then traces such a way is checked on every run, as below.
 - No protected cell is lowered, and no cell is lowered by more than the limit.
-- A cell is filled only if no allowed cut could drain it any lower. So it's no higher than in any
-  other terrain that keeps the limits and drains. That it's no higher than the old filling is only
-  tested.
+- A cell is filled only if no allowed cut could drain it any lower. So a filled cell is no higher
+  than in any other terrain that keeps the limits and drains. That it's no higher than the old
+  filling is only tested.
 - A cell is lowered only if it ends level with a pit in one of the survey's hollows, and joined to
   it at that level. A terrain that already drains everywhere is left as it is.
 - Pits are taken from the lowest up, and each search finds a channel that no allowed one beats, on
   the ground as earlier channels left it. That's a claim about each search: that the finished
   terrain has no more cut from it than those channels is only tested.
-- Filling and carving always end. They never panic on a grid of up to 2^32 cells, and on a larger
-  one only if a channel's cost passes 64 bits. Running out of memory isn't covered, and nor are
-  panics in the rest of the program.
+- Carving and its fallback filling always end, and never panic on a grid of up to 2^32 cells.
+  Running out of memory isn't covered, and nor is the rest of the program.
 - The result has the survey's shape, sinks, culverts and edge, and the same cells have data.
 - Each cell that has data is in one catchment, and the catchments' sizes add up to the number of
   those cells.
@@ -104,12 +102,16 @@ two ends count as neighbors throughout.
   its cells are those whose water passes that end, and its catchment is that end's. Choosing the
   end that sends is only tested.
 
-The limit, the masks and the culverts in those rules are proved to be the ones that were read for
-their options, and no two of those culverts share a cell.
+Those rules take the edge as the run chose it. On an island that choice is only tested: whether its
+shore is on the edge, and which cells that is. So a stream that a culvert leads onto an island may
+end there. The choice can also depend on the heights, so if an island has a culvert, a second run on
+corrected.asc may carve it again (see REVIEWS.md).
 
-It's also proved that files change only in the step that saves, which is given just those results,
-and only after each input has been checked against their folder. That step removes and saves no
-file but the seven results. Their names, and that the check recognizes an input, are only tested.
+The depth limit, the masks and the culverts in those rules are proved to be the ones that were read
+for their options, and no two of those culverts share a cell.
+
+It's also proved that no file but the seven results is saved or removed, and only after a check that
+none of them is an input. Their names, and that the check recognizes an input, are only tested.
 
 **Checked on every run,** before anything is saved: by the traced flow, every cell drains to its
 catchment's outlet, on the edge or at a declared sink, without looping or going uphill, even through
@@ -122,7 +124,7 @@ flow through, whatever the C code returns.
   the slow models in src/model.tests.
 - Which end of a culvert sends, against a slow model, and that the flow then passes the check.
 - An island's shore, against a slow model, and that the C module goes round small gaps and stops at
-  that shore. That finding gaps and islands ends, and doesn't panic, is only tested too.
+  that shore.
 - The compass directions of the flow codes, and the summary. test/large.py sets them and the
   crossings against the saved files, on large grids with and without missing data and culverts.
   test/large_gaps.py does so with small gaps and islands.
