@@ -624,3 +624,48 @@ test "an island in a small gap has an outlet of its own, and the stream goes rou
       """
   })
 }
+
+// Returns a grid of 1 m cells that has these rows, where x is no data.
+fn grid_of(rows: [Str]) -> Text {
+  sides = "ncols {rows[0].words().count()}\nnrows {rows.size}\n"
+  cells = rows.join("\n").replace("x", "-9999")
+  "{sides}xllcorner 0\nyllcorner 0\ncellsize 1\nNODATA_value -9999\n{cells}\n"
+}
+
+const bowl = grid_of(["9 9 9 9 9", "9 8 8 8 9", "9 8 7 8 9", "9 8 8 8 9", "9 9 6 9 9"])
+const ford = "{culverts_header}ford,2.5,2.5,2.5,0.5\n"
+
+const cut_bowl = """
+  height altered by       cells        total (m)  largest (m)
+  old filling                 1            1.000        1.000
+  new method                  1            1.000        1.000
+    carving                   1            1.000        1.000
+    fallback filling          0            0.000        0.000
+
+  """
+
+const not_a_result = "out/crossings.csv: it isn't an earlier result, so move it or change --out"
+
+test "a crossings.csv of the user's own is refused, with or without culverts" with scenarios {
+  with_tool(() => {
+    (own, options) = each(
+      (ford, ""),
+      (
+        "name,status,inlet,cells,area,catchment,inspected\nford,flowing,1,19,19.000,1,May\n",
+        "--culverts c.csv",
+      ),
+    )
+    write_file("c.csv", ford)
+    write_file("out/crossings.csv", own)
+    expect run_on(bowl, options) == refused(not_a_result)
+    expect read_file("out/crossings.csv") == own
+  })
+}
+
+test "a crossings.csv that has the program's header is an earlier result" with scenarios {
+  with_tool(() => {
+    write_file("out/crossings.csv", "{crossings_header}ford,flowing,1,19,19.000,1\n")
+    expect run_on(bowl, "") == printed(25, 1, cut_bowl)
+    expect read_file("out/crossings.csv") is none
+  })
+}
