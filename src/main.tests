@@ -1,5 +1,8 @@
 // These tests run the real main on a simulated machine, with the real C code.
-import server/scenarios { CommandResult, check_concurrent, read_file, run_command, write_file }
+import sim
+import server/scenarios {
+  CommandResult, check_concurrent, read_file, read_file_bytes, run_command, write_file,
+}
 import ./legacy { Hydro }
 
 const header = "ncols 6\nnrows 3\nxllcorner 0\nyllcorner 0\ncellsize 2\nNODATA_value -9999\n"
@@ -13,6 +16,7 @@ const crossings_header = "name,status,inlet,cells,area,catchment\n"
 
 // A culvert under that road.
 const pipe = "{culverts_header}pipe,5,3,9,3\n"
+const pipe_crossings = "{crossings_header}pipe,flowing,1,9,36.000,1\n"
 
 fn with_tool(scene: fn()) {
   scenarios.run(
@@ -223,7 +227,7 @@ test "a culvert spares the road, and a run without it leaves no crossings" with 
     expect stream_row("out/corrected.asc") == "6.000 4.000 3.000 4.500 2.000 1.000"
     expect stream_row("out/flow.asc") == "1 1 256 1 1 0"
     expect stream_row("out/upstream.asc") == "1 6 9 1 15 18"
-    expect read_file("out/crossings.csv") == "{crossings_header}pipe,flowing,1,9,36.000,1\n"
+    expect read_file("out/crossings.csv") == pipe_crossings
 
     expect not run_command("road.asc --out out").stdout.contains("culverts")
     expect read_file("out/crossings.csv") is none
@@ -667,5 +671,67 @@ test "a crossings.csv that has the program's header is an earlier result" with s
     write_file("out/crossings.csv", "{crossings_header}ford,flowing,1,19,19.000,1\n")
     expect run_on(bowl, "") == printed(25, 1, cut_bowl)
     expect read_file("out/crossings.csv") is none
+  })
+}
+
+// Any byte of the header, its line end, or one of the first row's.
+type CrossingsByte = Int where 0 <= it < 45
+
+type Change = cut_off | insert | overwrite
+
+test "whatever crossings.csv holds, it's replaced just if its first line is the header" (
+  at: CrossingsByte,
+  byte: u8,
+  change: Change,
+  has_culverts: Bool,
+) with scenarios {
+  var contents = copy "{crossings_header}ford,idle,,,,\n".bytes
+  match change {
+    :cut_off => contents.truncate(at)
+    :insert => contents.insert(at, byte)
+    :overwrite => contents[at] = byte
+  }
+
+  with_tool(() => expect_kept_unless_a_result(contents, has_culverts))
+}
+
+test "so a spreadsheet's copy of the header is kept, and so is an empty file" with scenarios {
+  line = crossings_header.trim()
+  contents = each("", "\u{feff}{line}\n", "{line}\r\n", "\n{line}\n", "{line} ", "{line}")
+  with_tool(() => expect_kept_unless_a_result(contents, each(false, true)))
+}
+
+// Puts these contents among an earlier run's results, as crossings.csv, and runs again.
+fn expect_kept_unless_a_result(contents: [u8], has_culverts: Bool) {
+  for output in Output.all { write_file("out/{output.file_name}", "earlier") }
+  write_file("out/crossings.csv", contents)
+  result = run_command("road.asc --out out {if has_culverts { "--culverts pipe.csv" } else { "" }}")
+  if contents.cut('\n').0 == crossings_header.trim().bytes {
+    expect result.exit_code == 0
+    expect read_file("out/crossings.csv") == if has_culverts { some(pipe_crossings) } else { none }
+  } else {
+    expect result == refused(not_a_result)
+    expect read_file_bytes("out/crossings.csv") == contents
+    for output in Output.all {
+      if output != :crossings { expect read_file("out/{output.file_name}") == "earlier" }
+    }
+  }
+}
+
+test "a crossings.csv that the user adds at any point of a run is kept" with scenarios {
+  with_tool(() => {
+    (operation, option) = (each(1..=150), each("", "--culverts pipe.csv"))
+    (result, added) = sim.pause_at_file_operation(
+      operation,
+      1m,
+      () => run_command("road.asc --out out {option}"),
+      _ => write_file("out/crossings.csv", ford),
+    )
+
+    if added is none { return }
+    expect operation < 150  // So no operation was left out.
+    expect read_file("out/crossings.csv") == ford
+    expect (result.exit_code == 0) == (read_file("out/summary.txt") is not none)
+    if result.exit_code == 2 { expect saved("out").filter_map(file => file) == [ford] }
   })
 }

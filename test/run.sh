@@ -22,3 +22,15 @@ code=0
 "$PROGRAM" link.asc --out ./out 2> err || code=$?
 test "$code" = 2
 grep -q 'would overwrite this input' err
+
+# A folder, a pipe or a broken link that's called crossings.csv is no earlier result.
+for make in mkdir mkfifo 'ln -s gone'; do
+  $make out/crossings.csv
+  ls -li out > before
+  code=0
+  "$PROGRAM" road.asc --out out 2> err || code=$?
+  test "$code" = 2
+  grep -q out/crossings.csv err
+  ls -li out | cmp before -
+  rm -d out/crossings.csv
+done
