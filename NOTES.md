@@ -5,6 +5,8 @@
    has no edge, so its water couldn't leave, which breaks rule 1. A culvert may lead off it, but if
    the island had to be filled for that, it would break rule 5, since the old module fills nothing
    there. I kept the rules: such an island's shore stays on the edge, as "Gaps" says below.
+2. Is the first line of a crossings.csv "exactly the header" if it ends in CR LF, or follows a
+   byte-order mark? The program writes neither, so someone else saved that file, and I refuse the run.
 
 ## Rules that must always hold
 They're about heights that are rounded to millimeters. In rules 5 and 6, a culvert's two ends are
@@ -25,6 +27,7 @@ neighbors, and the ground between them plays no part.
 9. A cell without data has none in any result grid, and no water flows into it.
 10. Without `--max-gap`, or where no gap is small, every cell that touches a gap is on the edge, and
     every answer is the same as with `--max-gap 0`.
+11. A crossings.csv that doesn't begin with the program's own header is never removed or replaced.
 
 ## Other rules
 - Water moves to any of a cell's eight neighbors, by the steepest way down, unless the cell is an
@@ -53,6 +56,8 @@ neighbors, and the ground between them plays no part.
   size whose areas don't fit in a 64-bit float is refused.
 - Rows, columns and outlets count from 1, from the north-west corner.
 - An earlier run's results are removed only when the new ones are ready to be saved.
+- A crossings.csv that's empty, can't be read, or is a folder, a pipe or a broken link is refused too.
+  If one appears while the results are being saved, it's kept, and a run with `--culverts` exits with 3.
 
 ### Gaps
 - A gap is a group of cells without data, joined by their sides or corners. It's small if it has at
@@ -89,5 +94,5 @@ neighbors, and the ground between them plays no part.
 - An end that sends is the inlet, and its culvert is flowing. An inlet is a way out of its flat, and
   is never an outlet. A culvert with no inlet is idle, unless it's outside.
 - The summary's "old filling" ignores culverts.
-- A run without `--culverts` removes any crossings.csv from the folder, so it too refuses an input
-  that is that file.
+- A run without `--culverts` removes an earlier run's crossings.csv, so it too refuses an input that
+  is that file.

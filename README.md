@@ -54,6 +54,11 @@ data. NOTES.md has the rules.
 | crossings.csv | Only with `--culverts`: each culvert's name and status. If it's flowing, also which end is the inlet, the cells and area that drain through it, and its outlet's number |
 | summary.txt | What was printed. It's saved last, so without it the results are incomplete |
 
+A crossings.csv in the folder counts as an earlier result only if its first line is exactly
+`name,status,inlet,cells,area,catchment`. It's then replaced, or removed by a run without
+`--culverts`. With any other crossings.csv there, the run is refused, and nothing is changed. Files
+with the other six names are replaced whoever wrote them, unless they're inputs, which is refused too.
+
 It exits with 1 if the old module fails or traces a wrong flow, 2 for bad options or input, and 3 if
 output was lost. If the old module's process crashes or is killed, it exits with 101.
 

@@ -3,6 +3,7 @@
 //
 // Removes the false hollows from an elevation grid, and saves it with its flow and catchments.
 import cli
+import file_details
 import glue
 import io
 import system
@@ -143,6 +144,13 @@ spec fn is_result_path(path: Path, folder: Path) -> Bool {
   any output in Output.all { identical(path, result_path(folder, output)) }
 }
 
+// Every result but crossings.csv is replaced, whoever wrote it.
+spec fn is_replaceable(path: Path, folder: Path) -> Bool {
+  any output in Output.all {
+    output != :crossings and identical(path, result_path(folder, output))
+  }
+}
+
 fn refuse_to_overwrite(input: cli.File, folder: Path) {
   for output in Output.all {
     is_input = io.is_same_file(input.path(), result_path(folder, output)) catch e {
@@ -153,6 +161,50 @@ fn refuse_to_overwrite(input: cli.File, folder: Path) {
       fail Failure.bad_input("{input.text()}: the results would overwrite this input")
     }
   }
+}
+
+// Returns whether the file's first line is exactly the header that this program gives
+// crossings.csv.
+fn has_crossings_header(path: Path) -> Bool {
+  claim never uses files except [files.read]
+  claim every contents: List<u8> {
+    if succeeds and result and io.holds(path.display(), contents) {
+      contents == results.crossings_header.bytes
+        or contents.starts_with("{results.crossings_header}\n")
+    }
+  }
+
+  if io.stat(path) is some(found) and found.kind != :file { return false }
+  file = io.open(path)
+  (header, line) = (results.crossings_header, "{results.crossings_header}\n")
+  size = file.size()
+  file.read_exact(0, min(size, line.size)) is some(start)
+    and (start == line.bytes or start == header.bytes)
+}
+
+// Returns whether the folder has an earlier run's crossings.csv. Any other is refused, since that's
+// a likely name for the user's own list of culverts.
+fn check_crossings(folder: Path) -> Bool {
+  path = result_path(folder, :crossings)
+  is_result = has_crossings_header(path) catch e {
+    if e.reason is not :missing | :not_folder { fail Failure.bad_input("{e.unquoted()}") }
+    if not is_link(path) { return false }
+    false  // A broken link may lead to the user's file again.
+  }
+
+  if not is_result {
+    fail Failure.bad_input("{path}: it isn't an earlier result, so move it or change --out")
+  }
+
+  true
+}
+
+fn is_link(path: Path) -> Bool {
+  found = file_details.metadata(path, follow: false) catch e {
+    fail Failure.bad_input("{e.unquoted()}")
+  }
+
+  found?.kind == :link
 }
 
 fn drain(layout: Layout, survey: Terrain, listed: List<Culvert>?, max_depth: Depth) -> Results {
@@ -187,16 +239,37 @@ fn drain(layout: Layout, survey: Terrain, listed: List<Culvert>?, max_depth: Dep
 // An earlier run's files go first, so a run that stops partway can't leave a mix of the two.
 fn save(results: Results, folder: Path) {
   // The folder may hold the user's own files, even the inputs.
-  claim never uses files except [io.make_folders, io.lock, io.remove, io.save_with]
-  claim before io.remove(path, _) { is_result_path(path, folder) }
-  claim before io.save_with(path, _, _) { is_result_path(path, folder) }
+  claim never uses files except [
+    files.read,
+    io.make_folders,
+    io.lock,
+    io.remove,
+    io.save_new,
+    io.save_with,
+  ]
+  claim before io.remove(path, _) {
+    is_replaceable(path, folder)
+      or (is_result_path(path, folder) and has_crossings_header(path) returned true)
+  }
+
+  claim before io.save_new(path, _, _) { is_result_path(path, folder) }
+  claim before io.save_with(path, _, _) { is_replaceable(path, folder) }
 
   io.make_folders(folder)
   _lock = io.lock("{folder}/")
-  for output in reverse Output.all { io.remove(result_path(folder, output)) }
+  has_earlier_crossings = check_crossings(folder)  // The file may have changed during the work.
+  for output in reverse Output.all {
+    if output != :crossings or has_earlier_crossings { io.remove(result_path(folder, output)) }
+  }
+
   for output in Output.all {
     if not results.has(output) { continue }
-    io.save_with(result_path(folder, output), add => results.write(output, add))
+    path = result_path(folder, output)
+    if output == :crossings {
+      io.save_new(path, results.crossings_text())  // The user may have added one even since then.
+    } else {
+      io.save_with(path, add => results.write(output, add))
+    }
   }
 }
 
@@ -222,6 +295,7 @@ fn run(options: Options) {
     if input is some(file) { refuse_to_overwrite(file, options.out.path()) }
   }
 
+  _ = check_crossings(options.out.path())  // So a refusal doesn't wait for all the work.
   (layout, survey, listed) = read_survey(options)
   results = drain(layout, survey, listed, options.max_depth.units) catch e {
     fail Failure.old_module(match e {
@@ -230,7 +304,7 @@ fn run(options: Options) {
     })
   }
 
-  save(results, options.out.path()) catch e {
+  save(results, options.out.path()) catch io.Error(e) {
     fail Failure.write_failed("the results are incomplete: {e.unquoted()}")
   }
 

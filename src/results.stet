@@ -26,6 +26,8 @@ pub data Results {
 
 const usual_no_data = -9999
 
+pub const crossings_header = "name,status,inlet,cells,area,catchment"
+
 pub fn Results.has(self, output: Output) -> Bool { output != :crossings or @crossings is not none }
 
 // Passes one file's contents to `add`, a piece at a time.
@@ -38,7 +40,7 @@ pub fn Results.write<E>(self, output: Output, add: fn([u8]) fails E) {
     :upstream => @write_numbers(cell => @drainage.upstream_counts[cell], add)
     :catchments => @write_numbers(cell => @outlet_number(cell), add)
     :outlets => @write_outlets(add)
-    :crossings => @write_crossings(add)
+    :crossings => add(@crossings_text())
     :summary => add(@report)
   }
 }
@@ -89,10 +91,9 @@ fn Results.write_outlets<E>(self, add: fn([u8]) fails E) {
   }
 }
 
-fn Results.write_crossings<E>(self, add: fn([u8]) fails E) {
+pub fn Results.crossings_text(self) -> Text {
   crossings = @crossings else panic("only a run with culverts has this file")
   var writer = csv.Writer.for_programs(',', line_ending: :lf)
-  writer.write_row(["name", "status", "inlet", "cells", "area", "catchment"])
   for crossing in crossings {
     writer.write_row(match crossing.status {
       :flowing(flow) => [
@@ -108,5 +109,5 @@ fn Results.write_crossings<E>(self, add: fn([u8]) fails E) {
     })
   }
 
-  add(writer.take_text())
+  "{crossings_header}\n{writer.take_text()}"
 }
