@@ -735,3 +735,16 @@ test "a crossings.csv that the user adds at any point of a run is kept" with sce
     if result.exit_code == 2 { expect saved("out").filter_map(file => file) == [ford] }
   })
 }
+
+test "a sinkhole that's marked on a gap isn't filled" with scenarios {
+  with_tool(() => {
+    (rim, blank) = ("9 9 9 9 9", "0 0 0 0 0")
+    sinkhole = grid_of([rim, "9 1 1 1 9", "9 1 x 1 9", "9 1 1 1 9", rim])
+    (beside, sink_count) = each(("0", 0), ("1", 1))
+    write_file("s.asc", grid_of([blank, blank, "0 {beside} 1 0 0", blank, blank]))
+    expect run_on(sinkhole, "--sinks s.asc --max-gap 1") == printed(24, 8, unaltered)
+    expect read_file("out/outlets.csv")?.count(",sink,") == sink_count
+    expect run_command("t.asc --out plain --sinks s.asc").exit_code == 0
+    expect saved("out") == saved("plain")
+  })
+}
