@@ -12,6 +12,7 @@ part gaps_rules, gaps_proof
 pub fn mark_small(take survey: Terrain, max_gap: Size, max_depth: Depth) -> Terrain {
   require survey.small_gaps.is_empty(), survey.island_shores.is_empty()
   claim none_is_shut_in(result)
+  claim no_sink_is_lost(result)
   claim is_same_ground(old survey, result)
   claim are_marked(result, max_gap, result.small_gaps)
   claim are_on_islands(result, result.island_shores)

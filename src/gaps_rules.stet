@@ -54,6 +54,17 @@ pub spec fn are_marked(survey: Terrain, max_gap: Int, marks: Map<Size, Size>) ->
   }
 }
 
+// Water may leave beside a sink that's marked on missing data, as it may at any other sink.
+pub spec fn no_sink_is_lost(survey: Terrain) -> Bool {
+  every sink, is_marked in survey.is_sink {
+    every cell, height in survey.heights {
+      if is_marked and height is not none and survey.shape.are_neighbors(cell, sink) {
+        survey.is_way_out(sink) or survey.is_way_out(cell)
+      }
+    }
+  }
+}
+
 // The land has no sink, isn't on the border, and touches no gap but small ones.
 spec fn is_island(survey: Terrain, land: [Size]) -> Bool {
   is_group(survey.shape, survey.heights, true, land) and every cell in land {

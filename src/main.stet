@@ -116,13 +116,15 @@ fn read_survey(options: Options) -> (Layout, Terrain, List<Culvert>?) {
 
   claim if succeeds { culverts.are_joined(result.2 else [], result.1.other_ends) }
 
-  // Its small gaps are those that the user's limit gives, and they shut no cell in.
+  // Its small gaps are those that the user's limit gives. They shut no cell in, and hide no sink.
   claim if succeeds {
     gaps.are_marked(result.1, options.max_gap.cells, result.1.small_gaps)
   }
 
   claim if succeeds { gaps.are_on_islands(result.1, result.1.island_shores) }
-  claim if succeeds { rules.none_is_shut_in(result.1) }
+  claim if succeeds {
+    rules.none_is_shut_in(result.1) and gaps.no_sink_is_lost(result.1)
+  }
 
   ground = read_grid(options.terrain, height_of)
   listed = read_culverts(options.culverts, ground)
