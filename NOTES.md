@@ -45,7 +45,7 @@ neighbors, and the ground between them plays no part.
   may drain against its valley's slope, if that's cheaper.
 - Each channel is the cheapest given those of lower pits. Together they needn't be the least possible.
 - An option that's given twice is refused, so merge two masks of one kind first.
-- A mark in a mask is ignored where the terrain has no data.
+- A mark in `--protected` is ignored where the terrain has no data.
 - A mask has to line up with the terrain to a hundredth of a cell, and cells have to be square.
 - A height beyond 1,000 km either way is refused, since the old module keeps millimeters in 32 bits.
 - A cell has no data if its value and the header's marker are the same 32-bit float. One that's
@@ -61,7 +61,8 @@ neighbors, and the ground between them plays no part.
 
 ### Gaps
 - A gap is a group of cells without data, joined by their sides or corners. It's small if it has at
-  most `--max-gap` cells, and none is in the grid's first or last row or column.
+  most `--max-gap` cells, and none is in the grid's first or last row or column, or marked as a sink.
+- An outlet beside a gap that's marked as a sink has the kind `edge`, unless its own cell is marked.
 - A cell is on the edge if it's on the grid's border, or touches a gap that isn't small, even in the
   middle of the grid. So a stream may end at such a gap.
 - Water goes round a small gap, and a hollow beside one is carved or filled like any other. That goes

@@ -34,9 +34,11 @@ is a grid of the same cells, where any value but 0 or no data marks a cell.
 | `--max-gap CELLS` | The largest gap in the data that water goes round, 0 by default |
 
 A gap is a group of cells without data, joined by their sides or corners. A stream may end at one,
-as at the grid's border. But water goes round a small gap, which has at most `--max-gap` cells and
-none in the first or last row or column. No height is made up for it. If a small gap surrounds an
-island whose water couldn't otherwise leave, the island's shore still counts as the edge.
+as at the grid's border. But water goes round a small gap, which has at most `--max-gap` cells, none
+in the first or last row or column, and none that `--sinks` marks. No height is made up for it.
+
+If a small gap surrounds an island whose water couldn't otherwise leave, the island's shore still
+counts as the edge.
 
 The file of culverts is UTF-8, and has the columns `name`, `x1`, `y1`, `x2` and `y2`, in any order
 and among any others. Each row gives a culvert's two ends in map coordinates, either end first. The
@@ -83,7 +85,8 @@ counted as small, it took nearly twice as long and 5.6 GB.
 ## What's proved, and what's tested
 **Proved,** of the heights in memory, after rounding. src/rules.stet defines the terms. A culvert's
 two ends count as neighbors throughout.
-- A gap counts as small exactly when it has at most `--max-gap` cells, and none on the grid's border.
+- A gap counts as small exactly when it has at most `--max-gap` cells, and none that's on the grid's
+  border or marked as a sink. Water may leave at any cell beside a sink that's marked on missing data.
 - A cell is on the edge if it's on the border, or touches a gap that isn't small. Any other cell on
   the edge is on an island: ground that has no sink, and that small gaps alone cut off.
 - Every cell of the corrected terrain has a way to the edge or a declared sink that never goes

@@ -38,11 +38,12 @@ fn find_small(survey: Terrain, max_gap: Size) -> Map<Size, Size> {
   for done, gap in gaps {
     invariant every at, group in gaps {
       every cell in group {
-        small_gaps.has(cell) == (at < done and is_small(survey.shape, max_gap, group))
+        small_gaps.has(cell) == (at < done and is_small(survey, max_gap, group))
       }
     }
 
-    if gap.size <= max_gap and not gap.any(cell => survey.shape.is_border(cell)) {
+    if gap.size <= max_gap
+        and not gap.any(cell => survey.shape.is_border(cell) or survey.is_sink[cell]) {
       spec before = small_gaps
       for at, cell in gap {
         invariant every other: Size {

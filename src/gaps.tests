@@ -21,6 +21,11 @@ test small_cells {
   "1 1 1 / 1 . . / 1 1 1", 9                 => []
   "1 1 1 / 1 . 1 / 1 . 1", 9                 => []
   "1 1 1 / 1 . 1 / 1 1 .", 9                 => []
+
+  // Nor is one with a sink in any of its cells. No other mark counts.
+  "1 1 1 1 / 1 . .s 1 / 1 1 1 1", 9          => []
+  "1 1 1 1 1 / 1 .s 1 . 1 / 1 1 1 1 1", 9    => [8]
+  "1 1 1 / 1s .p 1 / 1 1 1", 9               => [4]
 }
 
 test "the small gaps match the model" (seed: u64, max_gap: u8) {

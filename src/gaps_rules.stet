@@ -38,8 +38,10 @@ spec fn is_group(shape: Shape, heights: [Height?], has_data: Bool, cells: [Size]
 
 spec data Group { cells: List<Size> }
 
-spec fn is_small(shape: Shape, max_gap: Int, gap: [Size]) -> Bool {
-  gap.size <= max_gap and every cell in gap { not shape.is_on_border(cell) }
+spec fn is_small(survey: Terrain, max_gap: Int, gap: [Size]) -> Bool {
+  gap.size <= max_gap and every cell in gap {
+    cell < survey.is_sink.size and not survey.is_sink[cell] and not survey.shape.is_on_border(cell)
+  }
 }
 
 // A cell without data is marked just if its gap is small. Every gap has at least one cell.
@@ -49,7 +51,7 @@ pub spec fn are_marked(survey: Terrain, max_gap: Int, marks: Map<Size, Size>) ->
     height is not none or any gap: Group {
       is_group(survey.shape, survey.heights, false, gap.cells)
         and gap.cells.has(cell)
-        and marks.has(cell) == is_small(survey.shape, max_gap, gap.cells)
+        and marks.has(cell) == is_small(survey, max_gap, gap.cells)
     }
   }
 }

@@ -33,11 +33,7 @@ fn grid_of(terrain: Terrain) -> Grid {
     is_sink: terrain.is_sink.map(is_sink => if is_sink { u8(1) } else { 0 }),
   }
 
-  for cell, _ in terrain.small_gaps {
-    grid.heights[cell] = wall
-    grid.is_sink[cell] = 0
-  }
-
+  for cell, _ in terrain.small_gaps { grid.heights[cell] = wall }
   grid
 }
 

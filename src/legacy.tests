@@ -13,9 +13,8 @@ test "a hollow that has a sink, or is beside a gap, isn't filled" {
   expect filled_heights(terrain) == terrain.heights
 }
 
-test "a hollow beside a small gap is filled, even if a sink is marked in the gap" {
-  gap = each("o", "os")
-  expect filled_heights(drawn(["9 9 9 9 9", "9 1 {gap} 2 3", "9 9 5 9 9", "9 9 9 9 9"]))
+test "a hollow beside a small gap is filled" {
+  expect filled_heights(drawn(["9 9 9 9 9", "9 1 o 2 3", "9 9 5 9 9", "9 9 9 9 9"]))
     == drawn(["9 9 9 9 9", "9 5 . 3 3", "9 9 5 9 9", "9 9 9 9 9"]).heights
 }
 

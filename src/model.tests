@@ -48,7 +48,9 @@ pub fn small_gaps(terrain: Terrain, max_gap: Int) -> List<Int> {
   List.filled_by(terrain.heights.size, cell => cell).filter(cell => {
     if terrain.heights[cell] is not none { return false }
     gap = group(terrain, cell)
-    gap.size <= max_gap and gap.all(missing => touching(terrain, missing).size == 8)
+    gap.size <= max_gap
+      and gap.all(missing => touching(terrain, missing).size == 8)
+      and gap.count(missing => terrain.is_sink[missing]) == 0
   })
 }
 

@@ -4,7 +4,7 @@ import ./gaps
 import ./terrain { Depth, Height, Shape, Terrain }
 
 // Reads a picture that has a word for each cell: its height in millimeters, or `.` for no data.
-// A `p` after a height protects the cell, and an `s` makes it a sink. Two cells that end in the
+// A `p` after either protects the cell, and an `s` makes it a sink. Two cells that end in the
 // same capital letter are the ends of a culvert. An `o` has no data, and is in a small gap.
 pub fn drawn(rows: [Str]) -> Terrain {
   cells = rows.flat_map(row => row.words().list())
@@ -30,7 +30,7 @@ pub fn drawn(rows: [Str]) -> Terrain {
 const marks = ascii_set_where(c => c is 'p' | 's' | 'A'..='Z')
 
 fn drawn_height(cell: Str) -> Height? {
-  if cell == "." or cell.has('o') { return none }
+  if cell.has('.') or cell.has('o') { return none }
   Height(cell.trim_chars(marks).to_int() else panic("not a height: {cell}"))
 }
 

@@ -110,6 +110,7 @@ def find_exits(survey, protected, sinks, other_ends, max_gap):
     gaps = list(groups(cell for cell, height in enumerate(survey) if height is None))
     small = {cell: gap for gap in gaps
              if len(gap) <= max_gap and all(len(touching(cell)) == 8 for cell in gap)
+             and not any(sinks[cell] for cell in gap)
              for cell in gap}
     solid = [0 if cell in small else height for cell, height in enumerate(survey)]
     land = [cell for cell, height in enumerate(survey) if height is not None]
@@ -247,7 +248,7 @@ def run_and_check(title, survey, protected, sinks, culverts, max_gap):
 def try_landscape(landscape, max_gap=0):
     survey = [landscape(row, column) for row in range(SIDE) for column in range(SIDE)]
     protected = [int(rng.random() < 0.05) for _ in survey]
-    sinks = [int(rng.random() < 0.00001) for _ in survey]
+    sinks = [int(rng.random() < (0.005 if height is None else 0.00001)) for height in survey]
     write_grid("terrain.asc", [None if height is None else height / 1000 for height in survey])
     write_grid("protected.asc", protected)
     write_grid("sinks.asc", sinks)
