@@ -748,3 +748,12 @@ test "a sinkhole that's marked on a gap isn't filled" with scenarios {
     expect saved("out") == saved("plain")
   })
 }
+
+test "a mask whose missing cells have more digits than its marker is refused" with scenarios {
+  with_tool(() => {
+    row = "-3.4028234663852886e+38 ".repeat(5)
+    write_file("p.asc", grid_of([row, row, row, row, row]).replace("-9999", "-3.40282e+38"))
+    expect run_on(bowl, "{each("--protected", "--sinks")} p.asc")
+      == refused("p.asc: the value in row 1, column 1 is out of range")
+  })
+}
