@@ -757,3 +757,41 @@ test "a mask whose missing cells have more digits than its marker is refused" wi
       == refused("p.asc: the value in row 1, column 1 is out of range")
   })
 }
+
+type Mantissa = Int where 100_000 <= it <= 999_999
+type NearLimit = Int where 35 <= it <= 40
+
+test "a mask's value is no data if it's the marker, and else marks its cell only below 1e38" (
+  mantissa: Mantissa,
+  magnitude: NearLimit,
+  is_negative: Bool,
+) with scenarios {
+  value = "{if is_negative { -mantissa } else { mantissa }}e{magnitude - 5}"
+  with_tool(() => expect_mask_value(value, is_allowed: magnitude < 38))
+}
+
+test "that limit is exact, and holds however large the value is" with scenarios {
+  with_tool(() => {
+    sign = each("", "-")
+    expect_mask_value("{sign}9.99999999999999e37", is_allowed: true)
+    for value in ["1e38", "1{"0".repeat(38)}", "1.7976931348623157e308", "inf"] {
+      expect_mask_value("{sign}{value}", is_allowed: false)
+    }
+  })
+}
+
+// Tries a mask of sinks that has this value in the road's hollow, and then has it as its marker
+// too.
+fn expect_mask_value(value: Str, is_allowed: Bool) {
+  sinks = mask("0 0 {value} 0 0 0")
+  write_file("s.asc", sinks)
+  result = run_on(road, "--sinks s.asc")
+  if is_allowed {
+    expect result.stdout.contains("outlets: 2\n")
+  } else {
+    expect result == refused("s.asc: the value in row 2, column 3 is out of range")
+  }
+
+  write_file("s.asc", sinks.replace("value -9999", "value {value}"))
+  expect run_on(road, "--sinks s.asc").stdout.contains("outlets: 1\n")
+}
