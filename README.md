@@ -22,7 +22,8 @@ It prints how much each method alters the terrain:
       fallback filling          0            0.000        0.000
 
 The terrain is an ESRI ASCII grid with heights in meters, which are rounded to millimeters. A mask
-is a grid of the same cells, where any value but 0 or no data marks a cell.
+is a grid of the same cells, where any value but 0 or no data marks a cell. A mask is refused if one
+of its values is 1e38 or more from zero, and isn't its marker for no data.
 
 | Option | Meaning |
 |-|-|

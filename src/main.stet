@@ -73,10 +73,14 @@ fn read_grid<T: Plain>(file: cli.File, convert: fn(F64) -> T?) -> Grid<T> {
   }
 }
 
+// A mask's value that's this far from zero is likely missing data, whose marker the header rounded.
+const mask_limit = 1e38
+
 // Returns whether each of the terrain's cells is marked. With no file, none is.
 fn read_mask(file: cli.File?, layout: Layout) -> List<Bool> {
   named = file else return List.filled(layout.shape.size(), false)
-  mask = read_grid(named, number => if number.is_nan() { none } else { some(number != 0.0) })
+  mask =
+    read_grid(named, number => if number.abs() < mask_limit { some(number != 0.0) } else { none })
   if not layout.lines_up_with(mask.layout) {
     fail Failure.bad_input("{named.text()}: its cells don't line up with the terrain's")
   }

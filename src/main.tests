@@ -774,9 +774,13 @@ test "that limit is exact, and holds however large the value is" with scenarios 
   with_tool(() => {
     sign = each("", "-")
     expect_mask_value("{sign}9.99999999999999e37", is_allowed: true)
-    for value in ["1e38", "1{"0".repeat(38)}", "1.7976931348623157e308", "inf"] {
+    for value in ["1e38", "1{"0".repeat(38)}", "1.7976931348623157e308"] {
       expect_mask_value("{sign}{value}", is_allowed: false)
     }
+
+    write_file("s.asc", mask("0 0 {sign}inf 0 0 0"))
+    expect run_on(road, "--sinks s.asc")
+      == refused("s.asc: the value in row 2, column 3 isn't a number")
   })
 }
 
