@@ -799,3 +799,34 @@ fn expect_mask_value(value: Str, is_allowed: Bool) {
   write_file("s.asc", sinks.replace("value -9999", "value {value}"))
   expect run_on(road, "--sinks s.asc").stdout.contains("outlets: 1\n")
 }
+
+test "an island that has a culvert keeps its shore, so nothing is cut for it" with scenarios {
+  with_tool(() => {
+    (bank, moat) = ("20 ".repeat(9), "20 x x x 20 20 20 20 20")
+    grid = grid_of([bank, moat, "20 x 3 x 4.9 4.9 5 5 5", moat, bank])
+    report = """
+      cells with data: 37
+      outlets: 23
+      culverts: 1 flowing, 0 idle, 0 outside
+
+      height altered by       cells        total (m)  largest (m)
+      old filling                 2            0.200        0.100
+      new method                  0            0.000        0.000
+        carving                   0            0.000        0.000
+        fallback filling          0            0.000        0.000
+
+      """
+    expect run_with_culverts(grid, "{culverts_header}pipe,2.5,2.5,4.5,2.5\n", "--max-gap 8")
+      == CommandResult { stdout: report }
+    expect read_file("out/crossings.csv")?.contains("pipe,flowing,2,") == true
+  })
+}
+
+test "an island's sink doesn't have to take all its water" with scenarios {
+  with_tool(() => {
+    (bank, moat, blank) = ("2 ".repeat(7), "2 x x x x x 2", "0 ".repeat(7))
+    grid = grid_of([bank, moat, "2 x 1 2 15 x 2", moat, bank])
+    write_file("s.asc", grid_of([blank, blank, "0 0 0 0 1 0 0", blank, blank]))
+    expect run_on(grid, "--sinks s.asc --max-gap 12") == printed(23, 22, unaltered)
+  })
+}
