@@ -95,3 +95,18 @@ test "the islands' shores match the model" (seed: u64, max_depth: SmallDepth) {
   expect survey.island_shores.map(cell => Int(cell)).sorted()
     == model.island_shores(Terrain { ..survey, island_shores: Set() }, max_depth)
 }
+
+test "the edge doesn't depend on the heights, the limits or the culverts" (
+  seed: u64,
+  max_depth: SmallDepth,
+) {
+  survey = gappy(seed)
+  blank = Terrain {
+    ..survey,
+    heights: survey.heights.map(height => height.map(_ => Height(0))),
+    is_protected: survey.heights.map(_ => false),
+  }
+
+  (plain, full) = (rounded(blank, seed), rounded(piped(survey, seed), seed, max_depth))
+  for cell in 0..survey.heights.size { expect full.is_edge(cell) == plain.is_edge(cell) }
+}

@@ -4,6 +4,8 @@ import server/scenarios {
   CommandResult, check_concurrent, read_file, read_file_bytes, run_command, write_file,
 }
 import ./legacy { Hydro }
+import ./samples { drawn, gappy, piped }
+import ./terrain { Shape }
 
 const header = "ncols 6\nnrows 3\nxllcorner 0\nyllcorner 0\ncellsize 2\nNODATA_value -9999\n"
 
@@ -829,4 +831,54 @@ test "an island's sink doesn't have to take all its water" with scenarios {
     write_file("s.asc", grid_of([blank, blank, "0 0 0 0 1 0 0", blank, blank]))
     expect run_on(grid, "--sinks s.asc --max-gap 12") == printed(23, 22, unaltered)
   })
+}
+
+// Saves a sample as t.asc, p.asc, s.asc and c.csv.
+fn write_survey(survey: Terrain) {
+  write_grid(
+    "t.asc",
+    survey.shape,
+    survey.heights.map(height => height.map(mm => "{mm}e-3") else "x"),
+  )
+  write_grid("p.asc", survey.shape, survey.is_protected.map(is_marked => "{Int(is_marked)}"))
+  write_grid("s.asc", survey.shape, survey.is_sink.map(is_marked => "{Int(is_marked)}"))
+
+  Shape { rows, columns } = survey.shape
+  var listed = Text(culverts_header)
+  for end, other in survey.other_ends {
+    points = [end, other].map(cell => "{cell % columns},{rows - cell / columns}")
+    if end < other { listed.add("{end},{points.join(",")}\n") }
+  }
+
+  write_file("c.csv", listed)
+}
+
+fn write_grid(path: Str, shape: Shape, cells: [Text]) {
+  rows = cells.chunks(shape.columns).map(row => row.join(" "))
+  write_file(path, grid_of(rows.map(row => row[..])))
+}
+
+fn expect_second_run_agrees(survey: Terrain, limits: Str) {
+  write_survey(survey)
+  options = "--protected p.asc --sinks s.asc --culverts c.csv {limits}"
+  expect run_command("t.asc --out first {options}").exit_code == 0
+  expect run_command("first/corrected.asc --out second {options}").exit_code == 0
+  expect saved("second")[..6] == saved("first")[..6]  // Only the summary may differ.
+}
+
+test "a second run changes nothing, where the first cut the way to an island" with scenarios {
+  (bank, moat) = ("200 ".repeat(9), "200 . . . 200 200 200 200 200")
+  survey = drawn([bank, moat, "200 . 30A . 51A 49 50 50 50", moat, bank])
+  with_tool(() => expect_second_run_agrees(survey, "--max-gap 8 --max-depth 0.02"))
+}
+
+type SmallDepth = Depth where it <= 12
+
+test "a second run leaves any corrected terrain as it is, with the same flow" (
+  seed: u64,
+  max_gap: u8,
+  max_depth: SmallDepth,
+) with scenarios {
+  limits = "--max-gap {max_gap} --max-depth {Meters.units(max_depth)}"
+  with_tool(() => expect_second_run_agrees(piped(gappy(seed), seed), limits))
 }
