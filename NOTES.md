@@ -1,11 +1,7 @@
 # Notes
 
 ## Open questions about the spec
-1. Where should an island's water go, if a small gap surrounds it? By the ticket for `--max-gap` it
-   has no edge, so its water couldn't leave, which breaks rule 1. A culvert may lead off it, but if
-   the island had to be filled for that, it would break rule 5, since the old module fills nothing
-   there. I kept the rules: such an island's shore stays on the edge, as "Gaps" says below.
-2. Is the first line of a crossings.csv "exactly the header" if it ends in CR LF, or follows a
+1. Is the first line of a crossings.csv "exactly the header" if it ends in CR LF, or follows a
    byte-order mark? The program writes neither, so someone else saved that file, and I refuse the run.
 
 ## Rules that must always hold
@@ -28,6 +24,9 @@ neighbors, and the ground between them plays no part.
 10. Without `--max-gap`, or where no gap is small, every cell that touches a gap is on the edge, and
     every answer is the same as with `--max-gap 0`.
 11. A crossings.csv that doesn't begin with the program's own header is never removed or replaced.
+12. Which cells are on the edge never depends on the heights, the depth limit or the culverts.
+13. Run again with the same options, a corrected terrain is left as it is, and its water flows the
+    same way.
 
 ## Other rules
 - Water moves to any of a cell's eight neighbors, by the steepest way down, unless the cell is an
@@ -67,11 +66,10 @@ neighbors, and the ground between them plays no part.
   middle of the grid. So a stream may end at such a gap.
 - Water goes round a small gap, and a hollow beside one is carved or filled like any other. That goes
   for the summary's "old filling" too. Water may pass diagonally between two missing cells.
-- An island is ground that a small gap surrounds, with no sink and no cell on the edge. Its cells that
-  touch that gap stay on the edge. The gap's outer bank doesn't, and nor does the bank of a small gap
-  within the island.
-- But if culverts can drain a whole island with no filling, and without the help of any island's
-  shore, they do, and none of it is on the edge. The "old filling" then leaves it as it is.
+- An island is any ground that a small gap surrounds. Its cells that touch that gap are always on the
+  edge, whatever heights, culverts, sinks or inner gaps it has, and also for the "old filling". The
+  gap's outer bank isn't, and nor is the bank of a small gap within the island.
+- Ground that touches the outer bank, even by a corner, is no island, since water can pass there.
 - `--max-gap` is written in digits, and may be of any size. So 1.0 and 1e3 are refused.
 
 ### Culverts

@@ -38,8 +38,8 @@ A gap is a group of cells without data, joined by their sides or corners. A stre
 as at the grid's border. But water goes round a small gap, which has at most `--max-gap` cells, none
 in the first or last row or column, and none that `--sinks` marks. No height is made up for it.
 
-If a small gap surrounds an island whose water couldn't otherwise leave, the island's shore still
-counts as the edge.
+An island is any ground that a small gap surrounds. Its shore, the cells that touch that gap, is
+always on the edge. So a stream that a culvert leads onto an island may end there.
 
 The file of culverts is UTF-8, and has the columns `name`, `x1`, `y1`, `x2` and `y2`, in any order
 and among any others. Each row gives a culvert's two ends in map coordinates, either end first. The
@@ -89,7 +89,7 @@ two ends count as neighbors throughout.
 - A gap counts as small exactly when it has at most `--max-gap` cells, and none that's on the grid's
   border or marked as a sink. Water may leave at any cell beside a sink that's marked on missing data.
 - A cell is on the edge if it's on the border, or touches a gap that isn't small. Any other cell on
-  the edge is on an island: ground that has no sink, and that small gaps alone cut off.
+  the edge is on an island.
 - Every cell of the corrected terrain has a way to the edge or a declared sink that never goes
   uphill. That the C code then traces such a way is checked on every run, as below.
 - No protected cell is lowered, and no cell is lowered by more than the limit.
@@ -111,10 +111,7 @@ two ends count as neighbors throughout.
   its cells are those whose water passes that end, and its catchment is that end's. Choosing the
   end that sends is only tested.
 
-Those rules take the edge as the run chose it. On an island that choice is only tested: whether its
-shore is on the edge, and which cells that is. So a stream that a culvert leads onto an island may
-end there. The choice can also depend on the heights, so if an island has a culvert, a second run on
-corrected.asc may carve it again (see REVIEWS.md).
+Which of an island's cells are its shore is only tested.
 
 The depth limit, the masks and the culverts in those rules are proved to be the ones that were read
 for their options, and no two of those culverts share a cell.

@@ -90,7 +90,7 @@ fn surveys(seed: u64, max_depth: SmallDepth) -> List<(Terrain, Depth)> {
     (piped(rough(seed), seed), max_depth),
     (piped(jagged(seed), seed), max_depth * 150),
     (rounded(gappy(seed), seed), max_depth),
-    (rounded(piped(gappy(seed), seed), seed, max_depth), max_depth),
+    (rounded(piped(gappy(seed), seed), seed), max_depth),
   ]
 }
 
@@ -103,7 +103,7 @@ test "every drop drains the corrected terrain, within the limits" (
     piped(rough(seed), seed),
     piped(terraces(seed), seed),
     rounded(gappy(seed), seed),
-    rounded(piped(gappy(seed), seed), seed, max_depth),
+    rounded(piped(gappy(seed), seed), seed),
   )
   corrected = correct(survey, max_depth)
   codes = legacy.flow_codes(corrected, inlets.find(corrected))

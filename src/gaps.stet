@@ -1,15 +1,14 @@
 // Decides which gaps in the data are too small to count as an edge.
 //
-// A small gap may surround an island, whose water would then have nowhere to go. So that island's
-// shore stays on the edge, unless culverts drain it.
-import ./fallback
+// A small gap may surround an island, whose water might then have nowhere to go. So every island's
+// shore stays on the edge.
 import ./rules { can_drain, none_is_shut_in, top_level }
-import ./terrain { Depth, Direction, Height, Shape, Terrain }
+import ./terrain { Direction, Height, Shape, Terrain }
 
 part gaps_rules, gaps_proof
 
 // Returns the survey with its small gaps marked, so that water goes round them.
-pub fn mark_small(take survey: Terrain, max_gap: Size, max_depth: Depth) -> Terrain {
+pub fn mark_small(take survey: Terrain, max_gap: Size) -> Terrain {
   require survey.small_gaps.is_empty(), survey.island_shores.is_empty()
   claim none_is_shut_in(result)
   claim no_sink_is_lost(result)
@@ -24,7 +23,7 @@ pub fn mark_small(take survey: Terrain, max_gap: Size, max_depth: Depth) -> Terr
 
   small_gaps = find_small(survey, max_gap)
   marked = Terrain { ..survey, small_gaps }
-  island_shores = find_shores(marked, max_depth)
+  island_shores = find_shores(marked)
   Terrain { ..marked, island_shores }
 }
 
@@ -59,43 +58,36 @@ fn find_small(survey: Terrain, max_gap: Size) -> Map<Size, Size> {
 }
 
 // Returns a Terrain's `island_shores`.
-fn find_shores(survey: Terrain, max_depth: Depth) -> Set<Size> {
+fn find_shores(survey: Terrain) -> Set<Size> {
   proved require survey.island_shores.is_empty()
   claim none_is_shut_in(Terrain { ..survey, island_shores: result })
   claim are_on_islands(survey, result)
 
   var shores = Set<Size>()
-  stranded = find_stranded(survey, max_depth)
-  for island in stranded { shores.extend(shore_of(survey, island)) }
+  lands = find_groups(survey, has_data: true)
+  for done, land in lands {
+    invariant every at in 0..done {
+      if is_island(survey, lands[at]) { shores.has(lands[at][0]) }
+    }
 
-  proof shores_are_ways_out(survey, Terrain { ..survey, island_shores: shores }, stranded)
+    if is_in_small_gap(survey, land) { shores.extend(shore_of(survey, land)) }
+  }
+
+  proof lands_have_ways_out(Terrain { ..survey, island_shores: shores }, lands)
   shores
 }
 
-// Returns the islands that culverts can't drain, or only with filling. The old module ignores
-// culverts, so it fills nothing on an island that has no shore, and no cell may be filled higher.
-fn find_stranded(survey: Terrain, max_depth: Depth) -> List<List<Size>> {
-  claim every island in result { is_island(survey, island) }
-  claim leaves_out_only_drained(survey, result)
+// Land that doesn't reach the border has one gap all round it, which is just west of its first
+// cell.
+fn is_in_small_gap(survey: Terrain, land: [Size]) -> Bool {
+  proved require is_group(survey.shape, survey.heights, true, land)
+  claim result == is_island(survey, land)
 
-  var islands = find_groups(survey, has_data: true)
-  spec lands = islands
-  islands.retain(land => not land.any(cell => survey.is_exit(cell)))
-  proof other_lands_have_ways_out(survey, lands, islands)
-  prove every island in islands { is_island(survey, island) }
-
-  if islands.any(island => island.any(cell => survey.other_ends.has(cell))) {
-    filled = fallback.fill_too_deep(survey, max_depth)
-    spec all_islands = islands
-    islands.retain(island => island.any(cell => filled[cell] != survey.heights[cell]))
-    proof unfilled_islands_have_ways_out(survey, max_depth, filled, all_islands, islands)
-  }
-
-  islands
+  not land.any(cell => survey.shape.is_border(cell)) and survey.small_gaps.has(Size(land[0] - 1))
 }
 
-// Returns the cells that touch the gap around an island, which is just west of its first cell.
-// Any other gap is within the island, and water goes round that as usual.
+// Returns the cells that touch the gap around an island. Any other gap is within the island, and is
+// an edge only if it isn't small.
 fn shore_of(survey: Terrain, island: [Size]) -> List<Size> {
   proved require is_island(survey, island)
   claim result.has(island[0]) and every cell in result { island.has(cell) }

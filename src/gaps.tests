@@ -3,7 +3,7 @@ import ./samples { drawn, gappy, piped, rough, rounded }
 
 // Returns the cells of the small gaps in a picture, whose rows are parted by slashes.
 fn small_cells(picture: Str, max_gap: Size) -> List<Size> {
-  mark_small(drawn(picture.split('/').list()), max_gap, 0).small_gaps.keys().sorted()
+  mark_small(drawn(picture.split('/').list()), max_gap).small_gaps.keys().sorted()
 }
 
 test small_cells {
@@ -31,17 +31,16 @@ test small_cells {
 test "the small gaps match the model" (seed: u64, max_gap: u8) {
   survey = each(rough(seed), gappy(seed))
   for limit in [1, 2, 8, max_gap] {
-    expect mark_small(survey, limit, 0).small_gaps.keys().map(cell => Int(cell)).sorted()
+    expect mark_small(survey, limit).small_gaps.keys().map(cell => Int(cell)).sorted()
       == model.small_gaps(survey, limit)
   }
 }
 
-// Returns the shore of a ridge that a small gap surrounds, as columns that count from 0. Cuts may
-// be 2 deep.
+// Returns the shore of a ridge that a small gap surrounds, as columns that count from 0.
 fn shore_columns(ridge: Str) -> List<Int> {
   width = ridge.words().count()
   (bank, moat) = ("9 ".repeat(width), "9 {". ".repeat(width - 2)}9")
-  survey = mark_small(drawn([bank, moat, ridge, moat, bank]), 99, 2)
+  survey = mark_small(drawn([bank, moat, ridge, moat, bank]), 99)
   survey.island_shores.map(cell => cell - 2 * width).sorted()
 }
 
@@ -49,22 +48,41 @@ test shore_columns {
   "9 . 5 4 . 9"         => [2, 3]
   "9 . 5 . 4 . 9"       => [2, 4]
 
-  // Ground that has a sink, or is joined to the bank, needs no shore.
-  "9 . 5 4s . 9"        => []
-  "9 . 5 . 4s . 9"      => [2]
+  // Ground that's joined to the bank is no island.
   "9 . 5 4 9 9"         => []
 
-  // Nor does an island that culverts drain, even by a cut or by way of another island.
-  "9 . 5 4A . 3A"       => []
-  "9 . 4 6A . 6A"       => []
-  "9 . 5A . 4A 4B . 3B" => []
-  "9 . 5A . 4sA . 9"    => []
-
-  // It does if that would take filling, or if the culverts lead nowhere.
+  // Sinks make no difference, and nor do culverts, wherever they lead.
+  "9 . 5 4s . 9"        => [2, 3]
+  "9 . 5 . 4s . 9"      => [2, 4]
+  "9 . 5 4A . 3A"       => [2, 3]
+  "9 . 4 6A . 6A"       => [2, 3]
+  "9 . 5A . 4A 4B . 3B" => [2, 4, 5]
+  "9 . 5A . 4sA . 9"    => [2, 4]
   "9 . 5 4A . 7A"       => [2, 3]
   "9 . 5 4A . 5pA"      => [2, 3]
   "9 . 5A 4A . 3"       => [2, 3]
   "9 . 5A . 4A . 3"     => [2, 4]
+}
+
+test "ground that's joined to the bank by a corner is no island" {
+  survey = drawn(["9 9 9 9 9", "9 . . . 9", "9 . 1 . 9", "9 . . 9 9", "9 9 9 9 9"])
+  expect not mark_small(survey, 99).is_edge(12)
+}
+
+test "an island keeps its shore even if a gap within it isn't small" {
+  survey = drawn([
+    "9 9 9 9 9  9 9 9 9",
+    "9 . . . .  . . . 9",
+    "9 . 1 1 1  1 1 . 9",
+    "9 . 1 2 2  2 1 . 9",
+    "9 . 1 2 .s 2 1 . 9",
+    "9 . 1 2 2  2 1 . 9",
+    "9 . 1 1 1  1 1 . 9",
+    "9 . . . .  . . . 9",
+    "9 9 9 9 9  9 9 9 9",
+  ])
+  shores = mark_small(survey, 24).island_shores
+  for cell, height in survey.heights { expect shores.has(cell) == (height == 1) }
 }
 
 test "on an island, water still goes round a small gap, which may hold an island too" {
@@ -83,23 +101,16 @@ test "on an island, water still goes round a small gap, which may hold an island
       "9 9 9 9 9 9 9 9 9 9 9",
     ]),
     32,
-    0,
   )
   for cell, height in survey.heights { expect survey.island_shores.has(cell) == (height == 1) }
 }
 
-type SmallDepth = Depth where it <= 12
-
-test "the islands' shores match the model" (seed: u64, max_depth: SmallDepth) {
-  survey = rounded(each(gappy(seed), piped(gappy(seed), seed)), seed, max_depth)
-  expect survey.island_shores.map(cell => Int(cell)).sorted()
-    == model.island_shores(Terrain { ..survey, island_shores: Set() }, max_depth)
+test "the islands' shores match the model" (seed: u64) {
+  survey = rounded(each(gappy(seed), piped(gappy(seed), seed)), seed)
+  expect survey.island_shores.map(cell => Int(cell)).sorted() == model.island_shores(survey)
 }
 
-test "the edge doesn't depend on the heights, the limits or the culverts" (
-  seed: u64,
-  max_depth: SmallDepth,
-) {
+test "the edge doesn't depend on the heights, the protected cells or the culverts" (seed: u64) {
   survey = gappy(seed)
   blank = Terrain {
     ..survey,
@@ -107,6 +118,6 @@ test "the edge doesn't depend on the heights, the limits or the culverts" (
     is_protected: survey.heights.map(_ => false),
   }
 
-  (plain, full) = (rounded(blank, seed), rounded(piped(survey, seed), seed, max_depth))
+  (plain, full) = (rounded(blank, seed), rounded(piped(survey, seed), seed))
   for cell in 0..survey.heights.size { expect full.is_edge(cell) == plain.is_edge(cell) }
 }

@@ -125,128 +125,44 @@ proof fn drains_as_first(survey: Terrain, land: [Size], at: Int) {
   }
 }
 
-// Each cell that has data has a way out, or is on one of these islands.
-spec fn leaves_out_only_drained(survey: Terrain, islands: [List<Size>]) -> Bool {
-  every cell, height in survey.heights {
-    height is none or can_drain(survey, 0, cell, top_level) or is_in_any(islands, cell)
+proof fn moat_is_to_the_west(survey: Terrain, land: [Size]) {
+  require is_group(survey.shape, survey.heights, true, land)
+  require every cell in land { not survey.shape.is_on_border(cell) }
+  claim land.size > 0 and land[0] < survey.heights.size
+  claim survey.shape.neighbor(land[0], :west) == land[0] - 1
+  claim survey.heights[land[0] - 1] is none
+}
+
+// A piece of land reaches the border, or else its first cell is on the edge.
+proof fn land_has_way_out(survey: Terrain, land: [Size]) {
+  require is_group(survey.shape, survey.heights, true, land)
+  require if is_island(survey, land) { survey.island_shores.has(land[0]) }
+  claim every cell in land { can_drain(survey, 0, cell, top_level) }
+
+  if every cell in land { not survey.shape.is_on_border(cell) } {
+    moat_is_to_the_west(survey, land)
+    prove survey.is_way_out(land[0])
+  }
+
+  land_drains_as_one(survey, land)
+  prove every cell in land {
+    if survey.is_way_out(cell) { can_drain(survey, 0, cell, top_level) }
+  } by {
+    rules.can_drain_at_way_out(survey, 0, cell, top_level)
   }
 }
 
-proof fn other_lands_have_ways_out(survey: Terrain, lands: [List<Size>], islands: [List<Size>]) {
+proof fn lands_have_ways_out(survey: Terrain, lands: [List<Size>]) {
   require are_the_groups(survey, true, lands)
   require every land in lands {
-    islands.has(land) or any cell in land { survey.is_way_out(cell) }
+    if is_island(survey, land) { survey.island_shores.has(land[0]) }
   }
 
-  claim leaves_out_only_drained(survey, islands)
+  claim none_is_shut_in(survey)
 
   prove every land in lands {
-    islands.has(land) or every cell in land { can_drain(survey, 0, cell, top_level) }
+    every cell in land { can_drain(survey, 0, cell, top_level) }
   } by {
-    land_drains_as_one(survey, land)
-    prove every cell in land {
-      if survey.is_way_out(cell) { can_drain(survey, 0, cell, top_level) }
-    } by {
-      rules.can_drain_at_way_out(survey, 0, cell, top_level)
-    }
-  }
-}
-
-proof fn unfilled_islands_have_ways_out(
-  survey: Terrain,
-  max_depth: Int,
-  filled: [Height?],
-  islands: [List<Size>],
-  stranded: [List<Size>],
-) {
-  require leaves_out_only_drained(survey, islands)
-  require filled.size == survey.heights.size, rules.all_can_drain(survey, max_depth, filled)
-  require every island in islands {
-    stranded.has(island)
-      or every cell in island { cell < filled.size and filled[cell] == survey.heights[cell] }
-  }
-
-  claim leaves_out_only_drained(survey, stranded)
-
-  prove every cell, height in filled {
-    height is none or can_drain(survey, 0, cell, top_level)
-  } by {
-    if height is some(level) { way_stays_open(survey, survey, max_depth, cell, level) }
-  }
-}
-
-// The second is the same ground, with every way out that the first has.
-spec fn is_as_open(before: Terrain, after: Terrain) -> Bool {
-  is_same_ground(before, after) and every cell in 0..before.heights.size {
-    if before.is_way_out(cell) { after.is_way_out(cell) }
-  }
-}
-
-proof fn way_stays_open(before: Terrain, after: Terrain, max_depth: Int, cell: Int, level: Int) {
-  require is_as_open(before, after)
-  claim if can_drain(before, max_depth, cell, level) { can_drain(after, 0, cell, top_level) }
-
-  prove every steps: rules.Steps {
-    if rules.can_drain_within(before, max_depth, cell, level, steps.count) {
-      rules.can_drain_within(after, 0, cell, top_level, steps.count)
-    }
-  } by {
-    way_stays_open_within(before, after, max_depth, cell, level, steps.count)
-  }
-}
-
-proof fn way_stays_open_within(
-  before: Terrain,
-  after: Terrain,
-  max_depth: Int,
-  cell: Int,
-  level: Int,
-  steps: Int,
-) {
-  require is_as_open(before, after)
-  decreases steps
-  claim if rules.can_drain_within(before, max_depth, cell, level, steps) {
-    rules.can_drain_within(after, 0, cell, top_level, steps)
-  }
-
-  if steps > 0 {
-    prove every next in 0..before.heights.size {
-      if rules.can_drain_within(before, max_depth, next, level, steps - 1) {
-        rules.can_drain_within(after, 0, next, top_level, steps - 1)
-      }
-    } by {
-      way_stays_open_within(before, after, max_depth, next, level, steps - 1)
-    }
-  }
-}
-
-proof fn moat_is_to_the_west(survey: Terrain, island: [Size]) {
-  require is_island(survey, island)
-  claim island.size > 0 and island[0] < survey.heights.size
-  claim survey.shape.neighbor(island[0], :west) == island[0] - 1
-  claim survey.heights[island[0] - 1] is none
-}
-
-proof fn shores_are_ways_out(before: Terrain, after: Terrain, islands: [List<Size>]) {
-  require is_same_ground(before, after), identical(before.small_gaps, after.small_gaps)
-  require before.island_shores.is_empty(), leaves_out_only_drained(before, islands)
-  require every island in islands {
-    is_island(before, island) and after.island_shores.has(island[0])
-  }
-
-  claim none_is_shut_in(after)
-
-  prove every cell in 0..before.heights.size {
-    if can_drain(before, 0, cell, top_level) { can_drain(after, 0, cell, top_level) }
-  } by {
-    way_stays_open(before, after, 0, cell, top_level)
-  }
-
-  prove every island in islands {
-    every cell in island { can_drain(after, 0, cell, top_level) }
-  } by {
-    moat_is_to_the_west(before, island)
-    rules.can_drain_at_way_out(after, 0, island[0], top_level)
-    land_drains_as_one(after, island)
+    land_has_way_out(survey, land)
   }
 }

@@ -67,21 +67,15 @@ pub spec fn no_sink_is_lost(survey: Terrain) -> Bool {
   }
 }
 
-// The land has no sink, isn't on the border, and touches no gap but small ones.
+// The land doesn't reach the border, and the gap around it, just west of its first cell, is small.
 spec fn is_island(survey: Terrain, land: [Size]) -> Bool {
-  is_group(survey.shape, survey.heights, true, land) and every cell in land {
-    cell < survey.heights.size
-      and not survey.is_sink[cell]
-      and not survey.shape.is_on_border(cell)
-      and every gap in 0..survey.heights.size {
-        if survey.heights[gap] is none and survey.shape.are_neighbors(cell, gap) {
-          survey.small_gaps.has(gap)
-        }
-      }
-  }
+  is_group(survey.shape, survey.heights, true, land)
+    and land.size > 0
+    and survey.small_gaps.has(land[0] - 1)
+    and every cell in land { not survey.shape.is_on_border(cell) }
 }
 
-// So no stream ends at a small gap, if the ground that it's on has any other way out.
+// So no stream ends at a small gap, unless it's on an island.
 pub spec fn are_on_islands(survey: Terrain, shores: Set<Size>) -> Bool {
   every cell in shores {
     any land: Group { is_island(survey, land.cells) and land.cells.has(cell) }

@@ -36,7 +36,7 @@ type SmallDepth = Int where 0 <= it <= 3
 
 test "the inlets match the model" (seed: u64, max_depth: SmallDepth) {
   surveys = [rough(seed), jagged(seed), terraces(seed)].map(bare => piped(bare, seed))
-  for survey in surveys + [rounded(piped(gappy(seed), seed), seed, max_depth)] {
+  for survey in surveys + [rounded(piped(gappy(seed), seed), seed)] {
     terrain = carving.correct(survey, max_depth)
     expect find(terrain).map(cell => Int(cell)).sorted() == model.inlets(terrain)
   }

@@ -141,7 +141,7 @@ fn read_survey(options: Options) -> (Layout, Terrain, List<Culvert>?) {
     other_ends: culverts.other_ends(listed else []),
   }
 
-  (layout, gaps.mark_small(survey, options.max_gap.cells, options.max_depth.units), listed)
+  (layout, gaps.mark_small(survey, options.max_gap.cells), listed)
 }
 
 fn result_path(folder: Path, output: Output) -> Path { "{folder}/{output.file_name}" }

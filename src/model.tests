@@ -61,29 +61,27 @@ pub fn is_way_out(terrain: Terrain, cell: Int) -> Bool {
     or terrain.island_shores.has(Size(cell))
 }
 
-// Returns the cells that have to stay on the edge, in a terrain where only the small gaps are
-// marked.
-pub fn island_shores(terrain: Terrain, max_depth: Int) -> List<Int> {
-  (surveyed, filled) = (millimeters(terrain), least_filling(terrain, max_depth))
-  var shores = List<Int>()
-  for cell, height in terrain.heights {
-    if height is none { continue }
-    land = group(terrain, cell)
-    if land[0] != land.min() or land.any(other => is_way_out(terrain, other)) { continue }
-    if land.all(other => filled[other] == surveyed[other]) { continue }  // Culverts drain it.
-
-    // The gap around an island is the one that reaches further south.
-    for near in land {
-      is_shore = touching(terrain, near).any(next => {
-        terrain.heights[next] is none
-          and group(terrain, next).any(missing => land.all(other => other < missing))
-      })
-
-      if is_shore { shores.push(near) }
-    }
+// Returns whether every way from the cell to the border, over ground or other gaps, meets this gap.
+fn surrounds(terrain: Terrain, gap: [Int], cell: Int) -> Bool {
+  var seen = Set.of(gap)
+  var pending: List<Int> = [cell]
+  while pending.pop() is some(next) {
+    if seen.has(next) { continue }
+    seen.add(next)
+    if touching(terrain, next).size < 8 { return false }
+    pending.extend(touching(terrain, next))
   }
 
-  shores.sorted()
+  true
+}
+
+// Returns the cells that touch a small gap that surrounds them.
+pub fn island_shores(terrain: Terrain) -> List<Int> {
+  List.filled_by(terrain.heights.size, cell => cell).filter(cell => {
+    terrain.heights[cell] is not none and touching(terrain, cell).any(next => {
+      terrain.small_gaps.has(Size(next)) and surrounds(terrain, group(terrain, next), cell)
+    })
+  })
 }
 
 pub fn millimeters(terrain: Terrain) -> List<Int?> {

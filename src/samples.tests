@@ -1,7 +1,7 @@
 // Terrains for the other tests.
 import random
 import ./gaps
-import ./terrain { Depth, Height, Shape, Terrain }
+import ./terrain { Height, Shape, Terrain }
 
 // Reads a picture that has a word for each cell: its height in millimeters, or `.` for no data.
 // A `p` after either protects the cell, and an `s` makes it a sink. Two cells that end in the
@@ -140,7 +140,7 @@ pub fn piped(terrain: Terrain, seed: u64) -> Terrain {
 }
 
 // Returns the terrain with its small gaps marked. In some, that's every gap that's off the border.
-pub fn rounded(terrain: Terrain, seed: u64, max_depth: Depth = 0) -> Terrain {
+pub fn rounded(terrain: Terrain, seed: u64) -> Terrain {
   var rng = random.new(seed)
-  gaps.mark_small(terrain, Size([1, 12, 200, 200][rng.below(4)]), max_depth)
+  gaps.mark_small(terrain, Size([1, 12, 200, 200][rng.below(4)]))
 }

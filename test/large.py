@@ -106,7 +106,7 @@ def groups(cells):
         yield group
 
 
-def find_exits(survey, protected, sinks, other_ends, max_gap):
+def find_exits(survey, sinks, max_gap):
     gaps = list(groups(cell for cell, height in enumerate(survey) if height is None))
     small = {cell: gap for gap in gaps
              if len(gap) <= max_gap and all(len(touching(cell)) == 8 for cell in gap)
@@ -119,12 +119,11 @@ def find_exits(survey, protected, sinks, other_ends, max_gap):
     if not small:
         return exits
 
-    # An island's shore stays on the edge, unless culverts drain the island with no filling.
-    spills = spill_levels(floors_of(survey, protected), exits, other_ends)
-    for island in [group for group in groups(land) if exits.isdisjoint(group)]:
-        if any(spills[cell] is None or spills[cell] > survey[cell] for cell in island):
-            moat = set(small[max(island) + SIDE])
-            exits |= {cell for cell in island if not moat.isdisjoint(touching(cell))}
+    # An island's shore stays on the edge.
+    for group in groups(land):
+        if max(group) + SIDE in small and all(len(touching(cell)) == 8 for cell in group):
+            moat = set(small[max(group) + SIDE])
+            exits |= {cell for cell in group if not moat.isdisjoint(touching(cell))}
     return exits
 
 
@@ -237,7 +236,7 @@ def run_and_check(title, survey, protected, sinks, culverts, max_gap):
         outlets = list(csv.DictReader(file))
     other_ends = {end: other for ends in culverts for end, other in (ends, reversed(ends))
                   if survey[end] is not None and survey[other] is not None}
-    exits = find_exits(survey, protected, sinks, other_ends, max_gap)
+    exits = find_exits(survey, sinks, max_gap)
     check_heights(survey, corrected, protected, exits, other_ends)
     check_flow(corrected, sinks, exits, other_ends, outlets, grids)
     assert os.path.exists("out/crossings.csv") == bool(culverts)
