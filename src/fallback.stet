@@ -21,15 +21,15 @@ pub spec fn only_raises(before: [Height?], after: [Height?]) -> Bool {
   }
 }
 
-// Raises each cell just enough that a channel within the limits can drain it. A cell that has no
-// way out at any level gets no height.
+// Raises each cell just enough that a channel within the limits can drain it.
 //
 // Imagine every cell cut down to its floor, and flood that ground from the exits. No channel can
 // lead out of a cell below the level at which the flood reaches it, and one can at that level. So
 // the search for a channel never has to fail, which would mean visiting a whole hollow for each
 // pit.
 pub fn fill_too_deep(survey: Terrain, max_depth: Depth) -> List<Height?> {
-  claim if rules.none_is_shut_in(survey) { only_raises(survey.heights, result) }
+  proved require rules.none_is_shut_in(survey)
+  claim only_raises(survey.heights, result)
   claim fills_least(survey, max_depth, result)
   claim all_can_drain(survey, max_depth, result)
   claim never panics
@@ -80,15 +80,6 @@ pub fn fill_too_deep(survey: Terrain, max_depth: Depth) -> List<Height?> {
     proof full_turn_spreads(flood, lowest)
   }
 
-  spec flooded = heights
-  for cell, has_way_out in is_reached {
-    invariant heights.size == flooded.size and every at in 0..heights.size {
-      heights[at] == if at < cell and not is_reached[at] { none } else { flooded[at] }
-    }
-
-    if not has_way_out { heights[cell] = none }
-  }
-
-  proof settled_flood_is_right(flood, flooded)
+  proof settled_flood_is_right(flood, heights)
   heights
 }

@@ -37,20 +37,13 @@ fn grid_of(terrain: Terrain) -> Grid {
   grid
 }
 
-// Returns the heights with every hollow filled to the level where it spills. Ground that could
-// only spill over a wall is left as it is.
+// Returns the heights with every hollow filled to the level where it spills.
 pub fn filled_heights(terrain: Terrain) -> List<Height?> {
   var grid = grid_of(terrain)
   for cell in terrain.island_shores { grid.is_sink[cell] = 1 }  // Filling treats the two alike.
 
   levels = Hydro.fill(grid)
-  List.filled_by(levels.size, cell => {
-    if levels[cell] == no_data or levels[cell] == wall {
-      terrain.heights[cell]
-    } else {
-      Height(levels[cell])
-    }
-  })
+  List.filled_by(levels.size, cell => terrain.heights[cell].map(_ => Height(levels[cell])))
 }
 
 // Returns a code for each cell: its Way's, 0 for an outlet, or 255 if it has no way to flow.

@@ -1,4 +1,5 @@
 // These tests call the real C code, in its sandbox.
+import ./gaps
 import ./inlets
 import ./model
 import ./samples { drawn, gappy, jagged, piped, plains, rough, rounded }
@@ -35,10 +36,10 @@ test "the old filling ignores culverts" {
   expect filled_heights(drawn(["9 9 9 9", "9 1A 5 0A", "9 9 9 9"]))[5] == 5
 }
 
-test "an island that only a culvert drains is left as it is" {
-  (bank, moat) = ("9 9 9 9 9 9 9", "9 o o o o o 9")
-  terrain = drawn([bank, moat, "9 o 2 5 3A o 1A", moat, bank])
-  expect filled_heights(terrain) == terrain.heights
+test "an island's hollow is filled to its shore, even if a culvert drains it" {
+  (bank, moat, shore) = ("9 9 9 9 9 9 9", "9 . . . . . 9", "9 . 6 6 6 . 9")
+  terrain = drawn([bank, moat, shore, "9 . 6 5A 6 . 1A", shore, moat, bank])
+  expect filled_heights(gaps.mark_small(terrain, 16))[24] == 6
 }
 
 test "filling matches the model" (seed: u64) {
