@@ -88,8 +88,11 @@ counted as small, it took nearly twice as long and 5.6 GB.
 two ends count as neighbors throughout.
 - A gap counts as small exactly when it has at most `--max-gap` cells, and none that's on the grid's
   border or marked as a sink. Water may leave at any cell beside a sink that's marked on missing data.
-- A cell is on the edge if it's on the border, or touches a gap that isn't small. Any other cell on
-  the edge is on an island.
+- A cell is on the edge exactly when it's on the border, touches a gap that isn't small, or is on an
+  island's shore. The proof takes the gap around a piece of ground to be the one just west of its
+  first cell. That this gap does surround it is only tested.
+- The edge depends only on which cells have data, the sinks and `--max-gap`, and so never on the
+  heights, the depth limit or the culverts.
 - Every cell of the corrected terrain has a way to the edge or a declared sink that never goes
   uphill. That the C code then traces such a way is checked on every run, as below.
 - No protected cell is lowered, and no cell is lowered by more than the limit.
@@ -111,13 +114,13 @@ two ends count as neighbors throughout.
   its cells are those whose water passes that end, and its catchment is that end's. Choosing the
   end that sends is only tested.
 
-Which of an island's cells are its shore is only tested.
-
 The depth limit, the masks and the culverts in those rules are proved to be the ones that were read
 for their options, and no two of those culverts share a cell.
 
 It's also proved that no file but the seven results is saved or removed, and only after a check that
 none of them is an input. Their names, and that the check recognizes an input, are only tested.
+A crossings.csv is proved never to be saved over, and to be removed only after the program's header
+was read as its first line. The refusal, and that it changes nothing, are only tested.
 
 **Checked on every run,** before anything is saved: by the traced flow, every cell drains to its
 catchment's outlet, on the edge or at a declared sink, without looping or going uphill, even through
@@ -131,6 +134,7 @@ flow through, whatever the C code returns.
 - Which end of a culvert sends, against a slow model, and that the flow then passes the check.
 - An island's shore, against a slow model, and that the C module goes round small gaps and stops at
   that shore.
+- That a second run on corrected.asc saves the same terrain, flow, catchments and crossings.
 - The compass directions of the flow codes, and the summary. test/large.py sets them and the
   crossings against the saved files, on large grids with and without missing data and culverts.
   test/large_gaps.py does so with small gaps and islands.

@@ -14,6 +14,7 @@ pub fn mark_small(take survey: Terrain, max_gap: Size) -> Terrain {
   claim no_sink_is_lost(result)
   claim is_same_ground(old survey, result)
   claim are_marked(result, max_gap, result.small_gaps)
+  claim are_shores(result, result.island_shores)
   claim are_on_islands(result, result.island_shores)
 
   if max_gap == 0 {
@@ -38,6 +39,7 @@ fn find_small(survey: Terrain, max_gap: Size) -> Map<Size, Size> {
     invariant every at, group in gaps {
       every cell in group {
         small_gaps.has(cell) == (at < done and is_small(survey, max_gap, group))
+          and if small_gaps.get(cell) is some(first) { first == group[0] }
       }
     }
 
@@ -46,7 +48,8 @@ fn find_small(survey: Terrain, max_gap: Size) -> Map<Size, Size> {
       spec before = small_gaps
       for at, cell in gap {
         invariant every other: Size {
-          small_gaps.has(other) == (before.has(other) or gap[..at].has(other))
+          small_gaps.get(other)
+            == if gap[..at].has(other) { some(gap[0]) } else { before.get(other) }
         }
 
         small_gaps[cell] = gap[0]
@@ -61,6 +64,7 @@ fn find_small(survey: Terrain, max_gap: Size) -> Map<Size, Size> {
 fn find_shores(survey: Terrain) -> Set<Size> {
   proved require survey.island_shores.is_empty()
   claim none_is_shut_in(Terrain { ..survey, island_shores: result })
+  claim are_shores(survey, result)
   claim are_on_islands(survey, result)
 
   var shores = Set<Size>()
@@ -68,6 +72,12 @@ fn find_shores(survey: Terrain) -> Set<Size> {
   for done, land in lands {
     invariant every at in 0..done {
       if is_island(survey, lands[at]) { shores.has(lands[at][0]) }
+    }
+
+    invariant every at, group in lands {
+      every cell in group {
+        shores.has(cell) == (at < done and is_shore(survey, group, cell))
+      }
     }
 
     if is_in_small_gap(survey, land) { shores.extend(shore_of(survey, land)) }
@@ -91,11 +101,23 @@ fn is_in_small_gap(survey: Terrain, land: [Size]) -> Bool {
 fn shore_of(survey: Terrain, island: [Size]) -> List<Size> {
   proved require is_island(survey, island)
   claim result.has(island[0]) and every cell in result { island.has(cell) }
+  claim every cell in island { result.has(cell) == is_shore(survey, island, cell) }
 
   moat = survey.small_gaps[Size(island[0] - 1)]
-  island.filter(cell => Direction.all.any(direction => {
-    survey.shape.neighbor(cell, direction) is some(next) and survey.small_gaps.get(next) == moat
-  }))
+  island.filter(cell => touches_gap(survey, cell, moat))
+}
+
+// `gap` is a small gap's first cell.
+fn touches_gap(survey: Terrain, cell: Size, gap: Size) -> Bool {
+  claim if cell < survey.heights.size {
+    result == any next in 0..survey.heights.size {
+      survey.shape.are_neighbors(cell, next) and survey.small_gaps.get(next) == gap
+    }
+  }
+
+  Direction.all.any(direction => {
+    survey.shape.neighbor(cell, direction) is some(next) and survey.small_gaps.get(next) == gap
+  })
 }
 
 // Returns the cells that have data, or those that have none, in groups that are joined by their

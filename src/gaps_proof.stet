@@ -166,3 +166,80 @@ proof fn lands_have_ways_out(survey: Terrain, lands: [List<Size>]) {
     land_has_way_out(survey, land)
   }
 }
+
+// Cells that are joined are all in a group of their kind, or all outside it.
+proof fn is_in_as_first(survey: Terrain, has_data: Bool, group: [Size], cells: [Size], at: Int) {
+  require is_group(survey.shape, survey.heights, has_data, group)
+  require is_joined(survey.shape, cells),
+    every cell in cells { is_kind(survey.heights, has_data, cell) }
+  require 0 <= at < cells.size
+  decreases at
+  claim group.has(cells[at]) == group.has(cells[0])
+
+  prove every earlier in 0..at {
+    if survey.shape.are_neighbors(cells[earlier], cells[at]) {
+      group.has(cells[at]) == group.has(cells[0])
+    }
+  } by {
+    is_in_as_first(survey, has_data, group, cells, earlier)
+  }
+}
+
+proof fn group_is_within(
+  a: Terrain,
+  b: Terrain,
+  has_data: Bool,
+  inner: [Size],
+  outer: [Size],
+  shared_cell: Size,
+) {
+  require have_same_outline(a, b), inner.has(shared_cell), outer.has(shared_cell)
+  require is_group(a.shape, a.heights, has_data, inner),
+    is_group(b.shape, b.heights, has_data, outer)
+  claim every cell in inner { outer.has(cell) }
+  claim outer[0] <= inner[0] and inner.size <= outer.size
+
+  prove every at in 0..inner.size { outer.has(inner[at]) == outer.has(inner[0]) } by {
+    is_in_as_first(b, has_data, outer, inner, at)
+  }
+
+  pigeonhole(inner, cell => cell, outer)
+}
+
+// In terrains of one outline, a cell's groups have the same cells, and the same first one.
+proof fn groups_agree(a: Terrain, b: Terrain, has_data: Bool, cell: Size) {
+  require have_same_outline(a, b)
+  claim every ours: Group {
+    every theirs: Group {
+      if is_group(a.shape, a.heights, has_data, ours.cells)
+          and ours.cells.has(cell)
+          and is_group(b.shape, b.heights, has_data, theirs.cells)
+          and theirs.cells.has(cell) {
+        ours.cells[0] == theirs.cells[0]
+          and ours.cells.size == theirs.cells.size
+          and (every member in ours.cells { theirs.cells.has(member) })
+          and every member in theirs.cells { ours.cells.has(member) }
+      }
+    }
+  } by {
+    group_is_within(a, b, has_data, ours.cells, theirs.cells, cell)
+    group_is_within(b, a, has_data, theirs.cells, ours.cells, cell)
+  }
+}
+
+proof fn marks_agree(a: Terrain, b: Terrain, max_gap: Size, cell: Size) {
+  require have_same_outline(a, b)
+  require are_marked(a, max_gap, a.small_gaps), are_marked(b, max_gap, b.small_gaps)
+  claim a.small_gaps.get(cell) == b.small_gaps.get(cell)
+
+  groups_agree(a, b, false, cell)
+}
+
+proof fn shores_agree(a: Terrain, b: Terrain, cell: Size) {
+  require have_same_outline(a, b), is_kind(a.heights, true, cell)
+  require every other: Size { a.small_gaps.get(other) == b.small_gaps.get(other) }
+  require are_shores(a, a.island_shores), are_shores(b, b.island_shores)
+  claim a.island_shores.has(cell) == b.island_shores.has(cell)
+
+  groups_agree(a, b, true, cell)
+}

@@ -44,7 +44,8 @@ spec fn is_small(survey: Terrain, max_gap: Int, gap: [Size]) -> Bool {
   }
 }
 
-// A cell without data is marked just if its gap is small. Every gap has at least one cell.
+// A cell without data is marked, with its gap's first cell, just if that gap is small. Every gap
+// has at least one cell.
 pub spec fn are_marked(survey: Terrain, max_gap: Int, marks: Map<Size, Size>) -> Bool {
   if max_gap == 0 { return marks.is_empty() }
   every cell, height in survey.heights {
@@ -52,6 +53,7 @@ pub spec fn are_marked(survey: Terrain, max_gap: Int, marks: Map<Size, Size>) ->
       is_group(survey.shape, survey.heights, false, gap.cells)
         and gap.cells.has(cell)
         and marks.has(cell) == is_small(survey, max_gap, gap.cells)
+        and if marks.get(cell) is some(first) { first == gap.cells[0] }
     }
   }
 }
@@ -73,6 +75,52 @@ spec fn is_island(survey: Terrain, land: [Size]) -> Bool {
     and land.size > 0
     and survey.small_gaps.has(land[0] - 1)
     and every cell in land { not survey.shape.is_on_border(cell) }
+}
+
+spec fn touches_moat(survey: Terrain, land: [Size], cell: Int) -> Bool {
+  land.size > 0 and any next in 0..survey.heights.size {
+    survey.shape.are_neighbors(cell, next)
+      and survey.small_gaps.get(next) == survey.small_gaps.get(land[0] - 1)
+  }
+}
+
+spec fn is_shore(survey: Terrain, land: [Size], cell: Int) -> Bool {
+  opaque
+  is_island(survey, land) and touches_moat(survey, land, cell)
+}
+
+// A cell that has data is marked just if it's on an island, and touches the gap around that.
+pub spec fn are_shores(survey: Terrain, shores: Set<Size>) -> Bool {
+  if survey.small_gaps.is_empty() { return shores.is_empty() }
+  every cell, height in survey.heights {
+    height is none or any land: Group {
+      is_group(survey.shape, survey.heights, true, land.cells)
+        and land.cells.has(cell)
+        and shores.has(cell) == is_shore(survey, land.cells, cell)
+    }
+  }
+}
+
+// The two may differ in their heights, protected cells and culverts, but not in which cells have
+// data.
+spec fn have_same_outline(a: Terrain, b: Terrain) -> Bool {
+  a.shape == b.shape
+    and a.is_sink == b.is_sink
+    and every cell in 0..a.heights.size { (a.heights[cell] is none) == (b.heights[cell] is none) }
+}
+
+// A corrected terrain has its survey's outline, so a second run finds the same edge.
+pub proof fn outline_decides_edge(a: Terrain, b: Terrain, max_gap: Size, cell: Size) {
+  require have_same_outline(a, b), is_kind(a.heights, true, cell)
+  require are_marked(a, max_gap, a.small_gaps), are_shores(a, a.island_shores)
+  require are_marked(b, max_gap, b.small_gaps), are_shores(b, b.island_shores)
+  claim a.is_on_edge(cell) == b.is_on_edge(cell)
+
+  prove every other: Size { a.small_gaps.get(other) == b.small_gaps.get(other) } by {
+    marks_agree(a, b, max_gap, other)
+  }
+
+  shores_agree(a, b, cell)
 }
 
 // So no stream ends at a small gap, unless it's on an island.

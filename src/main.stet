@@ -125,6 +125,7 @@ fn read_survey(options: Options) -> (Layout, Terrain, List<Culvert>?) {
     gaps.are_marked(result.1, options.max_gap.cells, result.1.small_gaps)
   }
 
+  claim if succeeds { gaps.are_shores(result.1, result.1.island_shores) }
   claim if succeeds { gaps.are_on_islands(result.1, result.1.island_shores) }
   claim if succeeds {
     rules.none_is_shut_in(result.1) and gaps.no_sink_is_lost(result.1)
