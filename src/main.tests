@@ -882,3 +882,11 @@ test "a second run leaves any corrected terrain as it is, with the same flow" (
   limits = "--max-gap {max_gap} --max-depth {Meters.units(max_depth)}"
   with_tool(() => expect_second_run_agrees(piped(gappy(seed), seed), limits))
 }
+
+test "a folder whose path ends in /. takes the results" with scenarios {
+  with_tool(() => {
+    write_file("t.asc", bowl)
+    expect run_command("t.asc --out out/.") == printed(25, 1, cut_bowl)
+    expect read_file("out/summary.txt") == printed(25, 1, cut_bowl).stdout
+  })
+}
