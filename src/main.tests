@@ -890,3 +890,24 @@ test "a folder whose path ends in /. takes the results" with scenarios {
     expect read_file("out/summary.txt") == printed(25, 1, cut_bowl).stdout
   })
 }
+
+test "however a folder is written, a final /. changes no result or refusal" with scenarios {
+  with_tool(() => {
+    folder = each(".", "out", "out/", "./new/./out", "out.", "in/..")
+    ending = each("/.", "/././.")
+    expect run_command("road.asc --out in").exit_code == 0
+    expect run_command("slope.asc --out {folder}{ending} --culverts pipe.csv").exit_code == 0
+    expect run_command("road.asc --out {folder}{ending}").exit_code == 0
+    expect saved(folder) == saved("in")
+
+    write_file("{folder}/crossings.csv", ford)
+    for (command, exit_code) in [
+      ("{folder}/corrected.asc --out {folder}", 2),
+      ("road.asc --out {folder}", 2),
+      ("road.asc --out {folder}/flow.asc", 3),
+    ] {
+      result = run_command("{command}{ending}")
+      expect result.exit_code == exit_code and result == run_command(command)
+    }
+  })
+}
