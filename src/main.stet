@@ -145,6 +145,17 @@ fn read_survey(options: Options) -> (Layout, Terrain, List<Culvert>?) {
   (layout, gaps.mark_small(survey, options.max_gap.cells), listed)
 }
 
+// Drops each final /. from the path, since a Path takes that for a marker when a name is added to
+// it.
+fn folder_path(folder: cli.File) -> Path {
+  var names = folder.setting().split_settings("/")
+  while names.size > 1 and names[names.size - 1] == "." { _ = names.pop() }
+
+  var joined = copy names[0]
+  for name in names[1..] { joined = "{joined}/{name}" }
+  if joined.is_empty() { "{joined}/" } else { "{joined}" }  // Of "/.", the root is left.
+}
+
 fn result_path(folder: Path, output: Output) -> Path { "{folder}/{output.file_name}" }
 
 spec fn is_result_path(path: Path, folder: Path) -> Bool {
@@ -298,11 +309,12 @@ fn run(options: Options) {
     }
   }
 
+  out = folder_path(options.out)
   for input in [some(options.terrain), options.protected, options.sinks, options.culverts] {
-    if input is some(file) { refuse_to_overwrite(file, options.out.path()) }
+    if input is some(file) { refuse_to_overwrite(file, out) }
   }
 
-  _ = check_crossings(options.out.path())  // So a refusal doesn't wait for all the work.
+  _ = check_crossings(out)  // So a refusal doesn't wait for all the work.
   (layout, survey, listed) = read_survey(options)
   results = drain(layout, survey, listed, options.max_depth.units) catch e {
     fail Failure.old_module(match e {
@@ -311,7 +323,7 @@ fn run(options: Options) {
     })
   }
 
-  save(results, options.out.path()) catch io.Error(e) {
+  save(results, out) catch io.Error(e) {
     fail Failure.write_failed("the results are incomplete: {e.unquoted()}")
   }
 
