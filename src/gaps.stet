@@ -70,10 +70,6 @@ fn find_shores(survey: Terrain) -> Set<Size> {
   var shores = Set<Size>()
   lands = find_groups(survey, has_data: true)
   for done, land in lands {
-    invariant every at in 0..done {
-      if is_island(survey, lands[at]) { shores.has(lands[at][0]) }
-    }
-
     invariant every at, group in lands {
       every cell in group {
         shores.has(cell) == (at < done and is_shore(survey, group, cell))

@@ -141,14 +141,11 @@ proof fn land_has_way_out(survey: Terrain, land: [Size]) {
 
   if every cell in land { not survey.shape.is_on_border(cell) } {
     moat_is_to_the_west(survey, land)
-    prove survey.is_way_out(land[0])
   }
 
   land_drains_as_one(survey, land)
   prove every cell in land {
     if survey.is_way_out(cell) { can_drain(survey, 0, cell, top_level) }
-  } by {
-    rules.can_drain_at_way_out(survey, 0, cell, top_level)
   }
 }
 
