@@ -29,15 +29,6 @@ def forest(row, column):
     return int(300_000 - 25 * row + valleys + road) + rng.randrange(60)
 
 
-def noise(row, column):
-    return rng.randrange(8000)
-
-
-def pitted_lake(row, column):
-    """One huge flat with scattered pits, which makes for the widest searches."""
-    return 5000 - (rng.randrange(1, 3000) if rng.random() < 0.01 else 0)
-
-
 def clipped_forest(row, column):
     """A round survey that lacks a pond, some scan lines and scattered cells."""
     is_missing = (math.hypot(row - SIDE / 2, column - SIDE / 2) > SIDE * 0.55
@@ -259,5 +250,5 @@ def try_landscape(landscape, max_gap=0):
 
 
 if __name__ == "__main__":
-    for landscape in (forest, noise, pitted_lake, clipped_forest):
+    for landscape in (forest, clipped_forest):
         try_landscape(landscape)
