@@ -56,7 +56,7 @@ neighbors, and the ground between them plays no part.
 - Rows, columns and outlets count from 1, from the north-west corner.
 - An `--out` that ends in `/.`, once or more, works just as it does without that ending.
 - An earlier run's results are removed only when the new ones are ready to be saved.
-- A crossings.csv that's empty, can't be read, or is a folder, a pipe or a broken link is refused too.
+- A crossings.csv that's empty, can't be read, or is a folder, a pipe or a broken link is refused.
   If one appears while the results are being saved, it's kept, and a run with `--culverts` exits with 3.
 
 ### Gaps

@@ -119,8 +119,8 @@ for their options, and no two of those culverts share a cell.
 
 It's also proved that no file but the seven results is saved or removed, and only after a check that
 none of them is an input. Their names, and that the check recognizes an input, are only tested.
-A crossings.csv is proved never to be saved over, and to be removed only after the program's header
-was read as its first line. The refusal, and that it changes nothing, are only tested.
+A crossings.csv is proved to be removed or replaced only after the program's header was read as its
+first line, when the saving began. The refusal, and that it changes nothing, are only tested.
 
 **Checked on every run,** before anything is saved: by the traced flow, every cell drains to its
 catchment's outlet, on the edge or at a declared sink, without looping or going uphill, even through
@@ -132,8 +132,8 @@ flow through, whatever the C code returns.
   stops at every sink, and that its flow always passes the check. These use generated terrains and
   the slow models in src/model.tests.
 - Which end of a culvert sends, against a slow model, and that the flow then passes the check.
-- An island's shore, against a slow model, and that the C module goes round small gaps and stops at
-  that shore.
+- Which gap surrounds an island, against a slow model, and that the C module goes round small gaps
+  and stops at an island's shore.
 - That a second run on corrected.asc saves the same terrain, flow, catchments and crossings.
 - The compass directions of the flow codes, and the summary. test/large.py sets them and the
   crossings against the saved files, on large grids with and without missing data and culverts.

@@ -1,4 +1,5 @@
 # Reviews
+Both bugs below have since been fixed, and points 1 to 6 are settled, as README.md and NOTES.md say.
 
 ## 2027-01-08, at 699a52a
 I found one bug, which needs an island with a culvert. The first point for the owner is
