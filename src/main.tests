@@ -7,11 +7,17 @@ import ./legacy { Hydro }
 import ./samples { drawn, gappy, piped }
 import ./terrain { Shape }
 
-const header = "ncols 6\nnrows 3\nxllcorner 0\nyllcorner 0\ncellsize 2\nNODATA_value -9999\n"
+// Returns a grid that has these rows, where x is no data. `corner` is its south-west corner.
+fn grid_of(rows: [Str], cell_size: Int = 1, corner: (Int, Int) = (0, 0)) -> Text {
+  sides = "ncols {rows[0].words().count()}\nnrows {rows.size}\n"
+  position = "xllcorner {corner.0}\nyllcorner {corner.1}\ncellsize {cell_size}\n"
+  cells = rows.join("\n").replace("x", "-9999")
+  "{sides}{position}NODATA_value -9999\n{cells}\n"
+}
 
-// A stream runs east, and a road dams it in the fourth column.
-const road = "{header}9 9 9 9 9 9\n6 4 3 4.5 2 1\n9 9 9 9 9 9\n"
-const slope = "{header}6 5 4 3 2 1\n6 5 4 3 2 1\n6 5 4 3 2 1\n"
+// A stream runs east along row 2, and a road dams it in column 4.
+const road = grid_of(["9 9 9 9 9 9", "6 4 3 4.5 2 1", "9 9 9 9 9 9"], cell_size: 2)
+const slope = grid_of(["6 5 4 3 2 1"; 3], cell_size: 2)
 
 const culverts_header = "name,x1,y1,x2,y2\n"
 const crossings_header = "name,status,inlet,cells,area,catchment\n"
@@ -29,8 +35,19 @@ fn with_tool(scene: fn()) {
   )
 }
 
-// Returns the stream's row of a saved grid.
-fn stream_row(path: Str) -> Text? { read_file(path).map(text => Text(text.lines()[7])) }
+// Runs the tool on this terrain, and on this file of culverts if there's one. The results go to
+// out.
+fn run_on(grid: Str, options: Str = "", culverts: Str? = none) -> CommandResult {
+  write_file("t.asc", grid)
+  listed = culverts else return run_command("t.asc --out out {options}")
+  write_file("c.csv", listed)
+  run_command("t.asc --out out --culverts c.csv {options}")
+}
+
+// Returns a row of a saved grid. Rows count from 1, after the six lines of the header.
+fn saved_row(path: Str, row: Int) -> Text? {
+  read_file(path).map(text => Text(text.lines()[6 + row - 1]))
+}
 
 fn refused(message: Str) -> CommandResult {
   CommandResult { exit_code: 2, stderr: "drain: {message}\n" }
@@ -51,9 +68,9 @@ test "a dammed stream is drained to the edge" with scenarios {
       """
     expect run_command("road.asc --out new/out") == CommandResult { stdout: report }
     expect read_file("new/out/summary.txt") == report
-    expect stream_row("new/out/corrected.asc") == "6.000 4.000 3.000 3.000 2.000 1.000"
-    expect stream_row("new/out/flow.asc") == "1 1 1 1 1 0"
-    expect stream_row("new/out/catchments.asc") == "1 1 1 1 1 1"
+    expect saved_row("new/out/corrected.asc", 2) == "6.000 4.000 3.000 3.000 2.000 1.000"
+    expect saved_row("new/out/flow.asc", 2) == "1 1 1 1 1 0"
+    expect saved_row("new/out/catchments.asc", 2) == "1 1 1 1 1 1"
     expect read_file("new/out/outlets.csv")
       == "outlet,kind,row,column,x,y,cells,area\n1,edge,2,6,11.000,3.000,18,72.000\n"
   })
@@ -62,37 +79,37 @@ test "a dammed stream is drained to the edge" with scenarios {
 test "the depth limit is in meters, and 0 gives the old filling" with scenarios {
   with_tool(() => {
     expect run_command("road.asc --out out --max-depth 1.25").exit_code == 0
-    expect stream_row("out/corrected.asc") == "6.000 4.000 3.250 3.250 2.000 1.000"
+    expect saved_row("out/corrected.asc", 2) == "6.000 4.000 3.250 3.250 2.000 1.000"
     expect run_command("road.asc --out out --max-depth 0").exit_code == 0
-    expect stream_row("out/corrected.asc") == "6.000 4.500 4.500 4.500 2.000 1.000"
+    expect saved_row("out/corrected.asc", 2) == "6.000 4.500 4.500 4.500 2.000 1.000"
     for depth in ["-1", "0.0005", "2000001", "deep"] {
       expect run_command("road.asc --out out --max-depth={depth}").exit_code == 2
     }
   })
 }
 
-// Returns a mask that has this row for the stream.
-fn mask(row: Str) -> Text { "{header}0 0 0 0 0 0\n{row}\n0 0 0 0 0 0\n" }
+// Returns a mask for `road` that has this row for the stream.
+fn road_mask(row: Str) -> Text { grid_of(["0 0 0 0 0 0", row, "0 0 0 0 0 0"], cell_size: 2) }
 
 test "a protected road isn't cut, and a mask's missing cells aren't marked" with scenarios {
   with_tool(() => {
-    write_file("keep.asc", mask("0 0 0 {each("1", "-0.0001", "5e9")} 0 0"))
+    write_file("keep.asc", road_mask("0 0 0 {each("1", "-0.0001", "5e9")} 0 0"))
     expect run_command("road.asc --out out --protected keep.asc").exit_code == 0
 
     // The west edge can be cut by 2 m, so the hollow drains that way.
-    expect stream_row("out/corrected.asc") == "4.000 4.000 4.000 4.500 2.000 1.000"
+    expect saved_row("out/corrected.asc", 2) == "4.000 4.000 4.000 4.500 2.000 1.000"
 
-    write_file("keep.asc", mask("0 0 0 -9999 0 0"))
+    write_file("keep.asc", road_mask("0 0 0 -9999 0 0"))
     expect run_command("road.asc --out out --protected keep.asc").exit_code == 0
-    expect stream_row("out/corrected.asc") == "6.000 4.000 3.000 3.000 2.000 1.000"
+    expect saved_row("out/corrected.asc", 2) == "6.000 4.000 3.000 3.000 2.000 1.000"
   })
 }
 
 test "a real sink keeps its hollow, and has a catchment of its own" with scenarios {
   with_tool(() => {
-    write_file("sinks.asc", mask("0 0 1 0 0 0"))
+    write_file("sinks.asc", road_mask("0 0 1 0 0 0"))
     expect run_command("road.asc --out out --sinks sinks.asc").exit_code == 0
-    expect stream_row("out/corrected.asc") == "6.000 4.000 3.000 4.500 2.000 1.000"
+    expect saved_row("out/corrected.asc", 2) == "6.000 4.000 3.000 4.500 2.000 1.000"
     expect read_file("out/outlets.csv") == """
       outlet,kind,row,column,x,y,cells,area
       1,sink,2,3,5.000,3.000,9,36.000
@@ -104,8 +121,8 @@ test "a real sink keeps its hollow, and has a catchment of its own" with scenari
 
 test "an option that's given twice is refused, so that no mask or limit is dropped" with scenarios {
   with_tool(() => {
-    write_file("flow.asc", mask("0 0 0 1 0 0"))
-    write_file("blank.asc", mask("0 0 0 0 0 0"))
+    write_file("flow.asc", road_mask("0 0 0 1 0 0"))
+    write_file("blank.asc", road_mask("0 0 0 0 0 0"))
     (option, first, second) = each(
       ("--protected", "flow.asc", "blank.asc"),
       ("--sinks", "flow.asc", "blank.asc"),
@@ -116,13 +133,13 @@ test "an option that's given twice is refused, so that no mask or limit is dropp
     )
     expect run_command("road.asc --out . {option} {first} {option} {second}")
       == refused("{option} was given twice (see --help)")
-    expect read_file("flow.asc") == mask("0 0 0 1 0 0")
+    expect read_file("flow.asc") == road_mask("0 0 0 1 0 0")
   })
 }
 
 test "a mask of some other place is refused" with scenarios {
   with_tool(() => {
-    write_file("far.asc", mask("0 0 1 0 0 0").replace("xllcorner 0", "xllcorner 2"))
+    write_file("far.asc", road_mask("0 0 1 0 0 0").replace("xllcorner 0", "xllcorner 2"))
     expect run_command("road.asc --out out {each("--sinks", "--protected")} far.asc")
       == refused("far.asc: its cells don't line up with the terrain's")
   })
@@ -146,27 +163,30 @@ test "a missing cell that was saved as a 32-bit float is neither ground nor a si
   with_tool(() => {
     write_file("gap.asc", road.replace("-9999", "-9999.9").replace("4.5", "-9999.900390625"))
     expect run_command("gap.asc --out out").exit_code == 0
-    expect stream_row("out/corrected.asc") == "6.000 4.000 3.000 -9999 2.000 1.000"
+    expect saved_row("out/corrected.asc", 2) == "6.000 4.000 3.000 -9999 2.000 1.000"
 
-    write_file("sinks.asc", mask("0 0 -3.3999999521443642e+38 0 0 0").replace("-9999", "-3.4e+38"))
+    write_file(
+      "sinks.asc",
+      road_mask("0 0 -3.3999999521443642e+38 0 0 0").replace("-9999", "-3.4e+38"),
+    )
     expect run_command("road.asc --out out --sinks sinks.asc").exit_code == 0
-    expect stream_row("out/flow.asc") == "1 1 1 1 1 0"
+    expect saved_row("out/flow.asc", 2) == "1 1 1 1 1 0"
   })
 }
 
 test "a grid with no data at all has no outlets" with scenarios {
   with_tool(() => {
-    write_file("sea.asc", header + "-9999 ".repeat(18))
+    write_file("sea.asc", grid_of(["x x x x x x"; 3], cell_size: 2))
     expect run_command("sea.asc --out out").stdout.starts_with("cells with data: 0\noutlets: 0\n")
   })
 }
 
 test "input that can't be used is refused" with scenarios {
   with_tool(() => {
-    write_file("short.asc", "{header}1 2")
+    write_file("short.asc", "{road.cut_text("9 9 9 9 9 9").0}1 2")
     expect run_command("short.asc --out out") == refused("short.asc: it ends after 2 of 18 cells")
     expect run_command("x --out out") == refused("x: no such file or folder")
-    write_file("nan.asc", mask("0 0 nan 0 0 0"))
+    write_file("nan.asc", road_mask("0 0 nan 0 0 0"))
     expect run_command("road.asc --out out --protected nan.asc")
       == refused("nan.asc: the value in row 2, column 3 is out of range")
     expect run_command("road.asc").exit_code == 2
@@ -226,9 +246,9 @@ test "a culvert spares the road, and a run without it leaves no crossings" with 
     printed = run_command("road.asc --out out --culverts pipe.csv").stdout
     expect printed.contains("outlets: 1\nculverts: 1 flowing, 0 idle, 0 outside\n\nheight")
     expect read_file("out/summary.txt") == printed
-    expect stream_row("out/corrected.asc") == "6.000 4.000 3.000 4.500 2.000 1.000"
-    expect stream_row("out/flow.asc") == "1 1 256 1 1 0"
-    expect stream_row("out/upstream.asc") == "1 6 9 1 15 18"
+    expect saved_row("out/corrected.asc", 2) == "6.000 4.000 3.000 4.500 2.000 1.000"
+    expect saved_row("out/flow.asc", 2) == "1 1 256 1 1 0"
+    expect saved_row("out/upstream.asc", 2) == "1 6 9 1 15 18"
     expect read_file("out/crossings.csv") == pipe_crossings
 
     expect not run_command("road.asc --out out").stdout.contains("culverts")
@@ -285,35 +305,25 @@ test "whatever fails, a folder has whole files from one run, and a summary only 
   })
 }
 
-// Returns a grid of 1 m cells whose middle row is a valley, eight cells long, between two of
-// `wall`.
-fn valley(row: Str, wall: Str = "120") -> Text {
-  side = "{wall} ".repeat(8)
-  "ncols 8\nnrows 3\nxllcorner 0\nyllcorner 0\ncellsize 1\nNODATA_value -9999\n{side}\n{row}\n{side}\n"
-}
+// The rows on either side of a valley, in its terrain and in a mask.
+const hillside = "120 ".repeat(8)
+const unmarked = "0 ".repeat(8)
 
-// Runs the tool on this terrain and these culverts.
-fn run_with_culverts(grid: Str, listed: Str, options: Str = "") -> CommandResult {
-  write_file("t.asc", grid)
-  write_file("c.csv", listed)
-  run_command("t.asc --out out --culverts c.csv {options}")
-}
-
-const silted_valley = valley("105 103 101.7 106 106 101.9 101 100")
+const silted_valley = grid_of([hillside, "105 103 101.7 106 106 101.9 101 100", hillside])
 const silted_culvert = "{culverts_header}silted,2.5,1.5,5.5,1.5\n"
 
 test "a stream passes under a protected road, and every culvert is reported" with scenarios {
   with_tool(() => {
-    position =
-      "ncols 9\nnrows 5\nxllcorner 500000\nyllcorner 6700000\ncellsize 2\nNODATA_value -9999\n"
-    grid = position + """
-      108.0 107.0 106.0 105.0 105.0 105.0 104.0 103.0 102.0
-      107.0 104.5 103.5 102.5 102.2 103.5 102.0 101.5 101.0
-      106.0 104.0 103.0 102.0 101.7 103.2 101.2 100.8 100.0
-      107.0 104.5 103.5 102.5 102.2 103.5 102.0 101.5 101.0
-      108.0 107.0 106.0 105.0 105.0 105.0 104.0 103.0 102.0
-      """
-    write_file("p.asc", position + "0 0 0 0 0 1 0 0 0\n".repeat(5))
+    rows: List<Str> = [
+      "108.0 107.0 106.0 105.0 105.0 105.0 104.0 103.0 102.0",
+      "107.0 104.5 103.5 102.5 102.2 103.5 102.0 101.5 101.0",
+      "106.0 104.0 103.0 102.0 101.7 103.2 101.2 100.8 100.0",
+      "107.0 104.5 103.5 102.5 102.2 103.5 102.0 101.5 101.0",
+      "108.0 107.0 106.0 105.0 105.0 105.0 104.0 103.0 102.0",
+    ]
+    corner = (500_000, 6_700_000)
+    grid = grid_of(rows, cell_size: 2, corner: corner)
+    write_file("p.asc", grid_of(["0 0 0 0 0 1 0 0 0"; 5], cell_size: 2, corner: corner))
     listed = """
       name,x1,y1,x2,y2
       Mill Brook,500013,6700005,500009,6700005
@@ -332,7 +342,7 @@ test "a stream passes under a protected road, and every culvert is reported" wit
         fallback filling          0            0.000        0.000
 
       """
-    expect run_with_culverts(grid, listed, "--protected p.asc") == CommandResult { stdout: report }
+    expect run_on(grid, "--protected p.asc", culverts: listed) == CommandResult { stdout: report }
     expect read_file("out/crossings.csv") == """
       name,status,inlet,cells,area,catchment
       Mill Brook,flowing,2,25,100.000,1
@@ -357,14 +367,14 @@ test "a culvert's silted end is cut" with scenarios {
         fallback filling          0            0.000        0.000
 
       """
-    expect run_with_culverts(silted_valley, silted_culvert) == CommandResult { stdout: report }
-    expect stream_row("out/flow.asc") == "1 1 256 16 1 1 1 0"
+    expect run_on(silted_valley, culverts: silted_culvert) == CommandResult { stdout: report }
+    expect saved_row("out/flow.asc", 2) == "1 1 256 16 1 1 1 0"
   })
 }
 
 test "if that end is protected, the other is filled" with scenarios {
   with_tool(() => {
-    write_file("p.asc", valley("0 0 0 0 0 1 0 0", wall: "0"))
+    write_file("p.asc", grid_of([unmarked, "0 0 0 0 0 1 0 0", unmarked]))
     report = """
       cells with data: 24
       outlets: 1
@@ -377,14 +387,14 @@ test "if that end is protected, the other is filled" with scenarios {
         fallback filling          1            0.200        0.200
 
       """
-    expect run_with_culverts(silted_valley, silted_culvert, "--protected p.asc")
+    expect run_on(silted_valley, "--protected p.asc", culverts: silted_culvert)
       == CommandResult { stdout: report }
   })
 }
 
 test "a channel leads to an end whose point is on two lines" with scenarios {
   with_tool(() => {
-    grid = valley("105 101.5 101.8 106 106 101 100.5 100")
+    grid = grid_of([hillside, "105 101.5 101.8 106 106 101 100.5 100", hillside])
     listed = "{culverts_header}on the lines,2,2,5.5,1.5\n"
     report = """
       cells with data: 24
@@ -398,13 +408,13 @@ test "a channel leads to an end whose point is on two lines" with scenarios {
         fallback filling          0            0.000        0.000
 
       """
-    expect run_with_culverts(grid, listed) == CommandResult { stdout: report }
+    expect run_on(grid, culverts: listed) == CommandResult { stdout: report }
   })
 }
 
 test "water passes two level culverts, from a spreadsheet's file" with scenarios {
   with_tool(() => {
-    grid = valley("109 102 108 102 102 108 102 100")
+    grid = grid_of([hillside, "109 102 108 102 102 108 102 100", hillside])
     listed = "\u{feff}x1,y1,x2,y2,diameter,name\r\n6.5,1.5,4.5,1.5,600,\"Lower road, km 2\"\r\n"
       + "\r\n1.5,1.5,3.5,1.5,400,Upper road\r\n"
     report = """
@@ -419,7 +429,7 @@ test "water passes two level culverts, from a spreadsheet's file" with scenarios
         fallback filling          0            0.000        0.000
 
       """
-    expect run_with_culverts(grid, listed, "--max-depth 0") == CommandResult { stdout: report }
+    expect run_on(grid, "--max-depth 0", culverts: listed) == CommandResult { stdout: report }
     expect read_file("out/crossings.csv") == """
       name,status,inlet,cells,area,catchment
       "Lower road, km 2",flowing,2,16,16.000,1
@@ -431,8 +441,8 @@ test "water passes two level culverts, from a spreadsheet's file" with scenarios
 
 test "an end on the edge sends, and a sink doesn't" with scenarios {
   with_tool(() => {
-    grid = valley("103 104 108 102 108 101 100 -9999")
-    write_file("s.asc", valley("0 0 0 1 0 0 0 0", wall: "0"))
+    grid = grid_of([hillside, "103 104 108 102 108 101 100 -9999", hillside])
+    write_file("s.asc", grid_of([unmarked, "0 0 0 1 0 0 0 0", unmarked]))
     listed = """
       name,x1,y1,x2,y2
       from the edge,0.5,1.5,6.5,1.5
@@ -451,7 +461,7 @@ test "an end on the edge sends, and a sink doesn't" with scenarios {
         fallback filling          0            0.000        0.000
 
       """
-    expect run_with_culverts(grid, listed, "--sinks s.asc") == CommandResult { stdout: report }
+    expect run_on(grid, "--sinks s.asc", culverts: listed) == CommandResult { stdout: report }
     expect read_file("out/crossings.csv") == """
       name,status,inlet,cells,area,catchment
       from the edge,flowing,1,6,6.000,2
@@ -465,7 +475,7 @@ test "an end on the edge sends, and a sink doesn't" with scenarios {
 test "of two culverts that share a cell, the later is refused" with scenarios {
   with_tool(() => {
     listed = "{culverts_header}left,2.5,1.5,5.5,1.5\nright,6.5,1.5,2.9,1.1\n"
-    expect run_with_culverts(silted_valley, listed)
+    expect run_on(silted_valley, culverts: listed)
       == refused("c.csv: line 3: it shares a cell with \"left\"")
   })
 }
@@ -480,31 +490,14 @@ test "the crossings never overwrite the culverts" with scenarios {
   })
 }
 
-// Returns a grid of 1 m cells, in which a stream meets a gap in row 3, column 5. `changes` replace
-// some of its text.
-fn gapped_stream(changes: [(Str, Str)] = []) -> Text {
-  var grid = """
-    ncols 9
-    nrows 5
-    xllcorner 0
-    yllcorner 0
-    cellsize 1
-    NODATA_value -9999
-    108 107 106 105 104.5 104.4 104 103 102
-    107 104.5 103.5 103 102.9 102.4 102 101.5 101.2
-    106 104 102.7 102.5 -9999 101.6 101.2 100.8 100
-    107 104.6 103.6 103.1 103 102.3 102.1 101.6 101.3
-    108 107 106 105 104.6 104.5 104 103 102
-
-    """
-  for (from, to) in changes { grid = grid.replace(from, to) }
-  grid
-}
-
-fn run_on(grid: Str, options: Str) -> CommandResult {
-  write_file("t.asc", grid)
-  run_command("t.asc --out out {options}")
-}
+// A stream runs east along row 3, and meets a gap in column 5.
+const gapped_stream = grid_of([
+  "108 107   106   105   104.5 104.4 104   103   102",
+  "107 104.5 103.5 103   102.9 102.4 102   101.5 101.2",
+  "106 104   102.7 102.5 x     101.6 101.2 100.8 100",
+  "107 104.6 103.6 103.1 103   102.3 102.1 101.6 101.3",
+  "108 107   106   105   104.6 104.5 104   103   102",
+])
 
 fn printed(cells: Int, outlets: Int, table: Str) -> CommandResult {
   CommandResult { stdout: "cells with data: {cells}\noutlets: {outlets}\n\n{table}" }
@@ -530,8 +523,8 @@ const cut_round_gap = """
 
 test "a stream is cut round a small gap, which has no data in any result" with scenarios {
   with_tool(() => {
-    expect run_on(gapped_stream(), "--max-gap 1") == printed(44, 1, cut_round_gap)
-    expect stream_row("out/corrected.asc")
+    expect run_on(gapped_stream, "--max-gap 1") == printed(44, 1, cut_round_gap)
+    expect saved_row("out/corrected.asc", 2)
       == "107.000 104.500 103.500 103.000 102.500 102.400 102.000 101.500 101.200"
     expect read_file("out/outlets.csv")
       == "outlet,kind,row,column,x,y,cells,area\n1,edge,3,9,8.500,2.500,44,44.000\n"
@@ -543,7 +536,7 @@ test "a stream is cut round a small gap, which has no data in any result" with s
 
 test "a limit of 0 changes nothing" with scenarios {
   with_tool(() => {
-    expect run_on(gapped_stream(), "--max-gap 0") == printed(44, 2, unaltered)
+    expect run_on(gapped_stream, "--max-gap 0") == printed(44, 2, unaltered)
     expect run_command("t.asc --out plain").exit_code == 0
     expect saved("out") == saved("plain")
   })
@@ -551,7 +544,13 @@ test "a limit of 0 changes nothing" with scenarios {
 
 test "a gap is small only if it has at most that many cells" with scenarios {
   with_tool(() => {
-    grid = gapped_stream([("102.9 102.4", "102.9 -9999")])
+    grid = grid_of([
+      "108 107   106   105   104.5 104.4 104   103   102",
+      "107 104.5 103.5 103   102.9 x     102   101.5 101.2",
+      "106 104   102.7 102.5 x     101.6 101.2 100.8 100",
+      "107 104.6 103.6 103.1 103   102.3 102.1 101.6 101.3",
+      "108 107   106   105   104.6 104.5 104   103   102",
+    ])
     expect run_on(grid, "--max-gap 1") == printed(43, 2, unaltered)
     expect run_command("t.asc --out plain").exit_code == 0
     expect saved("out") == saved("plain")
@@ -561,14 +560,20 @@ test "a gap is small only if it has at most that many cells" with scenarios {
 
 test "a cell that also touches a gap on the border is on the edge" with scenarios {
   with_tool(() => {
-    grid = gapped_stream([("106 105 104.5", "-9999 105 104.5"), ("104.5 103.5", "104.5 -9999")])
+    grid = grid_of([
+      "108 107   x     105   104.5 104.4 104   103   102",
+      "107 104.5 x     103   102.9 102.4 102   101.5 101.2",
+      "106 104   102.7 102.5 x     101.6 101.2 100.8 100",
+      "107 104.6 103.6 103.1 103   102.3 102.1 101.6 101.3",
+      "108 107   106   105   104.6 104.5 104   103   102",
+    ])
     expect run_on(grid, "--max-gap 9") == printed(42, 2, unaltered)
   })
 }
 
 test "a hollow beside a small gap is filled where the cut would be too deep" with scenarios {
   with_tool(() => {
-    expect run_on(gapped_stream(), "--max-gap 4 --max-depth 0.1") == printed(44, 1, """
+    expect run_on(gapped_stream, "--max-gap 4 --max-depth 0.1") == printed(44, 1, """
       height altered by       cells        total (m)  largest (m)
       old filling                 2            0.600        0.400
       new method                  3            0.500        0.300
@@ -594,7 +599,7 @@ test "a culvert may pass under a small gap, but is outside if it ends in one" wi
         fallback filling          0            0.000        0.000
 
       """
-    expect run_with_culverts(gapped_stream(), listed, "--max-gap 1")
+    expect run_on(gapped_stream, "--max-gap 1", culverts: listed)
       == CommandResult { stdout: report }
   })
 }
@@ -602,24 +607,26 @@ test "a culvert may pass under a small gap, but is outside if it ends in one" wi
 test "the limit on gaps is a whole number from 0 up, however large" with scenarios {
   with_tool(() => {
     for limit in ["1.5", "-1", "1e3", "wide"] {
-      result = run_on(gapped_stream(), "--max-gap {limit}")
+      result = run_on(gapped_stream, "--max-gap {limit}")
       expect result.exit_code == 2 and result.stdout == "" and result.stderr.contains("--max-gap")
     }
 
-    expect run_on(gapped_stream(), "--max-gap=").exit_code == 2
+    expect run_on(gapped_stream, "--max-gap=").exit_code == 2
     expect read_file("out/corrected.asc") is none
     for limit in ["01", "9223372036854775807", "9".repeat(30)] {
-      expect run_on(gapped_stream(), "--max-gap {limit}") == printed(44, 1, cut_round_gap)
+      expect run_on(gapped_stream, "--max-gap {limit}") == printed(44, 1, cut_round_gap)
     }
   })
 }
 
 test "an island in a small gap has an outlet of its own, and the stream goes round" with scenarios {
   with_tool(() => {
-    grid = gapped_stream([
-      ("103 102.9 102.4", "-9999 -9999 -9999"),
-      ("102.5 -9999 101.6", "-9999 102 -9999"),
-      ("103.1 103 102.3", "-9999 -9999 -9999"),
+    grid = grid_of([
+      "108 107   106   105   104.5 104.4 104   103   102",
+      "107 104.5 103.5 x     x     x     102   101.5 101.2",
+      "106 104   102.7 x     102   x     101.2 100.8 100",
+      "107 104.6 103.6 x     x     x     102.1 101.6 101.3",
+      "108 107   106   105   104.6 104.5 104   103   102",
     ])
     expect run_on(grid, "--max-gap 8 --max-depth 0").exit_code == 0
     expect read_file("out/outlets.csv") == """
@@ -629,13 +636,6 @@ test "an island in a small gap has an outlet of its own, and the stream goes rou
 
       """
   })
-}
-
-// Returns a grid of 1 m cells that has these rows, where x is no data.
-fn grid_of(rows: [Str]) -> Text {
-  sides = "ncols {rows[0].words().count()}\nnrows {rows.size}\n"
-  cells = rows.join("\n").replace("x", "-9999")
-  "{sides}xllcorner 0\nyllcorner 0\ncellsize 1\nNODATA_value -9999\n{cells}\n"
 }
 
 const bowl = grid_of(["9 9 9 9 9", "9 8 8 8 9", "9 8 7 8 9", "9 8 8 8 9", "9 9 6 9 9"])
@@ -671,7 +671,7 @@ test "a crossings.csv of the user's own is refused, with or without culverts" wi
 test "a crossings.csv that has the program's header is an earlier result" with scenarios {
   with_tool(() => {
     write_file("out/crossings.csv", "{crossings_header}ford,flowing,1,19,19.000,1\n")
-    expect run_on(bowl, "") == printed(25, 1, cut_bowl)
+    expect run_on(bowl) == printed(25, 1, cut_bowl)
     expect read_file("out/crossings.csv") is none
   })
 }
@@ -780,7 +780,7 @@ test "that limit is exact, and holds however large the value is" with scenarios 
       expect_mask_value("{sign}{value}", is_allowed: false)
     }
 
-    write_file("s.asc", mask("0 0 {sign}inf 0 0 0"))
+    write_file("s.asc", road_mask("0 0 {sign}inf 0 0 0"))
     expect run_on(road, "--sinks s.asc")
       == refused("s.asc: the value in row 2, column 3 isn't a number")
   })
@@ -789,7 +789,7 @@ test "that limit is exact, and holds however large the value is" with scenarios 
 // Tries a mask of sinks that has this value in the road's hollow, and then has it as its marker
 // too.
 fn expect_mask_value(value: Str, is_allowed: Bool) {
-  sinks = mask("0 0 {value} 0 0 0")
+  sinks = road_mask("0 0 {value} 0 0 0")
   write_file("s.asc", sinks)
   result = run_on(road, "--sinks s.asc")
   if is_allowed {
@@ -818,7 +818,7 @@ test "an island that has a culvert keeps its shore, so nothing is cut for it" wi
         fallback filling          0            0.000        0.000
 
       """
-    expect run_with_culverts(grid, "{culverts_header}pipe,2.5,2.5,4.5,2.5\n", "--max-gap 8")
+    expect run_on(grid, "--max-gap 8", culverts: "{culverts_header}pipe,2.5,2.5,4.5,2.5\n")
       == CommandResult { stdout: report }
     expect read_file("out/crossings.csv")?.contains("pipe,flowing,2,") == true
   })
