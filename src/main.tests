@@ -49,6 +49,44 @@ fn saved_row(path: Str, row: Int) -> Text? {
   read_file(path).map(text => Text(text.lines()[6 + row - 1]))
 }
 
+// A row of the summary's table: the cells that were altered, the total and the largest, in meters.
+type Figures = (Int, F64, F64)
+
+const unaltered: Figures = (0, 0.0, 0.0)
+
+// What a run is expected to print.
+data Summary {
+  cells: Int,
+  outlets: Int,
+  culverts: Text? = none,
+  old_filling: Figures = unaltered,
+  new_method: Figures = unaltered,
+  carving: Figures = unaltered,
+  fallback_filling: Figures = unaltered,
+}
+
+// Returns the result of a run that succeeds, and prints just this summary.
+fn printed(summary: Summary) -> CommandResult {
+  culverts_line = summary.culverts.map(counts => "culverts: {counts}\n") else ""
+  stdout = """
+    cells with data: {summary.cells}
+    outlets: {summary.outlets}
+    {culverts_line}
+    height altered by       cells        total (m)  largest (m)
+    old filling       {in_columns(summary.old_filling)}
+    new method        {in_columns(summary.new_method)}
+      carving         {in_columns(summary.carving)}
+      fallback filling{in_columns(summary.fallback_filling)}
+
+    """
+  CommandResult { stdout }
+}
+
+fn in_columns(figures: Figures) -> Text {
+  (cells, total, largest) = figures
+  "{cells}".pad_start(11) + total.to_fixed(3).pad_start(17) + largest.to_fixed(3).pad_start(13)
+}
+
 fn refused(message: Str) -> CommandResult {
   CommandResult { exit_code: 2, stderr: "drain: {message}\n" }
 }
@@ -330,19 +368,14 @@ test "a stream passes under a protected road, and every culvert is reported" wit
       ridge,500001,6700009,500001,6700001
       next tile,500017,6700005,500031,6700005
       """
-    report = """
-      cells with data: 45
-      outlets: 1
-      culverts: 1 flowing, 1 idle, 1 outside
+    summary = Summary {
+      cells: 45,
+      outlets: 1,
+      culverts: "1 flowing, 1 idle, 1 outside",
+      old_filling: (7, 6.3, 1.5),
+    }
 
-      height altered by       cells        total (m)  largest (m)
-      old filling                 7            6.300        1.500
-      new method                  0            0.000        0.000
-        carving                   0            0.000        0.000
-        fallback filling          0            0.000        0.000
-
-      """
-    expect run_on(grid, "--protected p.asc", culverts: listed) == CommandResult { stdout: report }
+    expect run_on(grid, "--protected p.asc", culverts: listed) == printed(summary)
     expect read_file("out/crossings.csv") == """
       name,status,inlet,cells,area,catchment
       Mill Brook,flowing,2,25,100.000,1
@@ -355,19 +388,16 @@ test "a stream passes under a protected road, and every culvert is reported" wit
 
 test "a culvert's silted end is cut" with scenarios {
   with_tool(() => {
-    report = """
-      cells with data: 24
-      outlets: 1
-      culverts: 1 flowing, 0 idle, 0 outside
+    summary = Summary {
+      cells: 24,
+      outlets: 1,
+      culverts: "1 flowing, 0 idle, 0 outside",
+      old_filling: (2, 5.3, 3.3),
+      new_method: (1, 0.2, 0.2),
+      carving: (1, 0.2, 0.2),
+    }
 
-      height altered by       cells        total (m)  largest (m)
-      old filling                 2            5.300        3.300
-      new method                  1            0.200        0.200
-        carving                   1            0.200        0.200
-        fallback filling          0            0.000        0.000
-
-      """
-    expect run_on(silted_valley, culverts: silted_culvert) == CommandResult { stdout: report }
+    expect run_on(silted_valley, culverts: silted_culvert) == printed(summary)
     expect saved_row("out/flow.asc", 2) == "1 1 256 16 1 1 1 0"
   })
 }
@@ -375,20 +405,16 @@ test "a culvert's silted end is cut" with scenarios {
 test "if that end is protected, the other is filled" with scenarios {
   with_tool(() => {
     write_file("p.asc", grid_of([unmarked, "0 0 0 0 0 1 0 0", unmarked]))
-    report = """
-      cells with data: 24
-      outlets: 1
-      culverts: 1 flowing, 0 idle, 0 outside
+    summary = Summary {
+      cells: 24,
+      outlets: 1,
+      culverts: "1 flowing, 0 idle, 0 outside",
+      old_filling: (2, 5.3, 3.3),
+      new_method: (1, 0.2, 0.2),
+      fallback_filling: (1, 0.2, 0.2),
+    }
 
-      height altered by       cells        total (m)  largest (m)
-      old filling                 2            5.300        3.300
-      new method                  1            0.200        0.200
-        carving                   0            0.000        0.000
-        fallback filling          1            0.200        0.200
-
-      """
-    expect run_on(silted_valley, "--protected p.asc", culverts: silted_culvert)
-      == CommandResult { stdout: report }
+    expect run_on(silted_valley, "--protected p.asc", culverts: silted_culvert) == printed(summary)
   })
 }
 
@@ -396,19 +422,16 @@ test "a channel leads to an end whose point is on two lines" with scenarios {
   with_tool(() => {
     grid = grid_of([hillside, "105 101.5 101.8 106 106 101 100.5 100", hillside])
     listed = "{culverts_header}on the lines,2,2,5.5,1.5\n"
-    report = """
-      cells with data: 24
-      outlets: 1
-      culverts: 1 flowing, 0 idle, 0 outside
+    summary = Summary {
+      cells: 24,
+      outlets: 1,
+      culverts: "1 flowing, 0 idle, 0 outside",
+      old_filling: (2, 6.7, 3.5),
+      new_method: (1, 0.3, 0.3),
+      carving: (1, 0.3, 0.3),
+    }
 
-      height altered by       cells        total (m)  largest (m)
-      old filling                 2            6.700        3.500
-      new method                  1            0.300        0.300
-        carving                   1            0.300        0.300
-        fallback filling          0            0.000        0.000
-
-      """
-    expect run_on(grid, culverts: listed) == CommandResult { stdout: report }
+    expect run_on(grid, culverts: listed) == printed(summary)
   })
 }
 
@@ -417,19 +440,14 @@ test "water passes two level culverts, from a spreadsheet's file" with scenarios
     grid = grid_of([hillside, "109 102 108 102 102 108 102 100", hillside])
     listed = "\u{feff}x1,y1,x2,y2,diameter,name\r\n6.5,1.5,4.5,1.5,600,\"Lower road, km 2\"\r\n"
       + "\r\n1.5,1.5,3.5,1.5,400,Upper road\r\n"
-    report = """
-      cells with data: 24
-      outlets: 1
-      culverts: 2 flowing, 0 idle, 0 outside
+    summary = Summary {
+      cells: 24,
+      outlets: 1,
+      culverts: "2 flowing, 0 idle, 0 outside",
+      old_filling: (3, 18.0, 6.0),
+    }
 
-      height altered by       cells        total (m)  largest (m)
-      old filling                 3           18.000        6.000
-      new method                  0            0.000        0.000
-        carving                   0            0.000        0.000
-        fallback filling          0            0.000        0.000
-
-      """
-    expect run_on(grid, "--max-depth 0", culverts: listed) == CommandResult { stdout: report }
+    expect run_on(grid, "--max-depth 0", culverts: listed) == printed(summary)
     expect read_file("out/crossings.csv") == """
       name,status,inlet,cells,area,catchment
       "Lower road, km 2",flowing,2,16,16.000,1
@@ -449,19 +467,8 @@ test "an end on the edge sends, and a sink doesn't" with scenarios {
       from the sink,3.5,1.5,5.5,1.5
       into the gap,5.5,1.5,7.5,1.5
       """
-    report = """
-      cells with data: 23
-      outlets: 2
-      culverts: 1 flowing, 1 idle, 1 outside
-
-      height altered by       cells        total (m)  largest (m)
-      old filling                 0            0.000        0.000
-      new method                  0            0.000        0.000
-        carving                   0            0.000        0.000
-        fallback filling          0            0.000        0.000
-
-      """
-    expect run_on(grid, "--sinks s.asc", culverts: listed) == CommandResult { stdout: report }
+    summary = Summary { cells: 23, outlets: 2, culverts: "1 flowing, 1 idle, 1 outside" }
+    expect run_on(grid, "--sinks s.asc", culverts: listed) == printed(summary)
     expect read_file("out/crossings.csv") == """
       name,status,inlet,cells,area,catchment
       from the edge,flowing,1,6,6.000,2
@@ -499,31 +506,17 @@ const gapped_stream = grid_of([
   "108 107   106   105   104.6 104.5 104   103   102",
 ])
 
-fn printed(cells: Int, outlets: Int, table: Str) -> CommandResult {
-  CommandResult { stdout: "cells with data: {cells}\noutlets: {outlets}\n\n{table}" }
+const cut_round_gap = Summary {
+  cells: 44,
+  outlets: 1,
+  old_filling: (2, 0.6, 0.4),
+  new_method: (1, 0.4, 0.4),
+  carving: (1, 0.4, 0.4),
 }
-
-const unaltered = """
-  height altered by       cells        total (m)  largest (m)
-  old filling                 0            0.000        0.000
-  new method                  0            0.000        0.000
-    carving                   0            0.000        0.000
-    fallback filling          0            0.000        0.000
-
-  """
-
-const cut_round_gap = """
-  height altered by       cells        total (m)  largest (m)
-  old filling                 2            0.600        0.400
-  new method                  1            0.400        0.400
-    carving                   1            0.400        0.400
-    fallback filling          0            0.000        0.000
-
-  """
 
 test "a stream is cut round a small gap, which has no data in any result" with scenarios {
   with_tool(() => {
-    expect run_on(gapped_stream, "--max-gap 1") == printed(44, 1, cut_round_gap)
+    expect run_on(gapped_stream, "--max-gap 1") == printed(cut_round_gap)
     expect saved_row("out/corrected.asc", 2)
       == "107.000 104.500 103.500 103.000 102.500 102.400 102.000 101.500 101.200"
     expect read_file("out/outlets.csv")
@@ -536,7 +529,7 @@ test "a stream is cut round a small gap, which has no data in any result" with s
 
 test "a limit of 0 changes nothing" with scenarios {
   with_tool(() => {
-    expect run_on(gapped_stream, "--max-gap 0") == printed(44, 2, unaltered)
+    expect run_on(gapped_stream, "--max-gap 0") == printed(Summary { cells: 44, outlets: 2 })
     expect run_command("t.asc --out plain").exit_code == 0
     expect saved("out") == saved("plain")
   })
@@ -551,10 +544,10 @@ test "a gap is small only if it has at most that many cells" with scenarios {
       "107 104.6 103.6 103.1 103   102.3 102.1 101.6 101.3",
       "108 107   106   105   104.6 104.5 104   103   102",
     ])
-    expect run_on(grid, "--max-gap 1") == printed(43, 2, unaltered)
+    expect run_on(grid, "--max-gap 1") == printed(Summary { cells: 43, outlets: 2 })
     expect run_command("t.asc --out plain").exit_code == 0
     expect saved("out") == saved("plain")
-    expect run_on(grid, "--max-gap 2") == printed(43, 1, cut_round_gap)
+    expect run_on(grid, "--max-gap 2") == printed(Summary { ..cut_round_gap, cells: 43 })
   })
 }
 
@@ -567,40 +560,36 @@ test "a cell that also touches a gap on the border is on the edge" with scenario
       "107 104.6 103.6 103.1 103   102.3 102.1 101.6 101.3",
       "108 107   106   105   104.6 104.5 104   103   102",
     ])
-    expect run_on(grid, "--max-gap 9") == printed(42, 2, unaltered)
+    expect run_on(grid, "--max-gap 9") == printed(Summary { cells: 42, outlets: 2 })
   })
 }
 
 test "a hollow beside a small gap is filled where the cut would be too deep" with scenarios {
   with_tool(() => {
-    expect run_on(gapped_stream, "--max-gap 4 --max-depth 0.1") == printed(44, 1, """
-      height altered by       cells        total (m)  largest (m)
-      old filling                 2            0.600        0.400
-      new method                  3            0.500        0.300
-        carving                   1            0.100        0.100
-        fallback filling          2            0.400        0.300
+    summary = Summary {
+      cells: 44,
+      outlets: 1,
+      old_filling: (2, 0.6, 0.4),
+      new_method: (3, 0.5, 0.3),
+      carving: (1, 0.1, 0.1),
+      fallback_filling: (2, 0.4, 0.3),
+    }
 
-      """)
+    expect run_on(gapped_stream, "--max-gap 4 --max-depth 0.1") == printed(summary)
   })
 }
 
 test "a culvert may pass under a small gap, but is outside if it ends in one" with scenarios {
   with_tool(() => {
     listed = "{culverts_header}ford,3.5,2.5,5.5,2.5\npool,4.5,2.5,7.5,2.5\n"
-    report = """
-      cells with data: 44
-      outlets: 1
-      culverts: 1 flowing, 0 idle, 1 outside
+    summary = Summary {
+      cells: 44,
+      outlets: 1,
+      culverts: "1 flowing, 0 idle, 1 outside",
+      old_filling: (2, 0.6, 0.4),
+    }
 
-      height altered by       cells        total (m)  largest (m)
-      old filling                 2            0.600        0.400
-      new method                  0            0.000        0.000
-        carving                   0            0.000        0.000
-        fallback filling          0            0.000        0.000
-
-      """
-    expect run_on(gapped_stream, "--max-gap 1", culverts: listed)
-      == CommandResult { stdout: report }
+    expect run_on(gapped_stream, "--max-gap 1", culverts: listed) == printed(summary)
   })
 }
 
@@ -614,7 +603,7 @@ test "the limit on gaps is a whole number from 0 up, however large" with scenari
     expect run_on(gapped_stream, "--max-gap=").exit_code == 2
     expect read_file("out/corrected.asc") is none
     for limit in ["01", "9223372036854775807", "9".repeat(30)] {
-      expect run_on(gapped_stream, "--max-gap {limit}") == printed(44, 1, cut_round_gap)
+      expect run_on(gapped_stream, "--max-gap {limit}") == printed(cut_round_gap)
     }
   })
 }
@@ -641,14 +630,13 @@ test "an island in a small gap has an outlet of its own, and the stream goes rou
 const bowl = grid_of(["9 9 9 9 9", "9 8 8 8 9", "9 8 7 8 9", "9 8 8 8 9", "9 9 6 9 9"])
 const ford = "{culverts_header}ford,2.5,2.5,2.5,0.5\n"
 
-const cut_bowl = """
-  height altered by       cells        total (m)  largest (m)
-  old filling                 1            1.000        1.000
-  new method                  1            1.000        1.000
-    carving                   1            1.000        1.000
-    fallback filling          0            0.000        0.000
-
-  """
+const cut_bowl = Summary {
+  cells: 25,
+  outlets: 1,
+  old_filling: (1, 1.0, 1.0),
+  new_method: (1, 1.0, 1.0),
+  carving: (1, 1.0, 1.0),
+}
 
 const not_a_result = "out/crossings.csv: it isn't an earlier result, so move it or change --out"
 
@@ -671,7 +659,7 @@ test "a crossings.csv of the user's own is refused, with or without culverts" wi
 test "a crossings.csv that has the program's header is an earlier result" with scenarios {
   with_tool(() => {
     write_file("out/crossings.csv", "{crossings_header}ford,flowing,1,19,19.000,1\n")
-    expect run_on(bowl) == printed(25, 1, cut_bowl)
+    expect run_on(bowl) == printed(cut_bowl)
     expect read_file("out/crossings.csv") is none
   })
 }
@@ -744,7 +732,8 @@ test "a sinkhole that's marked on a gap isn't filled" with scenarios {
     sinkhole = grid_of([rim, "9 1 1 1 9", "9 1 x 1 9", "9 1 1 1 9", rim])
     (beside, sink_count) = each(("0", 0), ("1", 1))
     write_file("s.asc", grid_of([blank, blank, "0 {beside} 1 0 0", blank, blank]))
-    expect run_on(sinkhole, "--sinks s.asc --max-gap 1") == printed(24, 8, unaltered)
+    expect run_on(sinkhole, "--sinks s.asc --max-gap 1")
+      == printed(Summary { cells: 24, outlets: 8 })
     expect read_file("out/outlets.csv")?.count(",sink,") == sink_count
     expect run_command("t.asc --out plain --sinks s.asc").exit_code == 0
     expect saved("out") == saved("plain")
@@ -806,20 +795,15 @@ test "an island that has a culvert keeps its shore, so nothing is cut for it" wi
   with_tool(() => {
     (bank, moat) = ("20 ".repeat(9), "20 x x x 20 20 20 20 20")
     grid = grid_of([bank, moat, "20 x 3 x 4.9 4.9 5 5 5", moat, bank])
-    report = """
-      cells with data: 37
-      outlets: 23
-      culverts: 1 flowing, 0 idle, 0 outside
+    summary = Summary {
+      cells: 37,
+      outlets: 23,
+      culverts: "1 flowing, 0 idle, 0 outside",
+      old_filling: (2, 0.2, 0.1),
+    }
 
-      height altered by       cells        total (m)  largest (m)
-      old filling                 2            0.200        0.100
-      new method                  0            0.000        0.000
-        carving                   0            0.000        0.000
-        fallback filling          0            0.000        0.000
-
-      """
     expect run_on(grid, "--max-gap 8", culverts: "{culverts_header}pipe,2.5,2.5,4.5,2.5\n")
-      == CommandResult { stdout: report }
+      == printed(summary)
     expect read_file("out/crossings.csv")?.contains("pipe,flowing,2,") == true
   })
 }
@@ -829,7 +813,7 @@ test "an island's sink doesn't have to take all its water" with scenarios {
     (bank, moat, blank) = ("2 ".repeat(7), "2 x x x x x 2", "0 ".repeat(7))
     grid = grid_of([bank, moat, "2 x 1 2 15 x 2", moat, bank])
     write_file("s.asc", grid_of([blank, blank, "0 0 0 0 1 0 0", blank, blank]))
-    expect run_on(grid, "--sinks s.asc --max-gap 12") == printed(23, 22, unaltered)
+    expect run_on(grid, "--sinks s.asc --max-gap 12") == printed(Summary { cells: 23, outlets: 22 })
   })
 }
 
@@ -886,8 +870,8 @@ test "a second run leaves any corrected terrain as it is, with the same flow" (
 test "a folder whose path ends in /. takes the results" with scenarios {
   with_tool(() => {
     write_file("t.asc", bowl)
-    expect run_command("t.asc --out out/.") == printed(25, 1, cut_bowl)
-    expect read_file("out/summary.txt") == printed(25, 1, cut_bowl).stdout
+    expect run_command("t.asc --out out/.") == printed(cut_bowl)
+    expect read_file("out/summary.txt") == printed(cut_bowl).stdout
   })
 }
 
