@@ -271,7 +271,7 @@ test "nothing is saved if the old module runs out of memory" with scenarios {
   })
 }
 
-test "results that can't be saved end with 3" with scenarios {
+test "a run whose results can't be saved exits with 3" with scenarios {
   with_tool(() => {
     result = run_command("road.asc --out slope.asc")
     expect result.exit_code == 3 and result.stdout == ""
@@ -294,7 +294,7 @@ test "a culvert spares the road, and a run without it leaves no crossings" with 
   })
 }
 
-test "a header alone adds an empty report, and changes nothing else" with scenarios {
+test "a file that lists no culverts adds an empty report, and changes nothing else" with scenarios {
   with_tool(() => {
     write_file("none.csv", culverts_header)
     plain = run_command("road.asc --out plain").stdout
@@ -402,7 +402,7 @@ test "a culvert's silted end is cut" with scenarios {
   })
 }
 
-test "if that end is protected, the other is filled" with scenarios {
+test "if a culvert's silted end is protected, its other end is filled" with scenarios {
   with_tool(() => {
     write_file("p.asc", grid_of([unmarked, "0 0 0 0 0 1 0 0", unmarked]))
     summary = Summary {
@@ -418,7 +418,7 @@ test "if that end is protected, the other is filled" with scenarios {
   })
 }
 
-test "a channel leads to an end whose point is on two lines" with scenarios {
+test "a channel leads to a culvert's end whose point is on two of the grid's lines" with scenarios {
   with_tool(() => {
     grid = grid_of([hillside, "105 101.5 101.8 106 106 101 100.5 100", hillside])
     listed = "{culverts_header}on the lines,2,2,5.5,1.5\n"
@@ -457,7 +457,7 @@ test "water passes two level culverts, from a spreadsheet's file" with scenarios
   })
 }
 
-test "an end on the edge sends, and a sink doesn't" with scenarios {
+test "a culvert's end sends its water from the edge, but not from a sink" with scenarios {
   with_tool(() => {
     grid = grid_of([hillside, "103 104 108 102 108 101 100 -9999", hillside])
     write_file("s.asc", grid_of([unmarked, "0 0 0 1 0 0 0 0", unmarked]))
@@ -527,7 +527,7 @@ test "a stream is cut round a small gap, which has no data in any result" with s
   })
 }
 
-test "a limit of 0 changes nothing" with scenarios {
+test "--max-gap 0 gives the same results as leaving the option out" with scenarios {
   with_tool(() => {
     expect run_on(gapped_stream, "--max-gap 0") == printed(Summary { cells: 44, outlets: 2 })
     expect run_command("t.asc --out plain").exit_code == 0
@@ -535,7 +535,7 @@ test "a limit of 0 changes nothing" with scenarios {
   })
 }
 
-test "a gap is small only if it has at most that many cells" with scenarios {
+test "a gap is small only if it has at most --max-gap cells" with scenarios {
   with_tool(() => {
     grid = grid_of([
       "108 107   106   105   104.5 104.4 104   103   102",
@@ -551,7 +551,7 @@ test "a gap is small only if it has at most that many cells" with scenarios {
   })
 }
 
-test "a cell that also touches a gap on the border is on the edge" with scenarios {
+test "a cell that touches both a small gap and a gap on the border is on the edge" with scenarios {
   with_tool(() => {
     grid = grid_of([
       "108 107   x     105   104.5 104.4 104   103   102",
@@ -685,7 +685,8 @@ test "whatever crossings.csv holds, it's replaced just if its first line is the 
   with_tool(() => expect_kept_unless_a_result(contents, has_culverts))
 }
 
-test "so a spreadsheet's copy of the header is kept, and so is an empty file" with scenarios {
+test "a crossings.csv is kept if it's empty, or has a spreadsheet's copy of the header"
+    with scenarios {
   line = crossings_header.trim()
   contents = each("", "\u{feff}{line}\n", "{line}\r\n", "\n{line}\n", "{line} ", "{line}")
   with_tool(() => expect_kept_unless_a_result(contents, each(false, true)))
@@ -761,7 +762,7 @@ test "a mask's value is no data if it's the marker, and else marks its cell only
   with_tool(() => expect_mask_value(value, is_allowed: magnitude < 38))
 }
 
-test "that limit is exact, and holds however large the value is" with scenarios {
+test "a mask's limit of 1e38 is exact, and holds however large the value is" with scenarios {
   with_tool(() => {
     sign = each("", "-")
     expect_mask_value("{sign}9.99999999999999e37", is_allowed: true)
