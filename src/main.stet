@@ -336,7 +336,7 @@ fn report_error(exit_code: u8, message: Str) -> u8 {
   io.report(exit_code, "drain: {system.unquoted_line(message)}")
 }
 
-fn main() -> u8 {
+pub fn main() -> u8 {
   claim never uses files except [files.read, save]
   claim never uses save except [run]
 

@@ -3,93 +3,13 @@ import sim
 import server/scenarios {
   CommandResult, check_concurrent, read_file, read_file_bytes, run_command, write_file,
 }
+import ./harness {
+  Summary, bowl, crossings_header, culverts_header, cut_round_gap, gapped_stream, grid_of, pipe,
+  pipe_crossings, printed, refused, road, road_mask, run_on, saved, saved_row, slope, with_tool,
+}
 import ./legacy { Hydro }
 import ./samples { drawn, gappy, piped }
 import ./terrain { Shape }
-
-// Returns a grid that has these rows, where x is no data. `corner` is its south-west corner.
-fn grid_of(rows: [Str], cell_size: Int = 1, corner: (Int, Int) = (0, 0)) -> Text {
-  sides = "ncols {rows[0].words().count()}\nnrows {rows.size}\n"
-  position = "xllcorner {corner.0}\nyllcorner {corner.1}\ncellsize {cell_size}\n"
-  cells = rows.join("\n").replace("x", "-9999")
-  "{sides}{position}NODATA_value -9999\n{cells}\n"
-}
-
-// A stream runs east along row 2, and a road dams it in column 4.
-const road = grid_of(["9 9 9 9 9 9", "6 4 3 4.5 2 1", "9 9 9 9 9 9"], cell_size: 2)
-const slope = grid_of(["6 5 4 3 2 1"; 3], cell_size: 2)
-
-const culverts_header = "name,x1,y1,x2,y2\n"
-const crossings_header = "name,status,inlet,cells,area,catchment\n"
-
-// A culvert under that road.
-const pipe = "{culverts_header}pipe,5,3,9,3\n"
-const pipe_crossings = "{crossings_header}pipe,flowing,1,9,36.000,1\n"
-
-fn with_tool(scene: fn()) {
-  scenarios.run(
-    main,
-    autostart: false,
-    files: [("road.asc", road), ("slope.asc", slope), ("pipe.csv", pipe)],
-    scene,
-  )
-}
-
-// Runs the tool on this terrain, and on this file of culverts if there's one. The results go to
-// out.
-fn run_on(grid: Str, options: Str = "", culverts: Str? = none) -> CommandResult {
-  write_file("t.asc", grid)
-  listed = culverts else return run_command("t.asc --out out {options}")
-  write_file("c.csv", listed)
-  run_command("t.asc --out out --culverts c.csv {options}")
-}
-
-// Returns a row of a saved grid. Rows count from 1, after the six lines of the header.
-fn saved_row(path: Str, row: Int) -> Text? {
-  read_file(path).map(text => Text(text.lines()[6 + row - 1]))
-}
-
-// A row of the summary's table: the cells that were altered, the total and the largest, in meters.
-type Figures = (Int, F64, F64)
-
-const unaltered: Figures = (0, 0.0, 0.0)
-
-// What a run is expected to print.
-data Summary {
-  cells: Int,
-  outlets: Int,
-  culverts: Text? = none,
-  old_filling: Figures = unaltered,
-  new_method: Figures = unaltered,
-  carving: Figures = unaltered,
-  fallback_filling: Figures = unaltered,
-}
-
-// Returns the result of a run that succeeds, and prints just this summary.
-fn printed(summary: Summary) -> CommandResult {
-  culverts_line = summary.culverts.map(counts => "culverts: {counts}\n") else ""
-  stdout = """
-    cells with data: {summary.cells}
-    outlets: {summary.outlets}
-    {culverts_line}
-    height altered by       cells        total (m)  largest (m)
-    old filling       {in_columns(summary.old_filling)}
-    new method        {in_columns(summary.new_method)}
-      carving         {in_columns(summary.carving)}
-      fallback filling{in_columns(summary.fallback_filling)}
-
-    """
-  CommandResult { stdout }
-}
-
-fn in_columns(figures: Figures) -> Text {
-  (cells, total, largest) = figures
-  "{cells}".pad_start(11) + total.to_fixed(3).pad_start(17) + largest.to_fixed(3).pad_start(13)
-}
-
-fn refused(message: Str) -> CommandResult {
-  CommandResult { exit_code: 2, stderr: "drain: {message}\n" }
-}
 
 test "a dammed stream is drained to the edge" with scenarios {
   with_tool(() => {
@@ -125,9 +45,6 @@ test "the depth limit is in meters, and 0 gives the old filling" with scenarios 
     }
   })
 }
-
-// Returns a mask for `road` that has this row for the stream.
-fn road_mask(row: Str) -> Text { grid_of(["0 0 0 0 0 0", row, "0 0 0 0 0 0"], cell_size: 2) }
 
 test "a protected road isn't cut, and a mask's missing cells aren't marked" with scenarios {
   with_tool(() => {
@@ -322,10 +239,6 @@ test "two runs into one folder act as if one ran after the other" with scenarios
   with_tool(() => check_concurrent("road.asc --out out {option}", "slope.asc --out out"))
 }
 
-fn saved(folder: Str) -> List<Text?> {
-  Output.all.map(output => read_file("{folder}/{output.file_name}"))
-}
-
 test "whatever fails, a folder has whole files from one run, and a summary only with them all"
     with scenarios {
   with_tool(() => {
@@ -497,23 +410,6 @@ test "the crossings never overwrite the culverts" with scenarios {
   })
 }
 
-// A stream runs east along row 3, and meets a gap in column 5.
-const gapped_stream = grid_of([
-  "108 107   106   105   104.5 104.4 104   103   102",
-  "107 104.5 103.5 103   102.9 102.4 102   101.5 101.2",
-  "106 104   102.7 102.5 x     101.6 101.2 100.8 100",
-  "107 104.6 103.6 103.1 103   102.3 102.1 101.6 101.3",
-  "108 107   106   105   104.6 104.5 104   103   102",
-])
-
-const cut_round_gap = Summary {
-  cells: 44,
-  outlets: 1,
-  old_filling: (2, 0.6, 0.4),
-  new_method: (1, 0.4, 0.4),
-  carving: (1, 0.4, 0.4),
-}
-
 test "a stream is cut round a small gap, which has no data in any result" with scenarios {
   with_tool(() => {
     expect run_on(gapped_stream, "--max-gap 1") == printed(cut_round_gap)
@@ -627,7 +523,6 @@ test "an island in a small gap has an outlet of its own, and the stream goes rou
   })
 }
 
-const bowl = grid_of(["9 9 9 9 9", "9 8 8 8 9", "9 8 7 8 9", "9 8 8 8 9", "9 9 6 9 9"])
 const ford = "{culverts_header}ford,2.5,2.5,2.5,0.5\n"
 
 const cut_bowl = Summary {
