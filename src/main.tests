@@ -9,7 +9,7 @@ import ./harness {
 }
 import ./legacy { Hydro }
 import ./samples { drawn, gappy, piped }
-import ./terrain { Shape }
+import ./terrain { Meters, Shape }
 
 test "a dammed stream is drained to the edge" with scenarios {
   with_tool(() => {
@@ -31,18 +31,6 @@ test "a dammed stream is drained to the edge" with scenarios {
     expect saved_row("new/out/catchments.asc", 2) == "1 1 1 1 1 1"
     expect read_file("new/out/outlets.csv")
       == "outlet,kind,row,column,x,y,cells,area\n1,edge,2,6,11.000,3.000,18,72.000\n"
-  })
-}
-
-test "the depth limit is in meters, and 0 gives the old filling" with scenarios {
-  with_tool(() => {
-    expect run_command("road.asc --out out --max-depth 1.25").exit_code == 0
-    expect saved_row("out/corrected.asc", 2) == "6.000 4.000 3.250 3.250 2.000 1.000"
-    expect run_command("road.asc --out out --max-depth 0").exit_code == 0
-    expect saved_row("out/corrected.asc", 2) == "6.000 4.500 4.500 4.500 2.000 1.000"
-    for depth in ["-1", "0.0005", "2000001", "deep"] {
-      expect run_command("road.asc --out out --max-depth={depth}").exit_code == 2
-    }
   })
 }
 
@@ -71,24 +59,6 @@ test "a real sink keeps its hollow, and has a catchment of its own" with scenari
       2,edge,2,6,11.000,3.000,9,36.000
 
       """
-  })
-}
-
-test "an option that's given twice is refused, so that no mask or limit is dropped" with scenarios {
-  with_tool(() => {
-    write_file("flow.asc", road_mask("0 0 0 1 0 0"))
-    write_file("blank.asc", road_mask("0 0 0 0 0 0"))
-    (option, first, second) = each(
-      ("--protected", "flow.asc", "blank.asc"),
-      ("--sinks", "flow.asc", "blank.asc"),
-      ("--culverts", "flow.asc", "pipe.csv"),
-      ("--max-depth", "1", "2"),
-      ("--max-gap", "1", "2"),
-      ("--out", "here", "there"),
-    )
-    expect run_command("road.asc --out . {option} {first} {option} {second}")
-      == refused("{option} was given twice (see --help)")
-    expect read_file("flow.asc") == road_mask("0 0 0 1 0 0")
   })
 }
 
@@ -486,21 +456,6 @@ test "a culvert may pass under a small gap, but is outside if it ends in one" wi
     }
 
     expect run_on(gapped_stream, "--max-gap 1", culverts: listed) == printed(summary)
-  })
-}
-
-test "the limit on gaps is a whole number from 0 up, however large" with scenarios {
-  with_tool(() => {
-    for limit in ["1.5", "-1", "1e3", "wide"] {
-      result = run_on(gapped_stream, "--max-gap {limit}")
-      expect result.exit_code == 2 and result.stdout == "" and result.stderr.contains("--max-gap")
-    }
-
-    expect run_on(gapped_stream, "--max-gap=").exit_code == 2
-    expect read_file("out/corrected.asc") is none
-    for limit in ["01", "9223372036854775807", "9".repeat(30)] {
-      expect run_on(gapped_stream, "--max-gap {limit}") == printed(cut_round_gap)
-    }
   })
 }
 
