@@ -95,6 +95,13 @@ pub const crossings_header = "name,status,inlet,cells,area,catchment\n"
 pub const pipe = "{culverts_header}pipe,5,3,9,3\n"
 pub const pipe_crossings = "{crossings_header}pipe,flowing,1,9,36.000,1\n"
 
+// The row on either side of a valley.
+pub const hillside = "120 ".repeat(8)
+
+// A high road dams a stream, and its culvert's lower end has silted up above the upper one.
+pub const silted_valley = grid_of([hillside, "105 103 101.7 106 106 101.9 101 100", hillside])
+pub const silted_culvert = "{culverts_header}silted,2.5,1.5,5.5,1.5\n"
+
 // A pit in the middle is 1 m below its lowest neighbors.
 pub const bowl = grid_of(["9 9 9 9 9", "9 8 8 8 9", "9 8 7 8 9", "9 8 8 8 9", "9 9 6 9 9"])
 
