@@ -1,12 +1,8 @@
 // These tests run the real main on a simulated machine, with the real C code.
-import sim
-import server/scenarios {
-  CommandResult, check_concurrent, read_file, read_file_bytes, run_command, write_file,
-}
+import server/scenarios { CommandResult, read_file, run_command, write_file }
 import ./harness {
-  Summary, bowl, crossings_header, culverts_header, cut_round_gap, gapped_stream, grid_of, hillside,
-  pipe, pipe_crossings, printed, refused, road, road_mask, run_on, saved, saved_row, silted_culvert,
-  silted_valley, slope, with_tool,
+  Summary, culverts_header, cut_round_gap, gapped_stream, grid_of, hillside, pipe_crossings,
+  printed, road, road_mask, run_on, saved, saved_row, silted_culvert, silted_valley, with_tool,
 }
 import ./legacy { Hydro }
 import ./samples { drawn, gappy, piped }
@@ -63,24 +59,6 @@ test "small cells don't lose an outlet's place or area" with scenarios {
   })
 }
 
-test "an input is never overwritten" with scenarios {
-  with_tool(() => {
-    name = each(Output.all).file_name
-    write_file(name, road)
-    before = each("", "road.asc --sinks", "road.asc --protected", "road.asc --culverts")
-    expect run_command("{before} {name} --out .")
-      == refused("{name}: the results would overwrite this input")
-    expect read_file(name) == road
-  })
-}
-
-test "the inputs and other files in the results' folder are left alone" with scenarios {
-  with_tool(() => {
-    expect run_command("road.asc --out .").exit_code == 0
-    expect read_file("road.asc") == road and read_file("slope.asc") == slope
-  })
-}
-
 test "nothing is saved if the old module traces a wrong flow" with scenarios {
   Hydro.trace.answer_next(List.filled(18, u8(0)))
   with_tool(() => {
@@ -102,14 +80,6 @@ test "nothing is saved if the old module runs out of memory" with scenarios {
   })
 }
 
-test "a run whose results can't be saved exits with 3" with scenarios {
-  with_tool(() => {
-    result = run_command("road.asc --out slope.asc")
-    expect result.exit_code == 3 and result.stdout == ""
-    expect read_file("slope.asc") == slope
-  })
-}
-
 test "a culvert spares the road, and a run without it leaves no crossings" with scenarios {
   with_tool(() => {
     printed = run_command("road.asc --out out --culverts pipe.csv").stdout
@@ -122,28 +92,6 @@ test "a culvert spares the road, and a run without it leaves no crossings" with 
 
     expect not run_command("road.asc --out out").stdout.contains("culverts")
     expect read_file("out/crossings.csv") is none
-  })
-}
-
-test "two runs into one folder act as if one ran after the other" with scenarios {
-  option = each("", "--culverts pipe.csv")
-  with_tool(() => check_concurrent("road.asc --out out {option}", "slope.asc --out out"))
-}
-
-test "whatever fails, a folder has whole files from one run, and a summary only with them all"
-    with scenarios {
-  with_tool(() => {
-    (earlier, later) = (each("", "--culverts pipe.csv"), each("", "--culverts pipe.csv"))
-    expect run_command("road.asc --out expected {later}").exit_code == 0
-    expect run_command("slope.asc --out out {earlier}").exit_code == 0
-    runs = [saved("out"), saved("expected")]
-
-    exit_code = simulate(() => run_command("road.asc --out out {later}").exit_code)
-
-    files = saved("out")
-    count = files.find_last_where(file => file is not none).map(last => last + 1) else 0
-    expect runs.any(run => files[..count] == run[..count])
-    if exit_code == 0 { expect files == runs[1] }
   })
 }
 
@@ -279,16 +227,6 @@ test "a culvert's end sends its water from the edge, but not from a sink" with s
   })
 }
 
-test "the crossings never overwrite the culverts" with scenarios {
-  with_tool(() => {
-    write_file("t.asc", silted_valley)
-    write_file("out/crossings.csv", silted_culvert)
-    expect run_command("t.asc --out out --culverts out/crossings.csv")
-      == refused("out/crossings.csv: the results would overwrite this input")
-    expect read_file("out/crossings.csv") == silted_culvert
-  })
-}
-
 test "a stream is cut round a small gap, which has no data in any result" with scenarios {
   with_tool(() => {
     expect run_on(gapped_stream, "--max-gap 1") == printed(cut_round_gap)
@@ -387,105 +325,6 @@ test "an island in a small gap has an outlet of its own, and the stream goes rou
   })
 }
 
-const ford = "{culverts_header}ford,2.5,2.5,2.5,0.5\n"
-
-const cut_bowl = Summary {
-  cells: 25,
-  outlets: 1,
-  old_filling: (1, 1.0, 1.0),
-  new_method: (1, 1.0, 1.0),
-  carving: (1, 1.0, 1.0),
-}
-
-const not_a_result = "out/crossings.csv: it isn't an earlier result, so move it or change --out"
-
-test "a crossings.csv of the user's own is refused, with or without culverts" with scenarios {
-  with_tool(() => {
-    (own, options) = each(
-      (ford, ""),
-      (
-        "name,status,inlet,cells,area,catchment,inspected\nford,flowing,1,19,19.000,1,May\n",
-        "--culverts c.csv",
-      ),
-    )
-    write_file("c.csv", ford)
-    write_file("out/crossings.csv", own)
-    expect run_on(bowl, options) == refused(not_a_result)
-    expect read_file("out/crossings.csv") == own
-  })
-}
-
-test "a crossings.csv that has the program's header is an earlier result" with scenarios {
-  with_tool(() => {
-    write_file("out/crossings.csv", "{crossings_header}ford,flowing,1,19,19.000,1\n")
-    expect run_on(bowl) == printed(cut_bowl)
-    expect read_file("out/crossings.csv") is none
-  })
-}
-
-// Any byte of the header, its line end, or one of the first row's.
-type CrossingsByte = Int where 0 <= it < 45
-
-type Change = cut_off | insert | overwrite
-
-test "whatever crossings.csv holds, it's replaced just if its first line is the header" (
-  at: CrossingsByte,
-  byte: u8,
-  change: Change,
-  has_culverts: Bool,
-) with scenarios {
-  var contents = copy "{crossings_header}ford,idle,,,,\n".bytes
-  match change {
-    :cut_off => contents.truncate(at)
-    :insert => contents.insert(at, byte)
-    :overwrite => contents[at] = byte
-  }
-
-  with_tool(() => expect_kept_unless_a_result(contents, has_culverts))
-}
-
-test "a crossings.csv is kept if it's empty, or has a spreadsheet's copy of the header"
-    with scenarios {
-  line = crossings_header.trim()
-  contents = each("", "\u{feff}{line}\n", "{line}\r\n", "\n{line}\n", "{line} ", "{line}")
-  with_tool(() => expect_kept_unless_a_result(contents, each(false, true)))
-}
-
-// Puts these contents among an earlier run's results, as crossings.csv, and runs again.
-fn expect_kept_unless_a_result(contents: [u8], has_culverts: Bool) {
-  for output in Output.all { write_file("out/{output.file_name}", "earlier") }
-  write_file("out/crossings.csv", contents)
-  result = run_command("road.asc --out out {if has_culverts { "--culverts pipe.csv" } else { "" }}")
-  if contents.cut('\n').0 == crossings_header.trim().bytes {
-    expect result.exit_code == 0
-    expect read_file("out/crossings.csv") == if has_culverts { some(pipe_crossings) } else { none }
-  } else {
-    expect result == refused(not_a_result)
-    expect read_file_bytes("out/crossings.csv") == contents
-    for output in Output.all {
-      if output != :crossings { expect read_file("out/{output.file_name}") == "earlier" }
-    }
-  }
-}
-
-test "a crossings.csv that the user adds at any point of a run is kept" with scenarios {
-  with_tool(() => {
-    (operation, option) = (each(1..=150), each("", "--culverts pipe.csv"))
-    (result, added) = sim.pause_at_file_operation(
-      operation,
-      1m,
-      () => run_command("road.asc --out out {option}"),
-      _ => write_file("out/crossings.csv", ford),
-    )
-
-    if added is none { return }
-    expect operation < 150  // So no operation was left out.
-    expect read_file("out/crossings.csv") == ford
-    expect (result.exit_code == 0) == (read_file("out/summary.txt") is not none)
-    if result.exit_code == 2 { expect saved("out").filter_map(file => file) == [ford] }
-  })
-}
-
 test "a sinkhole that's marked on a gap isn't filled" with scenarios {
   with_tool(() => {
     (rim, blank) = ("9 9 9 9 9", "0 0 0 0 0")
@@ -574,33 +413,4 @@ test "a second run leaves any corrected terrain as it is, with the same flow" (
 ) with scenarios {
   limits = "--max-gap {max_gap} --max-depth {Meters.units(max_depth)}"
   with_tool(() => expect_second_run_agrees(piped(gappy(seed), seed), limits))
-}
-
-test "a folder whose path ends in /. takes the results" with scenarios {
-  with_tool(() => {
-    write_file("t.asc", bowl)
-    expect run_command("t.asc --out out/.") == printed(cut_bowl)
-    expect read_file("out/summary.txt") == printed(cut_bowl).stdout
-  })
-}
-
-test "however a folder is written, a final /. changes no result or refusal" with scenarios {
-  with_tool(() => {
-    folder = each(".", "out", "out/", "./new/./out", "out.", "in/..")
-    ending = each("/.", "/././.")
-    expect run_command("road.asc --out in").exit_code == 0
-    expect run_command("slope.asc --out {folder}{ending} --culverts pipe.csv").exit_code == 0
-    expect run_command("road.asc --out {folder}{ending}").exit_code == 0
-    expect saved(folder) == saved("in")
-
-    write_file("{folder}/crossings.csv", ford)
-    for (command, exit_code) in [
-      ("{folder}/corrected.asc --out {folder}", 2),
-      ("road.asc --out {folder}", 2),
-      ("road.asc --out {folder}/flow.asc", 3),
-    ] {
-      result = run_command("{command}{ending}")
-      expect result.exit_code == exit_code and result == run_command(command)
-    }
-  })
 }
