@@ -61,6 +61,11 @@ test "malformed CSV is refused" {
   expect refusal(concat([header, "a,1,1,2,1\nS", [0xe4], "var,0,2,1,2\n"])).starts_with("line 3: ")
 }
 
+test "a lone quote opens a field, which swallows the next row if that ends in one too" {
+  text = "name,x1,y1,x2,y2,note\na,0,2,1,2,\"\nb,0,1,1,1,\"\n"
+  expect read(text) == [Culvert { name: "a", ends: (0, 1) }]
+}
+
 type Piece = Int where 0 <= it < 12
 
 test "any file is either refused, or has each end in a cell of its own" (pieces: List<Piece>) {

@@ -102,6 +102,9 @@ pub const hillside = "120 ".repeat(8)
 pub const silted_valley = grid_of([hillside, "105 103 101.7 106 106 101.9 101 100", hillside])
 pub const silted_culvert = "{culverts_header}silted,2.5,1.5,5.5,1.5\n"
 
+// A stream runs east along row 2, and a dam holds it 5 m deep.
+pub const high_dam = grid_of(["20 20 20 20 20", "12 4 1 6 0", "20 20 20 20 20"])
+
 // A pit in the middle is 1 m below its lowest neighbors.
 pub const bowl = grid_of(["9 9 9 9 9", "9 8 8 8 9", "9 8 7 8 9", "9 8 8 8 9", "9 9 6 9 9"])
 

@@ -1,8 +1,8 @@
 // These tests run the whole command.
 import server/scenarios { read_file, run_command, write_file }
 import ./harness {
-  bowl, crossings_header, culverts_header, grid_of, pipe, refused, road, road_mask, run_on, saved,
-  saved_row, silted_valley, with_tool,
+  Summary, bowl, crossings_header, culverts_header, grid_of, high_dam, pipe, printed, refused, road,
+  road_mask, run_on, saved, saved_row, silted_valley, with_tool,
 }
 
 // Grids
@@ -17,6 +17,23 @@ test "input that can't be used is refused" with scenarios {
       == refused("nan.asc: the value in row 2, column 3 is out of range")
     expect run_command("road.asc").exit_code == 2
     expect read_file("out/corrected.asc") is none
+  })
+}
+
+test "a grid's lines needn't be its rows, and its heights are rounded" with scenarios {
+  with_tool(() => {
+    header = "NROWS 3\r\nNCOLS 6\r\nXLLCENTER 0.5\r\nYLLCENTER 0.5\r\nCELLSIZE 1\r\n"
+      + "NODATA_VALUE nan\r\n"
+    values = "nan 9 9 9 9 9 9 8 3.0004\r\n3.0016 2.9996 1 9 9 9 9 9 9"
+    summary = Summary {
+      cells: 17,
+      outlets: 1,
+      old_filling: (1, 0.002, 0.002),
+      new_method: (1, 0.002, 0.002),
+      carving: (1, 0.002, 0.002),
+    }
+
+    expect run_on(header + values) == printed(summary)
   })
 }
 
@@ -63,6 +80,15 @@ test "a mask of some other place is refused" with scenarios {
     write_file("far.asc", road_mask("0 0 1 0 0 0").replace("xllcorner 0", "xllcorner 2"))
     expect run_command("road.asc --out out {each("--sinks", "--protected")} far.asc")
       == refused("far.asc: its cells don't line up with the terrain's")
+  })
+}
+
+test "a mask that's a fiftieth of a cell out of line is refused" with scenarios {
+  with_tool(() => {
+    sinks = grid_of(["0 0 0 0 0", "0 0 1 0 0", "0 0 0 0 0"])
+    write_file("s.asc", sinks.replace("xllcorner 0", "xllcorner 0.02"))
+    expect run_on(high_dam, "--sinks s.asc")
+      == refused("s.asc: its cells don't line up with the terrain's")
   })
 }
 

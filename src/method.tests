@@ -7,7 +7,38 @@ import ./harness {
 import ./samples { drawn, gappy, piped }
 import ./terrain { Meters, Shape }
 
-// Sinks
+// Protected cells and sinks
+
+test "a channel passes between the corners of a thin, diagonal protected line" with scenarios {
+  with_tool(() => {
+    grid = grid_of([
+      "9 9 9 9 9 9",
+      "9 9 9 9 5 9",
+      "9 9 9 6 9 9",
+      "9 9 6 9 9 9",
+      "9 4 9 9 9 9",
+      "3 9 9 9 9 9",
+    ])
+    line = grid_of([
+      "1 0 0 0 0 0",
+      "0 1 0 0 0 0",
+      "0 0 1 0 0 0",
+      "0 0 0 1 0 0",
+      "0 0 0 0 1 0",
+      "0 0 0 0 0 1",
+    ])
+    write_file("p.asc", line)
+    summary = Summary {
+      cells: 36,
+      outlets: 11,
+      old_filling: (1, 1.0, 1.0),
+      new_method: (2, 2.0, 1.0),
+      carving: (2, 2.0, 1.0),
+    }
+
+    expect run_on(grid, "--protected p.asc") == printed(summary)
+  })
+}
 
 test "a real sink keeps its hollow, and has a catchment of its own" with scenarios {
   with_tool(() => {
@@ -267,6 +298,21 @@ test "a culvert may pass under a small gap, but is outside if it ends in one" wi
   })
 }
 
+test "ground that's joined to the bank by a corner has no shore, so its pit is cut" with scenarios {
+  with_tool(() => {
+    grid = grid_of(["9 9 9 9 9", "9 x x x 9", "9 x 4 x 9", "9 x x 5 9", "9 9 9 9 3"])
+    summary = Summary {
+      cells: 18,
+      outlets: 12,
+      old_filling: (1, 1.0, 1.0),
+      new_method: (1, 1.0, 1.0),
+      carving: (1, 1.0, 1.0),
+    }
+
+    expect run_on(grid, "--max-gap 7") == printed(summary)
+  })
+}
+
 // Islands
 
 test "an island in a small gap has an outlet of its own, and the stream goes round" with scenarios {
@@ -311,6 +357,31 @@ test "an island's sink doesn't have to take all its water" with scenarios {
     grid = grid_of([bank, moat, "2 x 1 2 15 x 2", moat, bank])
     write_file("s.asc", grid_of([blank, blank, "0 0 0 0 1 0 0", blank, blank]))
     expect run_on(grid, "--sinks s.asc --max-gap 12") == printed(Summary { cells: 23, outlets: 22 })
+  })
+}
+
+test "a hollow round a small gap on an island is cut through to the shore" with scenarios {
+  with_tool(() => {
+    grid = grid_of([
+      "9 9 9 9 9 9 9   9 9",
+      "9 x x x x x x   x 9",
+      "9 x 6 6 6 6 6   x 9",
+      "9 x 6 5 5 5 6   x 9",
+      "9 x 6 5 x 5 5.5 x 9",
+      "9 x 6 5 5 5 6   x 9",
+      "9 x 6 6 6 6 6   x 9",
+      "9 x x x x x x   x 9",
+      "9 9 9 9 9 9 9   9 9",
+    ])
+    summary = Summary {
+      cells: 56,
+      outlets: 33,
+      old_filling: (8, 4.0, 0.5),
+      new_method: (1, 0.5, 0.5),
+      carving: (1, 0.5, 0.5),
+    }
+
+    expect run_on(grid, "--max-gap 24") == printed(summary)
   })
 }
 

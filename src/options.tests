@@ -1,7 +1,8 @@
 // These tests run the whole command.
 import server/scenarios { read_file, run_command, write_file }
 import ./harness {
-  cut_round_gap, gapped_stream, printed, refused, road_mask, run_on, saved_row, with_tool,
+  Summary, cut_round_gap, gapped_stream, high_dam, printed, refused, road_mask, run_on, saved_row,
+  with_tool,
 }
 
 test "the depth limit is in meters, and 0 gives the old filling" with scenarios {
@@ -13,6 +14,20 @@ test "the depth limit is in meters, and 0 gives the old filling" with scenarios 
     for depth in ["-1", "0.0005", "2000001", "deep"] {
       expect run_command("road.asc --out out --max-depth={depth}").exit_code == 2
     }
+  })
+}
+
+test "with a depth limit of 0, both methods alter the same height" with scenarios {
+  with_tool(() => {
+    summary = Summary {
+      cells: 15,
+      outlets: 1,
+      old_filling: (2, 7.0, 5.0),
+      new_method: (2, 7.0, 5.0),
+      fallback_filling: (2, 7.0, 5.0),
+    }
+
+    expect run_on(high_dam, "--max-depth 0") == printed(summary)
   })
 }
 
@@ -44,6 +59,8 @@ test "an option that's given twice is refused, so that no mask or limit is dropp
       ("--out", "here", "there"),
     )
     expect run_command("road.asc --out . {option} {first} {option} {second}")
+      == refused("{option} was given twice (see --help)")
+    expect run_on(high_dam, "{option} {first} {option} {second}")
       == refused("{option} was given twice (see --help)")
     expect read_file("flow.asc") == road_mask("0 0 0 1 0 0")
   })

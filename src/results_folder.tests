@@ -2,8 +2,8 @@
 import sim
 import server/scenarios { check_concurrent, read_file, read_file_bytes, run_command, write_file }
 import ./harness {
-  Summary, bowl, crossings_header, culverts_header, pipe, pipe_crossings, printed, refused, road,
-  run_on, saved, silted_culvert, silted_valley, slope, with_tool,
+  Summary, bowl, crossings_header, culverts_header, high_dam, pipe, pipe_crossings, printed,
+  refused, road, run_on, saved, silted_culvert, silted_valley, slope, with_tool,
 }
 
 const ford = "{culverts_header}ford,2.5,2.5,2.5,0.5\n"
@@ -70,6 +70,13 @@ test "a crossings.csv that has the program's header is an earlier result" with s
     write_file("out/crossings.csv", "{crossings_header}ford,flowing,1,19,19.000,1\n")
     expect run_on(bowl) == printed(cut_bowl)
     expect read_file("out/crossings.csv") is none
+  })
+}
+
+test "a crossings.csv whose header ends in CR LF is refused" with scenarios {
+  with_tool(() => {
+    write_file("out/crossings.csv", "name,status,inlet,cells,area,catchment\r\nford,idle,,,,\r\n")
+    expect run_on(high_dam) == refused(not_a_result)
   })
 }
 
