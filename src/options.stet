@@ -16,7 +16,8 @@ pub CellLimit is FromText {
 
   fn read(text: Str) -> CellLimit? {
     if text.is_empty() or not text.bytes.all(byte => byte.is_digit()) { return none }
-    CellLimit { cells: if text.to_int() is some(count) { min(count, 1 << 56) } else { 1 << 56 } }
+    cells = if text.to_int() is some(count) { Size.of(count) } else { none }
+    CellLimit { cells: cells else Size.largest() }
   }
 }
 
