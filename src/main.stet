@@ -11,8 +11,7 @@ import ./failure { Failure }
 import ./inputs { read_survey }
 import ./method { drain }
 import ./options { Options }
-import ./results
-import ./results_folder { check_crossings, folder_path, refuse_to_overwrite, save }
+import ./results_folder { find_places, folder_path, refuse_if_taken, refuse_to_overwrite, save }
 
 fn run(options: Options) {
   // The rules are kept for the survey that was read, and for the limit that the user gave.
@@ -37,7 +36,7 @@ fn run(options: Options) {
     if input is some(file) { refuse_to_overwrite(file, out) }
   }
 
-  _ = check_crossings(out)  // So a refusal doesn't wait for all the work.
+  refuse_if_taken(find_places(out), out)  // So a refusal doesn't wait for all the work.
   (layout, survey, listed) = read_survey(options)
   results = drain(layout, survey, listed, options.max_depth.units) catch e {
     fail Failure.old_module(match e {

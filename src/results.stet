@@ -6,15 +6,20 @@ import ./crossings { Crossing }
 import ./drainage { Drainage }
 import ./terrain { Height, Meters }
 
+pub const crossings_header = "name,status,inlet,cells,area,catchment"
+
 // They're saved in this order, so a folder that has the summary has them all.
-pub table Output | file_name: Str {
-  corrected      | "corrected.asc"
-  flow           | "flow.asc"
-  upstream       | "upstream.asc"
-  catchments     | "catchments.asc"
-  outlets        | "outlets.csv"
-  crossings      | "crossings.csv"
-  summary        | "summary.txt"
+//
+// A result has a `required_header` if the user may well have a file of that name, such as their own
+// list of culverts. Then only a file whose first line is that header may be replaced.
+pub table Output | file_name: Str   | required_header: Str? {
+  corrected      | "corrected.asc"  | none
+  flow           | "flow.asc"       | none
+  upstream       | "upstream.asc"   | none
+  catchments     | "catchments.asc" | none
+  outlets        | "outlets.csv"    | none
+  crossings      | "crossings.csv"  | crossings_header
+  summary        | "summary.txt"    | none
 }
 
 pub data Results {
@@ -25,8 +30,6 @@ pub data Results {
 }
 
 const usual_no_data = -9999
-
-pub const crossings_header = "name,status,inlet,cells,area,catchment"
 
 pub fn Results.has(self, output: Output) -> Bool { output != :crossings or @crossings is not none }
 
@@ -40,7 +43,7 @@ pub fn Results.write<E>(self, output: Output, add: fn([u8]) fails E) {
     :upstream => @write_numbers(cell => @drainage.upstream_counts[cell], add)
     :catchments => @write_numbers(cell => @outlet_number(cell), add)
     :outlets => @write_outlets(add)
-    :crossings => add(@crossings_text())
+    :crossings => @write_crossings(add)
     :summary => add(@report)
   }
 }
@@ -91,7 +94,7 @@ fn Results.write_outlets<E>(self, add: fn([u8]) fails E) {
   }
 }
 
-pub fn Results.crossings_text(self) -> Text {
+fn Results.write_crossings<E>(self, add: fn([u8]) fails E) {
   crossings = @crossings else panic("only a run with culverts has this file")
   var writer = csv.Writer.for_programs(',', line_ending: :lf)
   for crossing in crossings {
@@ -109,5 +112,6 @@ pub fn Results.crossings_text(self) -> Text {
     })
   }
 
-  "{crossings_header}\n{writer.take_text()}"
+  add("{crossings_header}\n")
+  add(writer.take_text())
 }

@@ -23,7 +23,7 @@ spec fn is_result_path(path: Path, folder: Path) -> Bool {
 }
 
 // Every result but crossings.csv is replaced, whoever wrote it.
-spec fn is_replaceable(path: Path, folder: Path) -> Bool {
+spec fn is_always_replaced(path: Path, folder: Path) -> Bool {
   any output in Output.all {
     output != :crossings and identical(path, result_path(folder, output))
   }
@@ -41,48 +41,56 @@ pub fn refuse_to_overwrite(input: cli.File, folder: Path) {
   }
 }
 
-// Returns whether the file's first line is exactly the header that this program gives
-// crossings.csv.
-fn has_crossings_header(path: Path) -> Bool {
+// Returns whether the file's first line is exactly this header.
+fn has_header(path: Path, header: Str) -> Bool {
   claim never uses files except [files.read]
   claim every contents: List<u8> {
     if succeeds and result and io.holds(path.display(), contents) {
-      contents == results.crossings_header.bytes
-        or contents.starts_with("{results.crossings_header}\n")
+      contents == header.bytes or contents.starts_with("{header}\n")
     }
   }
 
   if io.stat(path) is some(found) and found.kind != :file { return false }
   file = io.open(path)
-  (header, line) = (results.crossings_header, "{results.crossings_header}\n")
+  line = "{header}\n"
   size = file.size()
   file.read_exact(0, min(size, line.size)) is some(start)
     and (start == line.bytes or start == header.bytes)
 }
 
-// Returns whether the folder has an earlier run's crossings.csv. Any other is refused, since that's
-// a likely name for the user's own list of culverts.
-pub fn check_crossings(folder: Path) -> Bool {
-  path = result_path(folder, :crossings)
-  is_result = has_crossings_header(path) catch e {
-    if e.reason is not :missing | :not_folder { fail Failure.bad_input("{e.unquoted()}") }
-    if not is_link(path) { return false }
-    false  // A broken link may lead to the user's file again.
+fn is_link(path: Path) -> Bool { file_details.metadata(path, follow: false)?.kind == :link }
+
+// Whether a result may take its place in the folder.
+pub type Place =
+  | vacant       // Nothing was there, so whatever comes later is the user's.
+  | replaceable  // Anything that's there may be removed.
+  | taken        // The user's own file is there.
+
+fn place_of(output: Output, folder: Path) -> Place {
+  header = output.required_header else return :replaceable
+  path = result_path(folder, output)
+  is_result = has_header(path, header) catch io.Error { reason: :missing | :not_folder, .. } {
+    // A broken link may lead to the user's file again.
+    return if is_link(path) { :taken } else { :vacant }
   }
 
-  if not is_result {
-    fail Failure.bad_input("{path}: it isn't an earlier result, so move it or change --out")
-  }
-
-  true
+  if is_result { :replaceable } else { :taken }
 }
 
-fn is_link(path: Path) -> Bool {
-  found = file_details.metadata(path, follow: false) catch e {
+// Returns each result's place, in the order that they're saved.
+pub fn find_places(folder: Path) -> List<(Output, Place)> {
+  Output.all.map(output => (output, place_of(output, folder))) catch e {
     fail Failure.bad_input("{e.unquoted()}")
   }
+}
 
-  found?.kind == :link
+pub fn refuse_if_taken(places: [(Output, Place)], folder: Path) {
+  for (output, place) in places {
+    if place is :taken {
+      path = result_path(folder, output)
+      fail Failure.bad_input("{path}: it isn't an earlier result, so move it or change --out")
+    }
+  }
 }
 
 // An earlier run's files go first, so a run that stops partway can't leave a mix of the two.
@@ -97,27 +105,35 @@ pub fn save(results: Results, folder: Path) {
     io.save_with,
   ]
   claim before io.remove(path, _) {
-    is_replaceable(path, folder)
-      or (is_result_path(path, folder) and has_crossings_header(path) returned true)
+    is_always_replaced(path, folder)
+      or (is_result_path(path, folder)
+        and has_header(path, "name,status,inlet,cells,area,catchment") returned true)
   }
 
   claim before io.save_new(path, _, _) { is_result_path(path, folder) }
-  claim before io.save_with(path, _, _) { is_replaceable(path, folder) }
+  claim before io.save_with(path, _, _) { is_always_replaced(path, folder) }
 
   io.make_folders(folder)
   _lock = io.lock("{folder}/")
-  has_earlier_crossings = check_crossings(folder)  // The file may have changed during the work.
-  for output in reverse Output.all {
-    if output != :crossings or has_earlier_crossings { io.remove(result_path(folder, output)) }
+  places = find_places(folder)  // They may have changed during the work.
+  refuse_if_taken(places, folder)
+  for (output, place) in reverse places {
+    if place is :replaceable { io.remove(result_path(folder, output)) }
   }
 
   for output in Output.all {
-    if not results.has(output) { continue }
-    path = result_path(folder, output)
-    if output == :crossings {
-      io.save_new(path, results.crossings_text())  // The user may have added one even since then.
-    } else {
-      io.save_with(path, add => results.write(output, add))
-    }
+    if results.has(output) { save_file(results, output, folder) }
+  }
+}
+
+fn save_file(results: Results, output: Output, folder: Path) {
+  path = result_path(folder, output)
+  if output.required_header is none {
+    io.save_with(path, add => results.write(output, add))
+  } else {
+    // The user may have taken the name just now. save_new then fails, but it can't work in pieces.
+    var contents = List<u8>()
+    results.write(output, piece => contents.extend(piece))
+    io.save_new(path, contents)
   }
 }
