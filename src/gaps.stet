@@ -15,7 +15,7 @@ pub fn mark_small(take survey: Terrain, max_gap: Size) -> Terrain {
   claim is_same_ground(old survey, result)
   claim are_marked(result, max_gap, result.small_gaps)
   claim are_shores(result, result.island_shores)
-  claim are_on_islands(result, result.island_shores)
+  claim all_have_data(result, result.island_shores)
 
   if max_gap == 0 {
     proof open_survey_has_ways_out(survey)
@@ -65,7 +65,7 @@ fn find_shores(survey: Terrain) -> Set<Size> {
   proved require survey.island_shores.is_empty()
   claim none_is_shut_in(Terrain { ..survey, island_shores: result })
   claim are_shores(survey, result)
-  claim are_on_islands(survey, result)
+  claim all_have_data(survey, result)
 
   var shores = Set<Size>()
   lands = find_groups(survey, has_data: true)

@@ -89,7 +89,8 @@ spec fn is_shore(survey: Terrain, land: [Size], cell: Int) -> Bool {
   is_island(survey, land) and touches_moat(survey, land, cell)
 }
 
-// A cell that has data is marked just if it's on an island, and touches the gap around that.
+// A cell that has data is marked just if it's on an island, and touches the gap around that. So no
+// stream ends at a small gap, unless it's on an island.
 pub spec fn are_shores(survey: Terrain, shores: Set<Size>) -> Bool {
   if survey.small_gaps.is_empty() { return shores.is_empty() }
   every cell, height in survey.heights {
@@ -99,6 +100,11 @@ pub spec fn are_shores(survey: Terrain, shores: Set<Size>) -> Bool {
         and shores.has(cell) == is_shore(survey, land.cells, cell)
     }
   }
+}
+
+// `are_shores` says nothing of the cells without data, so this is claimed of the shores too.
+pub spec fn all_have_data(survey: Terrain, cells: Set<Size>) -> Bool {
+  every cell in cells { is_kind(survey.heights, true, cell) }
 }
 
 // The two may differ in their heights, protected cells and culverts, but not in which cells have
@@ -121,11 +127,4 @@ pub proof fn outline_decides_edge(a: Terrain, b: Terrain, max_gap: Size, cell: S
   }
 
   shores_agree(a, b, cell)
-}
-
-// So no stream ends at a small gap, unless it's on an island.
-pub spec fn are_on_islands(survey: Terrain, shores: Set<Size>) -> Bool {
-  every cell in shores {
-    any land: Group { is_island(survey, land.cells) and land.cells.has(cell) }
-  }
 }

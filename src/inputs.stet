@@ -35,7 +35,7 @@ pub fn read_survey(options: Options) -> (Layout, Terrain, List<Culvert>?) {
   }
 
   claim if succeeds { gaps.are_shores(result.1, result.1.island_shores) }
-  claim if succeeds { gaps.are_on_islands(result.1, result.1.island_shores) }
+  claim if succeeds { gaps.all_have_data(result.1, result.1.island_shores) }
   claim if succeeds {
     rules.none_is_shut_in(result.1) and gaps.no_sink_is_lost(result.1)
   }
