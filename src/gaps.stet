@@ -17,6 +17,8 @@ pub fn mark_small(take survey: Terrain, max_gap: Size) -> Terrain {
   claim are_shores(result, result.island_shores)
   claim all_have_data(result, result.island_shores)
 
+  // At 0, the default, no gap is small and so there's no island. Searching would find nothing, and
+  // would cost the time and the memory to put every cell in a group.
   if max_gap == 0 {
     proof open_survey_has_ways_out(survey)
     return survey
@@ -76,30 +78,35 @@ fn find_shores(survey: Terrain) -> Set<Size> {
       }
     }
 
-    if is_in_small_gap(survey, land) { shores.extend(shore_of(survey, land)) }
+    if moat_of(survey, land) is some(moat) { shores.extend(shore_of(survey, land, moat)) }
   }
 
   proof lands_have_ways_out(Terrain { ..survey, island_shores: shores }, lands)
   shores
 }
 
-// Land that doesn't reach the border has one gap all round it, which is just west of its first
-// cell.
-fn is_in_small_gap(survey: Terrain, land: [Size]) -> Bool {
+// If the land is an island, returns its moat, the small gap around it, as that gap's first cell.
+//
+// Land that doesn't reach the border has one gap all round it, and may have others within it. Its
+// first cell is the westmost of its northernmost row, and isn't in the grid's first column, so the
+// cell before that is its neighbor to the west. That neighbor has no data, or it would be in the
+// land and come first. None of the land is north of it, so it's in the outer gap.
+fn moat_of(survey: Terrain, land: [Size]) -> Size? {
   proved require is_group(survey.shape, survey.heights, true, land)
-  claim result == is_island(survey, land)
+  claim (result is not none) == is_island(survey, land)
+  claim if result is some(moat) { is_moat(survey, land, moat) }
 
-  not land.any(cell => survey.shape.is_border(cell)) and survey.small_gaps.has(Size(land[0] - 1))
+  if land.any(cell => survey.shape.is_border(cell)) { return none }
+  survey.small_gaps.get(Size(land[0] - 1))
 }
 
-// Returns the cells that touch the gap around an island. Any other gap is within the island, and is
-// an edge only if it isn't small.
-fn shore_of(survey: Terrain, island: [Size]) -> List<Size> {
-  proved require is_island(survey, island)
+// Returns the cells that touch an island's moat. Any other gap is within the island, and is an edge
+// only if it isn't small.
+fn shore_of(survey: Terrain, island: [Size], moat: Size) -> List<Size> {
+  proved require is_island(survey, island), is_moat(survey, island, moat)
   claim result.has(island[0]) and every cell in result { island.has(cell) }
   claim every cell in island { result.has(cell) == is_shore(survey, island, cell) }
 
-  moat = survey.small_gaps[Size(island[0] - 1)]
   island.filter(cell => touches_gap(survey, cell, moat))
 }
 

@@ -77,6 +77,11 @@ spec fn is_island(survey: Terrain, land: [Size]) -> Bool {
     and every cell in land { not survey.shape.is_on_border(cell) }
 }
 
+// `moat` is the first cell of the small gap around the land.
+spec fn is_moat(survey: Terrain, land: [Size], moat: Size) -> Bool {
+  land.size > 0 and survey.small_gaps.get(land[0] - 1) == moat
+}
+
 spec fn touches_moat(survey: Terrain, land: [Size], cell: Int) -> Bool {
   land.size > 0 and any next in 0..survey.heights.size {
     survey.shape.are_neighbors(cell, next)
