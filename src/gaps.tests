@@ -28,6 +28,13 @@ test small_cells {
   "1 1 1 / 1s .p 1 / 1 1 1", 9               => [4]
 }
 
+test "each cell of a small gap leads to the gap's first cell, whether it's found or drawn" {
+  picture = "1 1 1 1 1 1 / 1 1 o 1 o 1 / 1 o o 1 o 1 / 1 1 1 1 1 1"
+  firsts = Map<Size, Size>.of_pairs([(8, 8), (13, 8), (14, 8), (10, 10), (16, 10)])
+  expect drawn(picture.split('/').list()).small_gaps == firsts
+  expect mark_small(drawn(picture.replace("o", ".").split('/').list()), 3).small_gaps == firsts
+}
+
 test "the small gaps match the model" (seed: u64, max_gap: u8) {
   survey = each(rough(seed), gappy(seed))
   for limit in [1, 2, 8, max_gap] {

@@ -28,7 +28,7 @@ pub fn neighbors(terrain: Terrain, cell: Int) -> List<Int> {
 }
 
 // Returns this cell, and all that are joined to it by cells that likewise have data or have none.
-fn group(terrain: Terrain, cell: Int) -> List<Int> {
+pub fn group(terrain: Terrain, cell: Int) -> List<Int> {
   var cells: List<Int> = [cell], at = 0
   while at < cells.size {
     for next in touching(terrain, cells[at]) {

@@ -1,6 +1,7 @@
 // Terrains for the other tests.
 import random
 import ./gaps
+import ./model
 import ./terrain { Height, Shape, Terrain }
 
 // Reads a picture that has a word for each cell: its height in millimeters, or `.` for no data.
@@ -8,23 +9,29 @@ import ./terrain { Height, Shape, Terrain }
 // same capital letter are the ends of a culvert. An `o` has no data, and is in a small gap.
 pub fn drawn(rows: [Str]) -> Terrain {
   cells = rows.flat_map(row => row.words().list())
-  var other_ends = Map<Size, Size>(), small_gaps = Map<Size, Size>()
+  var other_ends = Map<Size, Size>()
   for end, word in cells {
-    if word.has('o') { small_gaps[end] = end }
     for other, other_word in cells {
       letter = word[word.size - 1]
       if letter is 'A'..='Z' and other != end and other_word.has(letter) { other_ends[end] = other }
     }
   }
 
-  Terrain {
+  var terrain = Terrain {
     shape: Shape { rows: rows.size, columns: cells.size / rows.size },
     heights: cells.map(drawn_height),
     is_protected: cells.map(cell => cell.has('p')),
     is_sink: cells.map(cell => cell.has('s')),
     other_ends,
-    small_gaps,
   }
+
+  for cell, word in cells {
+    if word.has('o') {
+      terrain.small_gaps[cell] = Size(model.group(terrain, cell).sorted()[0])
+    }
+  }
+
+  terrain
 }
 
 const marks = ascii_set_where(c => c is 'p' | 's' | 'A'..='Z')
