@@ -4,11 +4,11 @@ import ./terrain { Depth, Height, Terrain, all_ways }
 
 part fallback_proof
 
-// A cell that the flood has reached, and the lowest level at which water can get from it to an
-// exit.
-data Shore { level: Int, cell: Size }
+// A cell that the flood has reached but not yet spread from, and the lowest level at which water
+// can get from it to an exit.
+data FrontCell { level: Int, cell: Size }
 
-fn is_lower(a: Shore, b: Shore) -> Bool { a.level < b.level }
+fn is_lower(a: FrontCell, b: FrontCell) -> Bool { a.level < b.level }
 
 // The same cells have data, and none is lower.
 pub spec fn only_raises(before: [Height?], after: [Height?]) -> Bool {
@@ -36,32 +36,32 @@ pub fn fill_too_deep(survey: Terrain, max_depth: Depth) -> List<Height?> {
   claim terminates
 
   var heights = copy survey.heights
-  var is_reached = List.filled(heights.size, false), shore = Heap<Shore>()
+  var is_reached = List.filled(heights.size, false), front = Heap<FrontCell>()
   spec var flood = Flood { survey, max_depth, levels: heights.map(_ => none), tide: lowest_floor }
   for cell in 0..heights.size {
-    invariant flood.matches(survey, max_depth, heights, is_reached, shore.items())
-    invariant flood.has_started(cell) and flood.is_spreading(shore.items(), none)
+    invariant flood.matches(survey, max_depth, heights, is_reached, front.items())
+    invariant flood.has_started(cell) and flood.is_spreading(front.items(), none)
     invariant flood.tide == lowest_floor
 
     if survey.floor(cell, max_depth) is some(level) and survey.is_exit(cell) {
       proof rules.can_drain_at_way_out(survey, max_depth, cell, level)
       spec flood = flood.reach(cell, level)
       is_reached[cell] = true
-      shore.push(Shore { level, cell }, is_lower)
+      front.push(FrontCell { level, cell }, is_lower)
     }
   }
 
-  while shore.pop(is_lower) is some(lowest) {
-    invariant flood.matches(survey, max_depth, heights, is_reached, shore.items())
-    invariant flood.has_started(heights.size) and flood.is_spreading(shore.items(), none)
-    decreases work_left(is_reached, shore.size)
+  while front.pop(is_lower) is some(lowest) {
+    invariant flood.matches(survey, max_depth, heights, is_reached, front.items())
+    invariant flood.has_started(heights.size) and flood.is_spreading(front.items(), none)
+    decreases work_left(is_reached, front.size)
 
     spec flood = Flood { ..flood, tide: lowest.level }
-    spec work = work_left(is_reached, shore.size)
+    spec work = work_left(is_reached, front.size)
     for turn, way in all_ways {
-      invariant flood.matches(survey, max_depth, heights, is_reached, shore.items())
-      invariant flood.has_started(heights.size) and flood.is_spreading(shore.items(), lowest.cell)
-      invariant flood.has_turned(lowest, turn) and work_left(is_reached, shore.size) == work
+      invariant flood.matches(survey, max_depth, heights, is_reached, front.items())
+      invariant flood.has_started(heights.size) and flood.is_spreading(front.items(), lowest.cell)
+      invariant flood.has_turned(lowest, turn) and work_left(is_reached, front.size) == work
 
       cell = survey.neighbor(lowest.cell, way) else continue
       if is_reached[cell] { continue }
@@ -70,7 +70,7 @@ pub fn fill_too_deep(survey: Terrain, max_depth: Depth) -> List<Height?> {
       is_reached[cell] = true
       level = max(floor, lowest.level)
       if heights[cell] is some(height) and height < level { heights[cell] = Height(level) }
-      shore.push(Shore { level, cell }, is_lower)
+      front.push(FrontCell { level, cell }, is_lower)
 
       proof rules.can_drain_higher(survey, max_depth, max_depth, lowest.cell, lowest.level, level)
       proof rules.can_drain_through(survey, max_depth, cell, lowest.cell, level)

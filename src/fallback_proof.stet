@@ -29,15 +29,15 @@ spec fn Flood.matches(
   max_depth: Int,
   heights: [Height?],
   is_reached: [Bool],
-  shore: [Shore],
+  front: [FrontCell],
 ) -> Bool {
   identical(@survey, survey)
     and @max_depth == max_depth
     and @has_filled(heights)
     and is_reached.size == @levels.size
     and (every cell in 0..@levels.size { is_reached[cell] == (@levels[cell] is not none) })
-    and is_heap(shore, is_lower)
-    and every item in shore {
+    and is_heap(front, is_lower)
+    and every item in front {
       item.cell < @levels.size and @levels[item.cell] == item.level and item.level >= @tide
     }
 }
@@ -73,17 +73,17 @@ spec fn Flood.has_spread(self, cell: Int, level: Int) -> Bool {
   }
 }
 
-// The flood has spread from each cell that it reached, unless that's on the shore or in hand.
-spec fn Flood.is_spreading(self, shore: [Shore], in_hand: Int?) -> Bool {
+// The flood has spread from each cell that it reached, unless that's on the front or in hand.
+spec fn Flood.is_spreading(self, front: [FrontCell], in_hand: Int?) -> Bool {
   every cell in 0..@levels.size {
     if @levels[cell] is some(level) and in_hand != cell {
-      @has_spread(cell, level) or any item in shore { item.cell == cell }
+      @has_spread(cell, level) or any item in front { item.cell == cell }
     }
   }
 }
 
 // The flood is at this cell's level, and has spread from it in the first few ways.
-spec fn Flood.has_turned(self, from: Shore, turns: Int) -> Bool {
+spec fn Flood.has_turned(self, from: FrontCell, turns: Int) -> Bool {
   from.cell < @levels.size
     and @levels[from.cell] == from.level
     and @tide == from.level
@@ -98,7 +98,7 @@ spec fn Flood.has_turned(self, from: Shore, turns: Int) -> Bool {
 
 spec fn Flood.is_settled(self) -> Bool { @has_started(@levels.size) and @is_spreading([], none) }
 
-proof fn full_turn_spreads(flood: Flood, from: Shore) {
+proof fn full_turn_spreads(flood: Flood, from: FrontCell) {
   require flood.has_turned(from, all_ways.size)
   claim flood.has_spread(from.cell, from.level)
 }
