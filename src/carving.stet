@@ -11,7 +11,7 @@ import ./terrain { Depth, Direction, Height, Terrain, all_ways }
 
 part carving_proof, search_proof
 
-// Returns the terrain with a way out from every cell that never goes uphill.
+// Returns the terrain with a way from every cell to an exit that never goes uphill.
 pub fn correct(survey: Terrain, max_depth: Depth) -> Terrain {
   proved require rules.none_is_shut_in(survey)
   claim keeps_limits(survey, max_depth, result.heights)

@@ -1,7 +1,7 @@
 // Why every cell drains once each pit has its channel, and why nothing else is cut.
 part of carving
 
-// The pits are in order, and every other cell is a way out or has a way down.
+// The pits are in order, and every other cell is an exit or has a way down.
 spec fn are_the_pits(survey: Terrain, heights: [Height?], pits: [Pit]) -> Bool {
   (every pit in pits { pit.cell < heights.size and heights[pit.cell] == pit.level })
     and (every later in 0..pits.size {
@@ -15,7 +15,7 @@ spec fn are_the_pits(survey: Terrain, heights: [Height?], pits: [Pit]) -> Bool {
 spec fn is_pit(survey: Terrain, heights: [Height?], cell: Int) -> Bool {
   0 <= cell < heights.size
     and heights[cell] is some(height)
-    and not survey.is_way_out(cell)
+    and not survey.is_at_exit(cell)
     and every next in 0..heights.size {
       not (survey.are_neighbors(cell, next) and is_below(heights, next, height))
     }
@@ -142,9 +142,9 @@ proof fn cut_drains_pit(plan: Plan, done: Int, site: Site, channel: [Size], afte
   lower_cells_drain(plan, done, site.heights)
   rules.still_drains(site.survey, site.heights, after, site.pit.level)
   prove is_level(site, cells, after)
-  rules.drains_at_way_out(site.survey, after, cells[0])
+  rules.drains_at_exit(site.survey, after, cells[0])
   prove every at in 0..cells.size { drains(site.survey, after, cells[at]) } by {
-    channel_drains(site, cells, after, at)  // The mouth is lower ground, marked or a way out.
+    channel_drains(site, cells, after, at)  // The mouth is lower ground, marked or an exit.
   }
 
   prove drains(site.survey, after, cells[channel.size])

@@ -44,7 +44,7 @@ pub fn fill_too_deep(survey: Terrain, max_depth: Depth) -> List<Height?> {
     invariant flood.tide == lowest_floor
 
     if survey.floor(cell, max_depth) is some(level) and survey.is_exit(cell) {
-      proof rules.can_drain_at_way_out(survey, max_depth, cell, level)
+      proof rules.can_drain_at_exit(survey, max_depth, cell, level)
       spec flood = flood.reach(cell, level)
       is_reached[cell] = true
       front.push(FrontCell { level, cell }, is_lower)

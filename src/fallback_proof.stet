@@ -1,4 +1,4 @@
-// Why the flood reaches every cell that has a way out, and at the lowest level that any way could.
+// Why the flood reaches every cell that leads to an exit, at the lowest level that any way could.
 part of fallback
 
 const lowest_floor = -3_000_000_000
@@ -57,10 +57,10 @@ spec fn Flood.has_filled(self, heights: [Height?]) -> Bool {
   }
 }
 
-// The flood has reached each way out before the cell `end`, at its floor.
+// The flood has reached each exit before the cell `end`, at its floor.
 spec fn Flood.has_started(self, end: Int) -> Bool {
   every cell in 0..@levels.size {
-    if cell < end and @survey.is_way_out(cell) { @levels[cell] == @floor(cell) }
+    if cell < end and @survey.is_at_exit(cell) { @levels[cell] == @floor(cell) }
   }
 }
 

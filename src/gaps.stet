@@ -20,7 +20,7 @@ pub fn mark_small(take survey: Terrain, max_gap: Size) -> Terrain {
   // At 0, the default, no gap is small and so there's no island. Searching would find nothing, and
   // would cost the time and the memory to put every cell in a group.
   if max_gap == 0 {
-    proof open_survey_has_ways_out(survey)
+    proof open_survey_has_exits(survey)
     return survey
   }
 
@@ -81,7 +81,7 @@ fn find_shores(survey: Terrain) -> Set<Size> {
     if moat_of(survey, land) is some(moat) { shores.extend(shore_of(survey, land, moat)) }
   }
 
-  proof lands_have_ways_out(Terrain { ..survey, island_shores: shores }, lands)
+  proof lands_have_exits(Terrain { ..survey, island_shores: shores }, lands)
   shores
 }
 

@@ -70,27 +70,27 @@ proof fn full_turn_spreads(shape: Shape, is_left: [Bool], cell: Size) {
 }
 
 // With no small gaps, going west from any cell leads to the edge.
-proof fn open_survey_has_ways_out(survey: Terrain) {
+proof fn open_survey_has_exits(survey: Terrain) {
   require survey.small_gaps.is_empty()
   claim every cell, height in survey.heights {
     height is none or can_drain(survey, 0, cell, top_level)
   } by {
-    west_leads_out(survey, cell)
+    west_leads_to_exit(survey, cell)
   }
 }
 
-proof fn west_leads_out(survey: Terrain, cell: Int) {
+proof fn west_leads_to_exit(survey: Terrain, cell: Int) {
   require survey.small_gaps.is_empty(), 0 <= cell < survey.heights.size
   decreases cell
   claim survey.heights[cell] is none or can_drain(survey, 0, cell, top_level)
 
-  if not survey.is_way_out(cell) and survey.heights[cell] is not none {
-    west_leads_out(survey, cell - 1)
+  if not survey.is_at_exit(cell) and survey.heights[cell] is not none {
+    west_leads_to_exit(survey, cell - 1)
     rules.can_drain_through(survey, 0, cell, cell - 1, top_level)
   }
 }
 
-// If any cell of a piece of land has a way out, they all have.
+// If any cell of a piece of land leads to an exit, they all do.
 proof fn land_drains_as_one(survey: Terrain, land: [Size]) {
   require is_joined(survey.shape, land), every cell in land { is_kind(survey.heights, true, cell) }
   claim every at, cell in land {
@@ -134,7 +134,7 @@ proof fn moat_is_to_the_west(survey: Terrain, land: [Size]) {
 }
 
 // A piece of land reaches the border, or else its first cell is on the edge.
-proof fn land_has_way_out(survey: Terrain, land: [Size]) {
+proof fn land_has_exit(survey: Terrain, land: [Size]) {
   require is_group(survey.shape, survey.heights, true, land)
   require if is_island(survey, land) { survey.island_shores.has(land[0]) }
   claim every cell in land { can_drain(survey, 0, cell, top_level) }
@@ -145,11 +145,11 @@ proof fn land_has_way_out(survey: Terrain, land: [Size]) {
 
   land_drains_as_one(survey, land)
   prove every cell in land {
-    if survey.is_way_out(cell) { can_drain(survey, 0, cell, top_level) }
+    if survey.is_at_exit(cell) { can_drain(survey, 0, cell, top_level) }
   }
 }
 
-proof fn lands_have_ways_out(survey: Terrain, lands: [List<Size>]) {
+proof fn lands_have_exits(survey: Terrain, lands: [List<Size>]) {
   require are_the_groups(survey, true, lands)
   require every land in lands {
     if is_island(survey, land) { survey.island_shores.has(land[0]) }
@@ -160,7 +160,7 @@ proof fn lands_have_ways_out(survey: Terrain, lands: [List<Size>]) {
   prove every land in lands {
     every cell in land { can_drain(survey, 0, cell, top_level) }
   } by {
-    land_has_way_out(survey, land)
+    land_has_exit(survey, land)
   }
 }
 

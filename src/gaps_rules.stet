@@ -63,7 +63,7 @@ pub spec fn no_sink_is_lost(survey: Terrain) -> Bool {
   every sink, is_marked in survey.is_sink {
     every cell, height in survey.heights {
       if is_marked and height is not none and survey.shape.are_neighbors(cell, sink) {
-        survey.is_way_out(sink) or survey.is_way_out(cell)
+        survey.is_at_exit(sink) or survey.is_at_exit(cell)
       }
     }
   }

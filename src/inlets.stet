@@ -20,8 +20,8 @@ pub fn find(terrain: Terrain) -> List<Size> {
 
 // Cells of one height that are joined over the ground.
 data Flat {
-  level_ends: List<Size> = [],  // those that are an end of a level culvert
-  has_way_out: Bool = false,    // whether one is an exit, or has a lower neighbor
+  level_ends: List<Size> = [],     // those that are an end of a level culvert
+  has_exit_or_drop: Bool = false,  // whether one is an exit, or has a lower neighbor
 }
 
 // For each end of a level culvert, returns the fewest level culverts that its water has to pass to
@@ -31,7 +31,7 @@ fn count_level_culverts(terrain: Terrain) -> Map<Size, Int> {
   var flat_of = Map<Size, Size>(), pending = Deque<(Size, Int)>()
   for position, flat in flats {
     for end in flat.level_ends { flat_of[end] = position }
-    if flat.has_way_out { pending.push_back((position, 0)) }
+    if flat.has_exit_or_drop { pending.push_back((position, 0)) }
   }
 
   // This is breadth first, so a flat's first count is its least.
@@ -65,16 +65,16 @@ fn visit_flat(terrain: Terrain, start: Size, edit is_seen: [Bool]) -> Flat {
   var pending: List<Size> = [start]
   is_seen[start] = true
   while pending.pop() is some(cell) {
-    flat.has_way_out = flat.has_way_out or terrain.is_exit(cell)
+    flat.has_exit_or_drop = flat.has_exit_or_drop or terrain.is_exit(cell)
     if terrain.other_ends.get(cell) is some(other) and terrain.heights[other] is some(height) {
-      if height < level { flat.has_way_out = true }
+      if height < level { flat.has_exit_or_drop = true }
       if height == level { flat.level_ends.push(cell) }
     }
 
     for direction in Direction.all {
       next = terrain.shape.neighbor(cell, direction) else continue
       height = terrain.heights[next] else continue
-      if height < level { flat.has_way_out = true }
+      if height < level { flat.has_exit_or_drop = true }
       if height == level and not is_seen[next] {
         is_seen[next] = true
         pending.push(next)

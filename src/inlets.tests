@@ -22,7 +22,7 @@ test inlet_columns {
   "3 3 3A 9 3A 9"               => [4]
   "9 3A 9 3A 3s 9"              => [1]
 
-  // It's idle if both ends have a way out, however near, or if they share a flat.
+  // It's idle if both ends' flats have an exit or a drop, however near, or if they share a flat.
   "1 3A 9 3A 3 3 1"             => []
   "9 3A 3 3A 1"                 => []
 

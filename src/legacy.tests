@@ -58,12 +58,12 @@ test "water takes the steepest way, and a diagonal step is longer" {
   expect flow_codes(drawn(["20 10", "20 5"]))[0] == 2
 }
 
-test "water crosses a flat to its nearest way out" {
+test "water crosses a flat to its nearest exit or drop" {
   terrain = drawn(["9 9 9 9 9 9 9", "4 5 5 5 5 5 5", "9 9 9 9 9 9 9"])
   expect flow_codes(terrain)[7..14] == [0, 16, 16, 16, 1, 1, 0]
 }
 
-test "an inlet is a way out of its flat, and is never an outlet" {
+test "a flat may drain to an inlet, which is never an outlet" {
   terrain = drawn(["9 9 9 9 9 9 9", "4B 5 5 5 5A 5 9", "9 9 9 9 9 0A 0B"])
   expect flow_codes(terrain, [7, 11])[7..12] == [256, 16, 16, 1, 256]
 }

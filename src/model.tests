@@ -54,7 +54,7 @@ pub fn small_gaps(terrain: Terrain, max_gap: Int) -> List<Int> {
   })
 }
 
-pub fn is_way_out(terrain: Terrain, cell: Int) -> Bool {
+pub fn is_exit(terrain: Terrain, cell: Int) -> Bool {
   in_small_gaps = touching(terrain, cell).count(other => terrain.small_gaps.has(Size(other)))
   terrain.is_sink[cell]
     or around(terrain, cell).size + in_small_gaps < 8
@@ -97,11 +97,7 @@ pub fn spill_levels(terrain: Terrain, ground: [Int?]) -> List<Int?> {
     for cell, height in ground {
       if height is some(bed) {
         lowest = neighbors(terrain, cell).filter_map(other => levels[other]).min()
-        levels[cell] = if is_way_out(terrain, cell) {
-          bed
-        } else {
-          lowest.map(low => max(low, bed))
-        }
+        levels[cell] = if is_exit(terrain, cell) { bed } else { lowest.map(low => max(low, bed)) }
       }
     }
 
@@ -133,7 +129,7 @@ pub fn course(terrain: Terrain, codes: [u16], start: Int) -> List<Int>? {
     cell = next
   }
 
-  if is_way_out(terrain, cell) { cells } else { none }
+  if is_exit(terrain, cell) { cells } else { none }
 }
 
 // Returns the course of a drop from each cell that has data, if they all drain.
@@ -156,8 +152,7 @@ pub fn floors(terrain: Terrain, max_depth: Int) -> List<Int?> {
 }
 
 // Returns the least total height that has to go for a level channel to lead from the pit to lower
-// ground or a way out, or none if the limits allow no channel. `heights` is the ground as it is
-// now.
+// ground or an exit, or none if the limits allow no channel. `heights` is the ground as it is now.
 pub fn least_cut(terrain: Terrain, max_depth: Int, heights: [Int?], pit: Int, level: Int) -> Int? {
   allowed = floors(terrain, max_depth)
   var costs = List<Int?>.filled(heights.size, none)
@@ -165,7 +160,7 @@ pub fn least_cut(terrain: Terrain, max_depth: Int, heights: [Int?], pit: Int, le
     before = copy costs
     for cell, height in heights {
       if height is some(ground) and allowed[cell] is some(floor) and floor <= level {
-        is_end = ground < level and cell != pit or is_way_out(terrain, cell)
+        is_end = ground < level and cell != pit or is_exit(terrain, cell)
         onward = if is_end {
           some(0)
         } else {
@@ -219,13 +214,12 @@ pub fn steepest_ways(terrain: Terrain, cell: Int) -> List<Int> {
   slopes.filter(((slope, _)) => slope == steepest).map(((_, next)) => next)
 }
 
-// Returns the fewest level steps from each cell to a way out, an inlet or a way down, if there's
-// one.
+// Returns the fewest level steps from each cell to an exit, an inlet or a way down, if there's one.
 pub fn steps_across_flats(terrain: Terrain, inlets: [Size]) -> List<Int?> {
   heights = terrain.heights
   var steps = List.filled_by(heights.size, cell => {
     is_end =
-      is_way_out(terrain, cell) or inlets.has(cell) or not steepest_ways(terrain, cell).is_empty()
+      is_exit(terrain, cell) or inlets.has(cell) or not steepest_ways(terrain, cell).is_empty()
     if heights[cell] is not none and is_end { some(0) } else { none }
   })
 
@@ -250,7 +244,7 @@ fn level_culverts_to_pass(terrain: Terrain) -> List<Int?> {
     before = copy counts
     for cell, ground in heights {
       height = ground else continue
-      var choices: List<Int> = if is_way_out(terrain, cell) { [0] } else { [] }
+      var choices: List<Int> = if is_exit(terrain, cell) { [0] } else { [] }
       for next in neighbors(terrain, cell) {
         if heights[next] is some(other) and other < height { choices.push(0) }
         if heights[next] == height and counts[next] is some(count) {
@@ -271,7 +265,7 @@ pub fn inlets(terrain: Terrain) -> List<Int> {
   var cells = List<Int>()
   for end, other in terrain.other_ends {
     (some(here), some(there)) = (terrain.heights[end], terrain.heights[other]) else panic("no data")
-    (some(from_here), some(from_there)) = (counts[end], counts[other]) else panic("no way out")
+    (some(from_here), some(from_there)) = (counts[end], counts[other]) else panic("a hollow")
     if terrain.is_sink[end] { continue }
     if there < here or (there == here and from_there < from_here) { cells.push(end) }
   }

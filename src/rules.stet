@@ -26,7 +26,7 @@ pub spec fn keeps_limits(survey: Terrain, max_depth: Int, heights: [Height?]) ->
 
 pub spec data Steps { count: Int }
 
-// A way leads from the cell to a way out, and every cell on it is allowed to be as low as `level`.
+// A way leads from the cell to an exit, and every cell on it is allowed to be as low as `level`.
 // With a `max_depth` of 0, this says that water at that level can leave the survey as it is.
 pub spec fn can_drain(survey: Terrain, max_depth: Int, cell: Int, level: Int) -> Bool {
   opaque
@@ -45,7 +45,7 @@ pub spec fn can_drain_within(
   decreases steps
 
   if steps < 0 or not is_allowed(survey, max_depth, cell, level) { return false }
-  survey.is_way_out(cell)
+  survey.is_at_exit(cell)
     or (steps > 0 and any next in 0..survey.heights.size {
       survey.are_neighbors(cell, next)
         and can_drain_within(survey, max_depth, next, level, steps - 1)
@@ -55,7 +55,7 @@ pub spec fn can_drain_within(
 // No cell is higher, so water at this level passes over any ground.
 pub const top_level = 1_000_000_000
 
-// From each cell that has data, neighbors that have data lead to a way out, however steeply.
+// From each cell that has data, neighbors that have data lead to an exit, however steeply.
 pub spec fn none_is_shut_in(survey: Terrain) -> Bool {
   every cell, height in survey.heights { height is none or can_drain(survey, 0, cell, top_level) }
 }
@@ -93,7 +93,7 @@ pub spec fn cut_at(heights: [Height?], cell: Int, level: Int) -> Int {
   }
 }
 
-// An allowed channel at this level leads from the cell to lower ground or a way out, and removes no
+// An allowed channel at this level leads from the cell to lower ground or an exit, and removes no
 // more than the budget.
 pub spec fn has_channel(
   survey: Terrain,
@@ -123,14 +123,14 @@ pub spec fn has_channel_within(
   left = budget - cut_at(heights, cell, level)
   if steps < 0 or left < 0 or not is_allowed(survey, max_depth, cell, level) { return false }
   is_below(heights, cell, level)
-    or survey.is_way_out(cell)
+    or survey.is_at_exit(cell)
     or (steps > 0 and any next in 0..heights.size {
       survey.are_neighbors(cell, next)
         and has_channel_within(survey, max_depth, heights, next, level, left, steps - 1)
     })
 }
 
-// Water can run from the cell to a way out, and never go uphill.
+// Water can run from the cell to an exit, and never go uphill.
 pub spec fn drains(survey: Terrain, heights: [Height?], cell: Int) -> Bool {
   opaque
   any steps: Steps { drains_within(survey, heights, cell, steps.count) }
@@ -141,7 +141,7 @@ pub spec fn drains_within(survey: Terrain, heights: [Height?], cell: Int, steps:
 
   if steps < 0 or not 0 <= cell < heights.size { return false }
   height = heights[cell] else return false
-  survey.is_way_out(cell)
+  survey.is_at_exit(cell)
     or (steps > 0 and any next in 0..heights.size {
       survey.are_neighbors(cell, next)
         and is_at_most(heights, next, height)

@@ -6,8 +6,8 @@ pub spec fn work_left(is_marked: [Bool], waiting: Int) -> Int {
   is_marked.count(is_set => not is_set) + waiting
 }
 
-pub proof fn can_drain_at_way_out(survey: Terrain, max_depth: Int, cell: Int, level: Int) {
-  require survey.is_way_out(cell), is_allowed(survey, max_depth, cell, level)
+pub proof fn can_drain_at_exit(survey: Terrain, max_depth: Int, cell: Int, level: Int) {
+  require survey.is_at_exit(cell), is_allowed(survey, max_depth, cell, level)
   claim can_drain(survey, max_depth, cell, level)
 }
 
@@ -70,9 +70,9 @@ proof fn can_drain_higher_within(
   }
 }
 
-pub proof fn drains_at_way_out(survey: Terrain, heights: [Height?], cell: Int) {
+pub proof fn drains_at_exit(survey: Terrain, heights: [Height?], cell: Int) {
   require 0 <= cell < heights.size
-  claim if survey.is_way_out(cell) and heights[cell] is not none { drains(survey, heights, cell) }
+  claim if survey.is_at_exit(cell) and heights[cell] is not none { drains(survey, heights, cell) }
 }
 
 pub proof fn drains_through(survey: Terrain, heights: [Height?], cell: Int, next: Int) {

@@ -16,7 +16,7 @@ spec fn Site.cut(self, cell: Int) -> Int { cut_at(@heights, cell, @pit.level) }
 
 spec fn Site.is_mouth(self, cell: Int) -> Bool {
   is_below(@heights, cell, @pit.level)
-    or @survey.is_way_out(cell)
+    or @survey.is_at_exit(cell)
     or (0 <= cell < @is_drained.size and @is_drained[cell])
 }
 
@@ -247,11 +247,11 @@ proof fn is_shut_in(site: Site, costs: Costs) {
       site.survey, site.max_depth, site.pit.cell, site.pit.level, steps.count,
     )
   } by {
-    no_way_out_from(site, costs, site.pit.cell, steps.count)
+    no_channel_from(site, costs, site.pit.cell, steps.count)
   }
 }
 
-proof fn no_way_out_from(site: Site, costs: Costs, cell: Int, steps: Int) {
+proof fn no_channel_from(site: Site, costs: Costs, cell: Int, steps: Int) {
   require site.has_spread_below(costs, none)
   decreases steps
   claim costs.at(cell) is none
@@ -262,7 +262,7 @@ proof fn no_way_out_from(site: Site, costs: Costs, cell: Int, steps: Int) {
       costs.at(next) is none
         or not rules.can_drain_within(site.survey, site.max_depth, next, site.pit.level, steps - 1)
     } by {
-      no_way_out_from(site, costs, next, steps - 1)
+      no_channel_from(site, costs, next, steps - 1)
     }
   }
 }

@@ -156,8 +156,8 @@ pub spec fn Terrain.is_on_edge(self, cell: Int) -> Bool {
   }
 }
 
-// Water may leave the terrain at a declared sink or on the edge.
-pub spec fn Terrain.is_way_out(self, cell: Int) -> Bool {
+// An exit is a cell where water may leave the terrain: a declared sink, or a cell on the edge.
+pub spec fn Terrain.is_at_exit(self, cell: Int) -> Bool {
   0 <= cell < @heights.size and @heights[cell] is not none and (@is_sink[cell] or @is_on_edge(cell))
 }
 
@@ -173,7 +173,7 @@ pub fn Terrain.is_edge(self, cell: Size) -> Bool {
 
 pub fn Terrain.is_exit(self, cell: Size) -> Bool {
   require cell < @heights.size
-  claim result == @is_way_out(cell)
+  claim result == @is_at_exit(cell)
   claim never panics
 
   @heights[cell] is not none and (@is_sink[cell] or @is_edge(cell))
