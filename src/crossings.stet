@@ -30,12 +30,12 @@ spec fn is_status(culvert: Culvert, drainage: Drainage, status: Status) -> Bool 
 }
 
 spec fn sends(drainage: Drainage, end: Size) -> Bool {
-  end < drainage.directions.size and drainage.directions[end] is some(:through_culvert)
+  end < drainage.ways.size and drainage.ways[end] is some(:through_culvert)
 }
 
 spec fn is_flow_from(drainage: Drainage, inlet: Size, flow: Flow) -> Bool {
   sends(drainage, inlet)
-    and flow.cells == count_passing(drainage.terrain, drainage.directions, inlet)
+    and flow.cells == count_passing(drainage.terrain, drainage.ways, inlet)
     and drainage.catchments[inlet] == flow.catchment
 }
 
@@ -50,7 +50,7 @@ fn status_of(culvert: Culvert, drainage: Drainage) -> Status {
 
   (first, second) = culvert.ends else return :outside
   for (inlet, end) in [(1, first), (2, second)] {
-    if drainage.directions[end] is some(:through_culvert) {
+    if drainage.ways[end] is some(:through_culvert) {
       catchment = drainage.catchments[end] else panic("a culvert's ends have data")
       return :flowing(Flow { inlet, cells: drainage.upstream_counts[end], catchment })
     }

@@ -2,16 +2,14 @@
 part of drainage
 
 // No cell is listed twice, and each comes after the one that it flows into.
-spec fn is_downstream_first(terrain: Terrain, directions: [Way?], order: [Size]) -> Bool {
-  (every cell in order { cell < directions.size })
-    and are_distinct(order)
-    and every at, cell in order {
-      every next in 0..directions.size {
-        if flows_into(terrain, directions, cell, next) {
-          any earlier in 0..at { order[earlier] == next }
-        }
+spec fn is_downstream_first(terrain: Terrain, ways: [Way?], order: [Size]) -> Bool {
+  (every cell in order { cell < ways.size }) and are_distinct(order) and every at, cell in order {
+    every next in 0..ways.size {
+      if flows_into(terrain, ways, cell, next) {
+        any earlier in 0..at { order[earlier] == next }
       }
     }
+  }
 }
 
 spec fn are_distinct(cells: [Size]) -> Bool {
@@ -26,26 +24,20 @@ spec fn lists_known(order: [Size], catchments: [Size?]) -> Bool {
 }
 
 // A path that came back to a cell would go round again, and never leave for its end.
-proof fn path_is_distinct(terrain: Terrain, directions: [Way?], path: [Size], end: Size) {
-  require leads_to(terrain, directions, path, end), not path.has(end)
+proof fn path_is_distinct(terrain: Terrain, ways: [Way?], path: [Size], end: Size) {
+  require leads_to(terrain, ways, path, end), not path.has(end)
   claim are_distinct(path)
 }
 
 // Water that isn't at a cell yet passes it only by way of its next step.
-proof fn passes_by_next(terrain: Terrain, directions: [Way?], start: Int, next: Int, cell: Int) {
-  require flows_into(terrain, directions, start, next), directions.size == terrain.heights.size
+proof fn passes_by_next(terrain: Terrain, ways: [Way?], start: Int, next: Int, cell: Int) {
+  require flows_into(terrain, ways, start, next), ways.size == terrain.heights.size
   require start != cell
-  claim passes(terrain, directions, start, cell) == passes(terrain, directions, next, cell)
+  claim passes(terrain, ways, start, cell) == passes(terrain, ways, next, cell)
 
   prove every steps: Steps {
-    if passes_within(terrain, directions, next, cell, steps.count) {
-      passes_within(
-        terrain,
-        directions,
-        start,
-        cell,
-        Steps { count: max(steps.count, 0) + 1 }.count,
-      )
+    if passes_within(terrain, ways, next, cell, steps.count) {
+      passes_within(terrain, ways, start, cell, Steps { count: max(steps.count, 0) + 1 }.count)
     }
   }
 }
@@ -53,13 +45,10 @@ proof fn passes_by_next(terrain: Terrain, directions: [Way?], start: Int, next: 
 // Each cell's drop of water is carried downstream as the cells are counted, from the top.
 spec data Drops {
   terrain: Terrain,
-  directions: List<Way?>,
+  ways: List<Way?>,
   places: List<Int>,  // for each cell, where its drop waits, or `gone`
   is_counted: List<Bool>,
-}
-  where directions.size == terrain.heights.size,
-    places.size == directions.size,
-    is_counted.size == directions.size
+} where ways.size == terrain.heights.size, places.size == ways.size, is_counted.size == ways.size
 
 const gone = -1
 
@@ -80,8 +69,7 @@ spec fn Drops.are_on_course(self) -> Bool {
     (place == gone or (0 <= place < @places.size and not @is_counted[place]))
       and every cell in 0..@places.size {
         @is_counted[cell]
-          or passes(@terrain, @directions, start, cell)
-            == passes(@terrain, @directions, place, cell)
+          or passes(@terrain, @ways, start, cell) == passes(@terrain, @ways, place, cell)
       }
   }
 }
@@ -90,7 +78,7 @@ spec fn Drops.are_on_course(self) -> Bool {
 spec fn Drops.match_counts(self, counts: [Size]) -> Bool {
   counts.size == @places.size and every cell in 0..counts.size {
     if @is_counted[cell] {
-      counts[cell] == count_passing(@terrain, @directions, cell)
+      counts[cell] == count_passing(@terrain, @ways, cell)
     } else {
       counts[cell] + 1 == waiting_at(@places, cell)
     }
@@ -103,7 +91,7 @@ spec fn waiting_at(places: [Int], cell: Int) -> Int { places.count(place => plac
 spec fn Drops.is_ready(self, cell: Int) -> Bool {
   0 <= cell < @places.size and not @is_counted[cell] and every above in 0..@places.size {
     every below in 0..@places.size {
-      if not @is_counted[above] and flows_into(@terrain, @directions, above, below) {
+      if not @is_counted[above] and flows_into(@terrain, @ways, above, below) {
         below != cell and not @is_counted[below]
       }
     }
@@ -114,13 +102,13 @@ proof fn nothing_left_above(drops: Drops, cell: Int, start: Int, steps: Int) {
   require drops.is_ready(cell), 0 <= start < drops.places.size
   decreases steps
   claim if start != cell and not drops.is_counted[start] {
-    not passes_within(drops.terrain, drops.directions, start, cell, steps)
+    not passes_within(drops.terrain, drops.ways, start, cell, steps)
   }
 
   if steps > 0 {
     prove every next in 0..drops.places.size {
       if next != cell and not drops.is_counted[next] {
-        not passes_within(drops.terrain, drops.directions, next, cell, steps - 1)
+        not passes_within(drops.terrain, drops.ways, next, cell, steps - 1)
       }
     } by {
       nothing_left_above(drops, cell, next, steps - 1)
@@ -131,16 +119,12 @@ proof fn nothing_left_above(drops: Drops, cell: Int, start: Int, steps: Int) {
 // Every drop that passes a cell is waiting there by the time that it's counted.
 proof fn all_have_arrived(drops: Drops, cell: Int) {
   require drops.is_ready(cell), drops.are_on_course()
-  claim waiting_at(drops.places, cell) == count_passing(drops.terrain, drops.directions, cell)
+  claim waiting_at(drops.places, cell) == count_passing(drops.terrain, drops.ways, cell)
 
-  Drops { terrain, directions, places, .. } = drops
-  prove every start, place in places {
-    passes(terrain, directions, start, cell) == (place == cell)
-  } by {
+  Drops { terrain, ways, places, .. } = drops
+  prove every start, place in places { passes(terrain, ways, start, cell) == (place == cell) } by {
     if place != gone and place != cell {
-      prove every steps: Steps {
-        not passes_within(terrain, directions, place, cell, steps.count)
-      } by {
+      prove every steps: Steps { not passes_within(terrain, ways, place, cell, steps.count) } by {
         nothing_left_above(drops, cell, place, steps.count)
       }
     }
@@ -149,10 +133,9 @@ proof fn all_have_arrived(drops: Drops, cell: Int) {
 
 proof fn passing_on_is_right(drops: Drops, cell: Int, next: Int, before: [Size], after: [Size]) {
   require drops.is_ready(cell), drops.are_on_course(), drops.match_counts(before)
-  require flows_into(drops.terrain, drops.directions, cell, next)
-    or (next == gone and every below in 0..before.size {
-      not flows_into(drops.terrain, drops.directions, cell, below)
-    })
+  require flows_into(drops.terrain, drops.ways, cell, next)
+    or (next == gone
+      and every below in 0..before.size { not flows_into(drops.terrain, drops.ways, cell, below) })
 
   require after.size == before.size and every other in 0..before.size {
     after[other]
@@ -163,13 +146,12 @@ proof fn passing_on_is_right(drops: Drops, cell: Int, next: Int, before: [Size],
   claim drops.pass_on(cell, next).are_on_course()
   claim drops.pass_on(cell, next).match_counts(after)
 
-  Drops { terrain, directions, places, .. } = drops
+  Drops { terrain, ways, places, .. } = drops
   all_have_arrived(drops, cell)
   prove every other in 0..places.size {
-    other == cell
-      or passes(terrain, directions, cell, other) == passes(terrain, directions, next, other)
+    other == cell or passes(terrain, ways, cell, other) == passes(terrain, ways, next, other)
   } by {
-    if other != cell and next != gone { passes_by_next(terrain, directions, cell, next, other) }
+    if other != cell and next != gone { passes_by_next(terrain, ways, cell, next, other) }
   }
 
   prove every other in 0..places.size {
@@ -186,7 +168,7 @@ spec fn Drops.has_counted(self, order: [Size], from: Int) -> Bool {
 
 proof fn next_is_ready(drops: Drops, order: [Size], at: Int) {
   require 0 <= at < order.size, drops.has_counted(order, at + 1)
-  require is_downstream_first(drops.terrain, drops.directions, order)
+  require is_downstream_first(drops.terrain, drops.ways, order)
   require every cell, height in drops.terrain.heights { height is none or order.has(cell) }
   claim drops.is_ready(order[at])
 }
