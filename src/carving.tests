@@ -2,7 +2,7 @@ import ./drainage { Drainage }
 import ./inlets
 import ./legacy
 import ./model
-import ./samples { drawn, gappy, jagged, piped, rough, rounded, terraces }
+import ./samples { SmallDepth, drawn, gappy, jagged, piped, rough, terraces, with_small_gaps }
 
 const wall = "99 99 99 99 99 99 99"
 
@@ -79,8 +79,6 @@ test "the furthest heights and the largest limit don't overflow" {
   expect correct(survey, 2_000_000_000).heights.count(height => height == -1_000_000_000) == 2
 }
 
-type SmallDepth = Depth where it <= 12
-
 // Returns terrains with many ties and with few, with and without culverts or small gaps, and a
 // limit for each.
 fn surveys(seed: u64, max_depth: SmallDepth) -> List<(Terrain, Depth)> {
@@ -89,8 +87,8 @@ fn surveys(seed: u64, max_depth: SmallDepth) -> List<(Terrain, Depth)> {
     (jagged(seed), max_depth * 150),
     (piped(rough(seed), seed), max_depth),
     (piped(jagged(seed), seed), max_depth * 150),
-    (rounded(gappy(seed), seed), max_depth),
-    (rounded(piped(gappy(seed), seed), seed), max_depth),
+    (with_small_gaps(gappy(seed), seed), max_depth),
+    (with_small_gaps(piped(gappy(seed), seed), seed), max_depth),
   ]
 }
 
@@ -102,8 +100,8 @@ test "every drop drains the corrected terrain, within the limits" (
     rough(seed),
     piped(rough(seed), seed),
     piped(terraces(seed), seed),
-    rounded(gappy(seed), seed),
-    rounded(piped(gappy(seed), seed), seed),
+    with_small_gaps(gappy(seed), seed),
+    with_small_gaps(piped(gappy(seed), seed), seed),
   )
   corrected = correct(survey, max_depth)
   codes = legacy.flow_codes(corrected, inlets.find(corrected))

@@ -2,13 +2,11 @@ import ./carving
 import ./inlets
 import ./legacy
 import ./model
-import ./samples { piped, rough, terraces }
-
-type SmallDepth = Int where 0 <= it <= 3
+import ./samples { TinyDepth, piped, rough, terraces }
 
 test "a culvert's cells are those whose drops pass through it, on the way to its catchment's outlet" (
   seed: u64,
-  max_depth: SmallDepth,
+  max_depth: TinyDepth,
 ) {
   terrain = carving.correct(piped(each(rough(seed), terraces(seed)), seed), max_depth)
   codes = legacy.flow_codes(terrain, inlets.find(terrain))

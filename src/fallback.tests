@@ -1,6 +1,6 @@
 import ./legacy
 import ./model
-import ./samples { drawn, gappy, piped, rough, rounded }
+import ./samples { SmallDepth, drawn, gappy, piped, rough, with_small_gaps }
 
 // Returns the height that a pit at 1 ends up with, behind this dam.
 fn pit_behind(dam: Str, max_depth: Depth) -> Height? {
@@ -16,13 +16,11 @@ test pit_behind {
   "6p", 18 => 2
 }
 
-type SmallDepth = Depth where it <= 12
-
 test "a cell is raised to the lowest level that any allowed cut could drain" (
   seed: u64,
   max_depth: SmallDepth,
 ) {
-  survey = each(rough(seed), piped(rough(seed), seed), rounded(gappy(seed), seed))
+  survey = each(rough(seed), piped(rough(seed), seed), with_small_gaps(gappy(seed), seed))
   lowest = model.spill_levels(survey, model.floors(survey, max_depth))
   for cell, height in fill_too_deep(survey, max_depth) {
     expect height.map(known => Int(known))
@@ -31,6 +29,6 @@ test "a cell is raised to the lowest level that any allowed cut could drain" (
 }
 
 test "with no cuts allowed, it's the old module's filling" (seed: u64) {
-  survey = each(rough(seed), rounded(gappy(seed), seed))
+  survey = each(rough(seed), with_small_gaps(gappy(seed), seed))
   expect fill_too_deep(survey, 0) == legacy.filled_heights(survey)
 }

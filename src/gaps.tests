@@ -1,5 +1,5 @@
 import ./model
-import ./samples { drawn, gappy, piped, rough, rounded }
+import ./samples { drawn, gappy, piped, rough, with_small_gaps }
 
 // Returns the cells of the small gaps in a picture, whose rows are parted by slashes.
 fn small_cells(picture: Str, max_gap: Size) -> List<Size> {
@@ -113,7 +113,7 @@ test "on an island, water still goes round a small gap, which may hold an island
 }
 
 test "the islands' shores match the model" (seed: u64) {
-  survey = rounded(each(gappy(seed), piped(gappy(seed), seed)), seed)
+  survey = with_small_gaps(each(gappy(seed), piped(gappy(seed), seed)), seed)
   expect survey.island_shores.map(cell => Int(cell)).sorted() == model.island_shores(survey)
 }
 
@@ -125,6 +125,6 @@ test "the edge doesn't depend on the heights, the protected cells or the culvert
     is_protected: survey.heights.map(_ => false),
   }
 
-  (plain, full) = (rounded(blank, seed), rounded(piped(survey, seed), seed))
+  (plain, full) = (with_small_gaps(blank, seed), with_small_gaps(piped(survey, seed), seed))
   for cell in 0..survey.heights.size { expect full.is_edge(cell) == plain.is_edge(cell) }
 }

@@ -1,6 +1,6 @@
 import ./carving
 import ./model
-import ./samples { drawn, gappy, jagged, piped, rough, rounded, terraces }
+import ./samples { TinyDepth, drawn, gappy, jagged, piped, rough, terraces, with_small_gaps }
 
 // Returns the columns of the inlets in a valley that's one cell wide, counting from 0.
 fn inlet_columns(row: Str) -> List<Int> {
@@ -32,11 +32,9 @@ test inlet_columns {
   "1 2A 9 2A 2B 9 2B 2C 9 1C 0" => [3, 4, 7]
 }
 
-type SmallDepth = Int where 0 <= it <= 3
-
-test "the inlets match the model" (seed: u64, max_depth: SmallDepth) {
+test "the inlets match the model" (seed: u64, max_depth: TinyDepth) {
   surveys = [rough(seed), jagged(seed), terraces(seed)].map(bare => piped(bare, seed))
-  for survey in surveys + [rounded(piped(gappy(seed), seed), seed)] {
+  for survey in surveys + [with_small_gaps(piped(gappy(seed), seed), seed)] {
     terrain = carving.correct(survey, max_depth)
     expect find(terrain).map(cell => Int(cell)).sorted() == model.inlets(terrain)
   }

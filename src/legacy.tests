@@ -2,7 +2,7 @@
 import ./gaps
 import ./inlets
 import ./model
-import ./samples { drawn, gappy, jagged, piped, plains, rough, rounded }
+import ./samples { drawn, gappy, jagged, piped, plains, rough, with_small_gaps }
 
 test "a hollow is filled to the level where it spills" {
   expect filled_heights(drawn(["9 9 9 9 9", "9 1 2 5 3", "9 9 9 9 9"]))
@@ -43,7 +43,7 @@ test "an island's hollow is filled to its shore, even if a culvert drains it" {
 }
 
 test "filling matches the model" (seed: u64) {
-  terrain = each(rough(seed), rounded(gappy(seed), seed))
+  terrain = each(rough(seed), with_small_gaps(gappy(seed), seed))
   expect model.millimeters(Terrain { ..terrain, heights: filled_heights(terrain) })
     == model.spill_levels(terrain, model.millimeters(terrain))
 }
@@ -76,7 +76,7 @@ test "the bottom of a hollow has no direction, and nor has a gap" {
 test "every cell but an inlet takes its steepest way down, or else the fewest steps across its flat" (
   seed: u64,
 ) {
-  bare = [rough(seed), jagged(seed), plains(seed), rounded(gappy(seed), seed)]
+  bare = [rough(seed), jagged(seed), plains(seed), with_small_gaps(gappy(seed), seed)]
   for terrain in bare.flat_map(ground => [ground, piped(ground, seed)]) {
     senders = inlets.find(terrain)
     steps = model.steps_across_flats(terrain, senders)

@@ -4,7 +4,7 @@ import ./harness {
   Summary, culverts_header, cut_round_gap, gapped_stream, grid_of, hillside, pipe_crossings,
   printed, road, road_mask, run_on, saved, saved_row, silted_culvert, silted_valley, with_tool,
 }
-import ./samples { drawn, gappy, piped }
+import ./samples { SmallDepth, drawn, gappy, piped }
 import ./terrain { Meters, Shape }
 
 // Protected cells and sinks
@@ -392,8 +392,6 @@ test "a second run changes nothing, where the first cut the way to an island" wi
   survey = drawn([bank, moat, "200 . 30A . 51A 49 50 50 50", moat, bank])
   with_tool(() => expect_second_run_agrees(survey, "--max-gap 8 --max-depth 0.02"))
 }
-
-type SmallDepth = Depth where it <= 12
 
 test "a second run leaves any corrected terrain as it is, with the same flow" (
   seed: u64,

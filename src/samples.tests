@@ -2,7 +2,13 @@
 import random
 import ./gaps
 import ./model
-import ./terrain { Height, Shape, Terrain }
+import ./terrain { Depth, Height, Shape, Terrain }
+
+// Depth limits on the scale of these terrains, most of which have a relief of 3 to 40 millimeters.
+pub type SmallDepth = Depth where it <= 12
+
+// Depth limits that leave more to be filled, which makes for many flats and level culverts.
+pub type TinyDepth = Depth where it <= 3
 
 // Reads a picture that has a word for each cell: its height in millimeters, or `.` for no data.
 // A `p` after either protects the cell, and an `s` makes it a sink. Two cells that end in the
@@ -147,7 +153,7 @@ pub fn piped(terrain: Terrain, seed: u64) -> Terrain {
 }
 
 // Returns the terrain with its small gaps marked. In some, that's every gap that's off the border.
-pub fn rounded(terrain: Terrain, seed: u64) -> Terrain {
+pub fn with_small_gaps(terrain: Terrain, seed: u64) -> Terrain {
   var rng = random.new(seed)
   gaps.mark_small(terrain, Size([1, 12, 200, 200][rng.below(4)]))
 }
