@@ -1,6 +1,6 @@
 // Follows the flow directions that the old module traced, and measures the catchments. Nothing is
 // proved about the C code, so a Drainage only exists for directions that passed every check here.
-import ./terrain { Terrain, Way, all_ways }
+import ./terrain { Terrain, Way, all_ways, outlet_code }
 
 part drainage_rules, upstream_proof
 
@@ -35,9 +35,7 @@ pub table Fault | message: Str {
 
 pub data BadFlow { cell: Size, fault: Fault }
 
-const outlet_code: u16 = 0
-
-// `codes` has a Way's code for each cell, or 0 for an outlet.
+// `codes` has a Way's code for each cell, or `outlet_code`.
 pub fn Drainage.new(take terrain: Terrain, codes: [u16]) -> Drainage {
   require codes.size == terrain.heights.size
   claim if succeeds { identical(result.terrain, old terrain) }

@@ -1,6 +1,6 @@
 // Calls the researchers' old C module, legacy/hydro.c. The glue in legacy.c answers the port.
 import glue
-import ./terrain { Direction, Height, Terrain, Way }
+import ./terrain { Direction, Height, Terrain, inlet_code, no_way_code }
 
 // A terrain in the form that the module reads.
 pub data Grid { rows: i32, columns: i32, heights: List<i32>, is_sink: List<u8> }
@@ -18,8 +18,6 @@ const no_data = i32.min_value()
 // The module takes any gap for an edge, so it's told that a small one is a wall, above every
 // Height.
 const wall: i32 = 1_000_000_001
-
-const no_direction: u16 = 255
 
 fn grid_of(terrain: Terrain) -> Grid {
   var grid = Grid {
@@ -46,7 +44,7 @@ pub fn filled_heights(terrain: Terrain) -> List<Height?> {
   List.filled_by(levels.size, cell => terrain.heights[cell].map(_ => Height(levels[cell])))
 }
 
-// Returns a code for each cell: its Way's, 0 for an outlet, or 255 if it has no way to flow.
+// Returns each cell's flow code.
 //
 // The module knows nothing of culverts, so it's told that each inlet is a sink. That makes an inlet
 // a way out of its flat, and changes no other direction. Nor does it know that an island's shore is
@@ -59,8 +57,8 @@ pub fn flow_codes(terrain: Terrain, inlets: [Size] = []) -> List<u16> {
   }
 
   var codes = Hydro.trace(grid).map(code => u16(code))
-  for inlet in inlets { codes[inlet] = Way.through_culvert.code() }
-  for cell, _ in terrain.small_gaps { codes[cell] = no_direction }
+  for inlet in inlets { codes[inlet] = inlet_code }
+  for cell, _ in terrain.small_gaps { codes[cell] = no_way_code }
   codes
 }
 

@@ -4,7 +4,7 @@ import printf
 import ./ascii_grid { Layout }
 import ./crossings { Crossing }
 import ./drainage { Drainage }
-import ./terrain { Height, Meters }
+import ./terrain { Height, Meters, outlet_code }
 
 pub const crossings_header = "name,status,inlet,cells,area,catchment"
 
@@ -39,7 +39,7 @@ pub fn Results.write<E>(self, output: Output, add: fn([u8]) fails E) {
 
   match output {
     :corrected => @write_heights(add)
-    :flow => @write_numbers(cell => Int(@drainage.ways[cell]?.code() else 0), add)
+    :flow => @write_numbers(cell => Int(@drainage.ways[cell]?.code() else outlet_code), add)
     :upstream => @write_numbers(cell => @drainage.upstream_counts[cell], add)
     :catchments => @write_numbers(cell => @outlet_number(cell), add)
     :outlets => @write_outlets(add)

@@ -44,11 +44,16 @@ pub const all_ways: [Way; 9] = [
   :through_culvert,
 ]
 
+// A cell's flow code is its Direction's, or one of these. The first two are the old module's too.
+pub const outlet_code: u16 = 0
+pub const no_way_code: u16 = 255  // The cell has no data, or is at the bottom of a hollow.
+pub const inlet_code: u16 = 256
+
 // The way's number in flow.asc.
 pub fn Way.code(self) -> u16 {
   match self {
     :toward(direction) => direction.code
-    :through_culvert => 256
+    :through_culvert => inlet_code
   }
 }
 
