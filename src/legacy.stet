@@ -15,48 +15,52 @@ pub port Hydro {
 
 const no_data = i32.min_value()
 
-// The module takes any gap for an edge, so it's told that a small one is a wall, above every
-// Height.
-const wall: i32 = 1_000_000_001
+const wall: i32 = 1_000_000_001  // This is above every Height.
 
-fn grid_of(terrain: Terrain) -> Grid {
+type Job = filling | tracing(inlets: [Size])
+
+// Returns all that the module is told. It knows only heights, missing data and sinks, so the rest
+// is disguised as those:
+// - A small gap is a wall, since the module would take missing data for an edge.
+// - An island's shore is on the edge. Filling starts from sinks just as it does from the edge, so
+//   for that job the whole shore is a sink. But tracing stops at every sink, and on the edge only
+//   where no neighbor is lower, so for that job just those cells of the shore are sinks.
+// - For tracing, a culvert's inlet is a sink. That lets its flat drain to it, and changes no other
+//   direction. Filling is told nothing of the culverts.
+fn disguise(terrain: Terrain, job: Job) -> Grid {
   var grid = Grid {
     rows: i32(terrain.shape.rows),
     columns: i32(terrain.shape.columns),
-    heights: terrain.heights.map(height => if height is some(known) {
-      i32(known)
-    } else {
-      no_data
-    }),
+    heights: terrain.heights.map(height => height.map(known => i32(known)) else no_data),
     is_sink: terrain.is_sink.map(is_sink => if is_sink { u8(1) } else { 0 }),
   }
 
   for cell, _ in terrain.small_gaps { grid.heights[cell] = wall }
+  match job {
+    :filling => for cell in terrain.island_shores { grid.is_sink[cell] = 1 }
+    :tracing(inlets) => {
+      for cell in terrain.island_shores {
+        if not has_lower_neighbor(terrain, cell) { grid.is_sink[cell] = 1 }
+      }
+
+      for inlet in inlets { grid.is_sink[inlet] = 1 }
+    }
+  }
+
   grid
 }
 
 // Returns the heights with every hollow filled to the level where it spills.
 pub fn filled_heights(terrain: Terrain) -> List<Height?> {
-  var grid = grid_of(terrain)
-  for cell in terrain.island_shores { grid.is_sink[cell] = 1 }  // Filling treats the two alike.
-
-  levels = Hydro.fill(grid)
+  levels = Hydro.fill(disguise(terrain, :filling))
   List.filled_by(levels.size, cell => terrain.heights[cell].map(_ => Height(levels[cell])))
 }
 
 // Returns each cell's flow code.
-//
-// The module knows nothing of culverts, so it's told that each inlet is a sink. That makes an inlet
-// a way out of its flat, and changes no other direction. Nor does it know that an island's shore is
-// on the edge, so it's told that the outlets there are sinks.
 pub fn flow_codes(terrain: Terrain, inlets: [Size] = []) -> List<u16> {
-  var grid = grid_of(terrain)
-  for inlet in inlets { grid.is_sink[inlet] = 1 }
-  for cell in terrain.island_shores {
-    if not has_lower_neighbor(terrain, cell) { grid.is_sink[cell] = 1 }
-  }
+  var codes = Hydro.trace(disguise(terrain, :tracing(inlets))).map(code => u16(code))
 
-  var codes = Hydro.trace(grid).map(code => u16(code))
+  // The module took the inlets for outlets, and the small gaps for ground.
   for inlet in inlets { codes[inlet] = inlet_code }
   for cell, _ in terrain.small_gaps { codes[cell] = no_way_code }
   codes
