@@ -1,16 +1,7 @@
 #!/usr/bin/env python3
-"""Makes large.py's checks on ground with many pits. It's a script of its own so that they run at once."""
-from large import rng, try_landscape
+"""Checks the built program on large grids with many pits."""
+from checker import try_landscape
+from landscapes import noise, pitted_lake
 
-
-def noise(row, column):
-    return rng.randrange(8000)
-
-
-def pitted_lake(row, column):
-    """One huge flat with scattered pits, which makes for the widest searches."""
-    return 5000 - (rng.randrange(1, 3000) if rng.random() < 0.01 else 0)
-
-
-for landscape in (noise, pitted_lake):
-    try_landscape(landscape)
+try_landscape(noise)
+try_landscape(pitted_lake)

@@ -1,11 +1,10 @@
-#!/usr/bin/env python3
 """Runs the built program, $PROGRAM, on large grids, and checks the rules on the files it writes.
 
-The optional argument is the number of cells along a side.
+This is the library of the large_*.py scripts, which are apart so that they run at the same time.
+Each takes an optional argument, the number of cells along a side.
 """
 import csv
 import heapq
-import math
 import os
 import random
 import subprocess
@@ -20,22 +19,6 @@ THROUGH_CULVERT = 256
 CULVERT_COUNT = min(10_000, SIDE * SIDE // 20)
 NO_DATA = -9999
 rng = random.Random(1)
-
-
-def forest(row, column):
-    """Rough valleys that run south, crossed by raised roads."""
-    valleys = 6000 * abs(math.sin(column / 45 + 0.5 * math.sin(row / 40)))
-    road = 1500 if (row + column // 5) % 150 < 5 else 0
-    return int(300_000 - 25 * row + valleys + road) + rng.randrange(60)
-
-
-def clipped_forest(row, column):
-    """A round survey that lacks a pond, some scan lines and scattered cells."""
-    is_missing = (math.hypot(row - SIDE / 2, column - SIDE / 2) > SIDE * 0.55
-                  or math.hypot(row - SIDE / 3, column - SIDE / 3) < SIDE / 20
-                  or (row % 200 == 100 and column > SIDE / 2)
-                  or rng.random() < 0.001)
-    return None if is_missing else forest(row, column)
 
 
 def write_grid(name, values):
@@ -247,8 +230,3 @@ def try_landscape(landscape, max_gap=0):
     culverts = write_culverts("culverts.csv")
     run_and_check(f"{landscape.__name__} with culverts", survey, protected, sinks, culverts,
                   max_gap)
-
-
-if __name__ == "__main__":
-    for landscape in (forest, clipped_forest):
-        try_landscape(landscape)
