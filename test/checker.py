@@ -10,6 +10,7 @@ import random
 import subprocess
 import sys
 import time
+from dataclasses import dataclass
 
 SIDE = int(sys.argv[1]) if len(sys.argv) > 1 else 700
 MAX_DEPTH = 2000  # in millimeters, as all heights are here
@@ -19,6 +20,38 @@ THROUGH_CULVERT = 256
 CULVERT_COUNT = min(10_000, SIDE * SIDE // 20)
 NO_DATA = -9999
 rng = random.Random(1)
+
+
+@dataclass
+class Survey:
+    """A terrain and its options, with what follows from those whatever the culverts are."""
+    heights: list  # None where there's no data
+    protected: list
+    sinks: list
+    max_gap: int
+
+    def __post_init__(self):
+        self.exits = find_exits(self)
+        self.old_filling = spill_levels(self.heights, self.exits, {})
+
+
+@dataclass
+class Run:
+    """What the program was given, and what it printed and saved."""
+    survey: Survey
+    culverts: list  # each one's two cells
+    printed: str
+    corrected: list
+    flow: list
+    upstream: list
+    catchments: list
+    outlets: list  # the rows of outlets.csv
+
+    def other_ends(self):
+        """Maps each end of a culvert that isn't outside to its other end."""
+        heights = self.survey.heights
+        return {end: other for ends in self.culverts for end, other in (ends, reversed(ends))
+                if heights[end] is not None and heights[other] is not None}
 
 
 def write_grid(name, values):
@@ -80,14 +113,15 @@ def groups(cells):
         yield group
 
 
-def find_exits(survey, sinks, max_gap):
-    gaps = list(groups(cell for cell, height in enumerate(survey) if height is None))
+def find_exits(survey):
+    heights, sinks = survey.heights, survey.sinks
+    gaps = list(groups(cell for cell, height in enumerate(heights) if height is None))
     small = {cell: gap for gap in gaps
-             if len(gap) <= max_gap and all(len(touching(cell)) == 8 for cell in gap)
+             if len(gap) <= survey.max_gap and all(len(touching(cell)) == 8 for cell in gap)
              and not any(sinks[cell] for cell in gap)
              for cell in gap}
-    solid = [0 if cell in small else height for cell, height in enumerate(survey)]
-    land = [cell for cell, height in enumerate(survey) if height is not None]
+    solid = [0 if cell in small else height for cell, height in enumerate(heights)]
+    land = [cell for cell, height in enumerate(heights) if height is not None]
     exits = {cell for cell in land
              if sinks[cell] or any(neighbor(solid, cell, code) is None for code in STEPS)}
     if not small:
@@ -101,9 +135,9 @@ def find_exits(survey, sinks, max_gap):
     return exits
 
 
-def floors_of(survey, protected):
+def floors_of(survey):
     return [height if height is None or is_protected else height - MAX_DEPTH
-            for height, is_protected in zip(survey, protected)]
+            for height, is_protected in zip(survey.heights, survey.protected)]
 
 
 def spill_levels(ground, exits, other_ends):
@@ -122,9 +156,10 @@ def spill_levels(ground, exits, other_ends):
     return [levels.get(cell) for cell in range(len(ground))]
 
 
-def check_flow(heights, sinks, exits, other_ends, outlets, grids):
-    flow, upstream, catchments = grids
-    for grid in grids:
+def check_flow(run):
+    heights, outlets, other_ends = run.corrected, run.outlets, run.other_ends()
+    flow, upstream, catchments = run.flow, run.upstream, run.catchments
+    for grid in (flow, upstream, catchments):
         assert [value is None for value in grid] == [height is None for height in heights]
     assert sum(int(outlet["cells"]) for outlet in outlets) == len(heights) - heights.count(None)
     assert flow.count(0) == len(outlets)
@@ -132,31 +167,31 @@ def check_flow(heights, sinks, exits, other_ends, outlets, grids):
     counts = [None if height is None else 1 for height in heights]
     for cell, code in enumerate(flow):
         if code == 0:
-            assert cell in exits
+            assert cell in run.survey.exits
             outlet = outlets[catchments[cell] - 1]
             assert (int(outlet["row"]) - 1, int(outlet["column"]) - 1) == divmod(cell, SIDE)
             assert int(outlet["cells"]) == upstream[cell]
         elif code is not None:
             below = other_ends[cell] if code == THROUGH_CULVERT else neighbor(heights, cell, code)
-            assert not sinks[cell] and below is not None
+            assert not run.survey.sinks[cell] and below is not None
             assert heights[below] <= heights[cell] and catchments[below] == catchments[cell]
             assert upstream[below] > upstream[cell]  # So there's no loop.
             counts[below] += upstream[cell]
     assert counts == upstream
 
 
-def check_crossings(heights, sinks, culverts, grids):
+def check_crossings(run):
     """Returns the summary's line for the culverts."""
-    flow, upstream, catchments = grids
+    heights, flow, upstream, catchments = run.corrected, run.flow, run.upstream, run.catchments
     expected = []
-    for number, ends in enumerate(culverts):
+    for number, ends in enumerate(run.culverts):
         row = ["outside" if any(heights[end] is None for end in ends) else "idle", "", "", "", ""]
         for inlet, end, other in [(1, *ends), (2, *reversed(ends))]:
             if flow[end] == THROUGH_CULVERT:
                 cells = upstream[end]
                 row = ["flowing", str(inlet), str(cells), f"{cells}.000", str(catchments[end])]
             elif row[0] != "outside":
-                assert sinks[end] or heights[end] <= heights[other]
+                assert run.survey.sinks[end] or heights[end] <= heights[other]
         expected.append([f"culvert {number}"] + row)
     with open("out/crossings.csv") as file:
         assert list(csv.reader(file))[1:] == expected
@@ -165,11 +200,12 @@ def check_crossings(heights, sinks, culverts, grids):
         f"{statuses.count(status)} {status}" for status in ("flowing", "idle", "outside"))
 
 
-def check_heights(survey, corrected, protected, exits, other_ends):
-    assert [height is None for height in corrected] == [height is None for height in survey]
-    floors = floors_of(survey, protected)
-    spills = spill_levels(floors, exits, other_ends)
-    for before, after, floor, lowest in zip(survey, corrected, floors, spills):
+def check_heights(run):
+    survey, corrected = run.survey, run.corrected
+    assert [height is None for height in corrected] == [height is None for height in survey.heights]
+    floors = floors_of(survey)
+    spills = spill_levels(floors, survey.exits, run.other_ends())
+    for before, after, floor, lowest in zip(survey.heights, corrected, floors, spills):
         if before is not None:
             assert floor <= after <= max(before, lowest)
 
@@ -178,15 +214,16 @@ def rises(lower, upper):
     return [high - low for low, high in zip(lower, upper) if None not in (low, high) and high > low]
 
 
-def check_summary(printed, survey, corrected, exits, outlets, culvert_lines):
+def check_summary(run, culvert_lines):
+    before, after = run.survey.heights, run.corrected
     with open("out/summary.txt") as file:
-        assert file.read() == printed
-    counts, table = (part.splitlines() for part in printed.split("\n\n"))
-    assert counts == [f"cells with data: {len(survey) - survey.count(None)}",
-                      f"outlets: {len(outlets)}"] + culvert_lines
+        assert file.read() == run.printed
+    counts, table = (part.splitlines() for part in run.printed.split("\n\n"))
+    assert counts == [f"cells with data: {len(before) - before.count(None)}",
+                      f"outlets: {len(run.outlets)}"] + culvert_lines
 
-    cuts, fills = rises(corrected, survey), rises(survey, corrected)
-    methods = {"old filling": rises(survey, spill_levels(survey, exits, {})),
+    cuts, fills = rises(after, before), rises(before, after)
+    methods = {"old filling": rises(before, run.survey.old_filling),
                "new method": cuts + fills, "carving": cuts, "fallback filling": fills}
     assert [line.strip().rsplit(maxsplit=3) for line in table[1:]] == [
         [method, str(len(changes)), f"{sum(changes) / 1000:.3f}",
@@ -194,39 +231,44 @@ def check_summary(printed, survey, corrected, exits, outlets, culvert_lines):
         for method, changes in methods.items()]
 
 
-def run_and_check(title, survey, protected, sinks, culverts, max_gap):
+def check(run):
+    check_heights(run)
+    check_flow(run)
+    assert os.path.exists("out/crossings.csv") == bool(run.culverts)
+    culvert_lines = [check_crossings(run)] if run.culverts else []
+    check_summary(run, culvert_lines)
+
+
+def run_program(title, survey, culverts):
     start = time.monotonic()
     printed = subprocess.run(
         [os.environ["PROGRAM"], "terrain.asc", "--out", "out", "--max-depth", str(MAX_DEPTH / 1000),
          "--protected", "protected.asc", "--sinks", "sinks.asc"]
         + (["--culverts", "culverts.csv"] if culverts else [])
-        + (["--max-gap", str(max_gap)] if max_gap else []),
+        + (["--max-gap", str(survey.max_gap)] if survey.max_gap else []),
         check=True, timeout=300, stdout=subprocess.PIPE, text=True).stdout
     print(f"{printed}{title} took {time.monotonic() - start:.1f} s\n", flush=True)
 
-    corrected = read_grid("out/corrected.asc", scale=1000)
-    grids = [read_grid(f"out/{name}.asc") for name in ("flow", "upstream", "catchments")]
     with open("out/outlets.csv") as file:
         outlets = list(csv.DictReader(file))
-    other_ends = {end: other for ends in culverts for end, other in (ends, reversed(ends))
-                  if survey[end] is not None and survey[other] is not None}
-    exits = find_exits(survey, sinks, max_gap)
-    check_heights(survey, corrected, protected, exits, other_ends)
-    check_flow(corrected, sinks, exits, other_ends, outlets, grids)
-    assert os.path.exists("out/crossings.csv") == bool(culverts)
-    culvert_lines = [check_crossings(corrected, sinks, culverts, grids)] if culverts else []
-    check_summary(printed, survey, corrected, exits, outlets, culvert_lines)
+    return Run(survey, culverts, printed,
+               corrected=read_grid("out/corrected.asc", scale=1000),
+               flow=read_grid("out/flow.asc"),
+               upstream=read_grid("out/upstream.asc"),
+               catchments=read_grid("out/catchments.asc"),
+               outlets=outlets)
 
 
 def try_landscape(landscape, max_gap=0):
-    survey = [landscape(row, column) for row in range(SIDE) for column in range(SIDE)]
-    protected = [int(rng.random() < 0.05) for _ in survey]
-    sinks = [int(rng.random() < (0.005 if height is None else 0.00001)) for height in survey]
-    write_grid("terrain.asc", [None if height is None else height / 1000 for height in survey])
+    """Checks a run on this ground with random masks, and another with random culverts too."""
+    heights = [landscape(row, column) for row in range(SIDE) for column in range(SIDE)]
+    protected = [int(rng.random() < 0.05) for _ in heights]
+    sinks = [int(rng.random() < (0.005 if height is None else 0.00001)) for height in heights]
+    write_grid("terrain.asc", [None if height is None else height / 1000 for height in heights])
     write_grid("protected.asc", protected)
     write_grid("sinks.asc", sinks)
+    survey = Survey(heights, protected, sinks, max_gap)
 
-    run_and_check(landscape.__name__, survey, protected, sinks, [], max_gap)
+    check(run_program(landscape.__name__, survey, []))
     culverts = write_culverts("culverts.csv")
-    run_and_check(f"{landscape.__name__} with culverts", survey, protected, sinks, culverts,
-                  max_gap)
+    check(run_program(f"{landscape.__name__} with culverts", survey, culverts))
