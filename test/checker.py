@@ -88,17 +88,15 @@ def read_grid(name, scale=1):
     return [None if number == NO_DATA else round(number * scale) for number in numbers]
 
 
-def neighbor(heights, cell, code):
-    """Returns None if that step leaves the data."""
-    row, column = cell // SIDE + STEPS[code][0], cell % SIDE + STEPS[code][1]
-    has_data = 0 <= row < SIDE and 0 <= column < SIDE and heights[row * SIDE + column] is not None
-    return row * SIDE + column if has_data else None
-
-
-def touching(cell):
+def neighbors(cell):
+    """Returns the cells that touch this one, by the flow code that points to each."""
     row, column = divmod(cell, SIDE)
-    return [(row + rows) * SIDE + column + columns for rows, columns in STEPS.values()
-            if 0 <= row + rows < SIDE and 0 <= column + columns < SIDE]
+    return {code: cell + rows * SIDE + columns for code, (rows, columns) in STEPS.items()
+            if 0 <= row + rows < SIDE and 0 <= column + columns < SIDE}
+
+
+def is_on_border(cell):
+    return len(neighbors(cell)) < len(STEPS)
 
 
 def groups(cells):
@@ -107,7 +105,7 @@ def groups(cells):
     while left:
         group = [left.pop()]
         for cell in group:
-            joined = left.intersection(touching(cell))
+            joined = left.intersection(neighbors(cell).values())
             left -= joined
             group += joined
         yield group
@@ -117,21 +115,21 @@ def find_exits(survey):
     heights, sinks = survey.heights, survey.sinks
     gaps = list(groups(cell for cell, height in enumerate(heights) if height is None))
     small = {cell: gap for gap in gaps
-             if len(gap) <= survey.max_gap and all(len(touching(cell)) == 8 for cell in gap)
-             and not any(sinks[cell] for cell in gap)
+             if len(gap) <= survey.max_gap
+             and not any(is_on_border(cell) or sinks[cell] for cell in gap)
              for cell in gap}
-    solid = [0 if cell in small else height for cell, height in enumerate(heights)]
+    large = {cell for gap in gaps for cell in gap if cell not in small}
     land = [cell for cell, height in enumerate(heights) if height is not None]
     exits = {cell for cell in land
-             if sinks[cell] or any(neighbor(solid, cell, code) is None for code in STEPS)}
+             if sinks[cell] or is_on_border(cell) or not large.isdisjoint(neighbors(cell).values())}
     if not small:
         return exits
 
     # An island's shore stays on the edge.
     for group in groups(land):
-        if max(group) + SIDE in small and all(len(touching(cell)) == 8 for cell in group):
+        if max(group) + SIDE in small and not any(is_on_border(cell) for cell in group):
             moat = set(small[max(group) + SIDE])
-            exits |= {cell for cell in group if not moat.isdisjoint(touching(cell))}
+            exits |= {cell for cell in group if not moat.isdisjoint(neighbors(cell).values())}
     return exits
 
 
@@ -144,15 +142,14 @@ def spill_levels(ground, exits, other_ends):
     """Returns the lowest level at which water can leave each cell."""
     levels = {cell: ground[cell] for cell in exits}
     unreached = {cell for cell, height in enumerate(ground) if height is not None} - exits
-    offsets = [rows * SIDE + columns for rows, columns in STEPS.values()]
-    shore = sorted((level, cell) for cell, level in levels.items())
-    while shore:
-        level, cell = heapq.heappop(shore)
-        for beside in [cell + offset for offset in offsets] + [other_ends.get(cell)]:
-            if beside in unreached:  # A step that wraps around ends on the border, so it isn't.
+    front = sorted((level, cell) for cell, level in levels.items())
+    while front:
+        level, cell = heapq.heappop(front)
+        for beside in [*neighbors(cell).values(), other_ends.get(cell)]:
+            if beside in unreached:
                 unreached.remove(beside)
                 levels[beside] = max(level, ground[beside])
-                heapq.heappush(shore, (levels[beside], beside))
+                heapq.heappush(front, (levels[beside], beside))
     return [levels.get(cell) for cell in range(len(ground))]
 
 
@@ -172,8 +169,8 @@ def check_flow(run):
             assert (int(outlet["row"]) - 1, int(outlet["column"]) - 1) == divmod(cell, SIDE)
             assert int(outlet["cells"]) == upstream[cell]
         elif code is not None:
-            below = other_ends[cell] if code == THROUGH_CULVERT else neighbor(heights, cell, code)
-            assert not run.survey.sinks[cell] and below is not None
+            below = other_ends[cell] if code == THROUGH_CULVERT else neighbors(cell)[code]
+            assert not run.survey.sinks[cell] and heights[below] is not None
             assert heights[below] <= heights[cell] and catchments[below] == catchments[cell]
             assert upstream[below] > upstream[cell]  # So there's no loop.
             counts[below] += upstream[cell]
